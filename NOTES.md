@@ -1,0 +1,14 @@
+# Notes
+
+## Open questions
+- **Are two copies of an item alike?** Taken as yes. A basket is a quantity for each item, so "two teas" is one basket however many teas are in stock, and order doesn't matter. To tell copies apart, list them as separate items.
+- **Can an item be in several categories?** Taken as yes. It counts in each.
+- **Does a category count copies or different items?** Taken as copies: two of one tea are two drinks.
+- **Can a cost be negative?** Taken as no. It can be 0.
+
+## Rules that must always hold
+1. Every basket that I get meets my total, my stock limits, my required items and my category counts.
+2. Given fair random bits, every valid basket is as likely as any other, and none is left out.
+3. The number of baskets and each item's chance are exact, however large they get.
+4. I'm told that there's no basket only when there's none, and then I get the nearest totals that I could reach.
+5. A problem that's too large for the table limit is refused before anything is drawn, and before it fills my memory.
