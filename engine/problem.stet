@@ -1,0 +1,44 @@
+// What a caller asks for, what makes a basket valid, and why a problem may be refused.
+
+pub type Whole = Int where it >= 0
+
+// A basket holds from `required` to `stock` copies of an item.
+pub data Item {
+  name: Text,
+  cost: Whole,
+  stock: Whole = 1,
+  required: Whole = 0,
+  categories: List<Text> = [],
+}
+
+// How many copies a basket holds of all the items in one category.
+pub data Quota { category: Text, at_least: Whole = 0, at_most: Whole? = none }
+
+// Both ends of the range of totals are allowed.
+pub data Problem { items: List<Item>, min_total: Whole, max_total: Whole, quotas: List<Quota> = [] }
+
+pub type Refusal = backward_total | backward_quota(Text) | required_over_stock(Text)
+
+pub Refusal is Shown {
+  fn text(self) -> Text {
+    match self {
+      :backward_total => "min_total is more than max_total"
+      :backward_quota(category) => "at_least is more than at_most for the category {category}"
+      :required_over_stock(name) => "more of {name} is required than is in stock"
+    }
+  }
+}
+
+// Fails if one of the problem's ranges is empty. Naming it helps more than "no basket" would.
+pub fn Problem.check_ranges(self) fails Refusal {
+  if @min_total > @max_total { fail :backward_total }
+  for item in @items {
+    if item.required > item.stock { fail :required_over_stock(item.name) }
+  }
+
+  for quota in @quotas {
+    if quota.at_most is some(most) and quota.at_least > most {
+      fail :backward_quota(quota.category)
+    }
+  }
+}
