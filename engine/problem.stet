@@ -17,7 +17,12 @@ pub data Quota { category: Text, at_least: Whole = 0, at_most: Whole? = none }
 // Both ends of the range of totals are allowed.
 pub data Problem { items: List<Item>, min_total: Whole, max_total: Whole, quotas: List<Quota> = [] }
 
-pub type Refusal = backward_total | backward_quota(Text) | required_over_stock(Text)
+pub type Refusal =
+  | backward_total
+  | backward_quota(Text)
+  | required_over_stock(Text)
+  // There's no basket, and the total to report is more than an Int holds.
+  | total_overflows
 
 pub Refusal is Shown {
   fn text(self) -> Text {
@@ -25,6 +30,7 @@ pub Refusal is Shown {
       :backward_total => "min_total is more than max_total"
       :backward_quota(category) => "at_least is more than at_most for the category {category}"
       :required_over_stock(name) => "more of {name} is required than is in stock"
+      :total_overflows => "no basket fits, and any larger total is more than an Int holds"
     }
   }
 }

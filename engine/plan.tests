@@ -1,0 +1,42 @@
+import ./problem { Quota }
+
+const huge = Int.max_value()
+
+expect binary_digits(0) == []
+expect binary_digits(3) == [2, 1]
+expect binary_digits(4) == [4, 2, 1]
+expect binary_digits(huge).size == 63
+
+test "required copies are paid for first, and the rest is counted in the common unit" {
+  items = [
+    Item { name: "box", cost: 199, required: 1 },
+    Item { name: "tea", cost: 500, stock: 4, required: 1 },
+    Item { name: "jam", cost: 750 },
+  ]
+  plan = Plan(Problem { items, min_total: 1500, max_total: 2500 })
+  expect (plan.base, plan.unit, plan.budget, plan.leeway) == (699, 250, 7, 3)
+  expect plan.steps == [
+    Step { item: 1, copies: 2, cost: 4 },
+    Step { item: 1, copies: 1, cost: 2 },
+    Step { item: 2, copies: 1, cost: 3 },
+  ]
+}
+
+test "a huge stock only gets the steps that the total or a quota could use" {
+  rat = Item { name: "rat", cost: 2, stock: huge, categories: ["beast"] }
+  problem = Problem { items: [rat], min_total: 0, max_total: 7 }
+  expect useful_copies(problem, rat) == 4
+
+  swarm = Problem { ..problem, quotas: [Quota { category: "beast", at_least: 100 }] }
+  expect useful_copies(swarm, rat) == 100
+}
+
+test "the budget is no more than everything costs" {
+  items = [Item { name: "a", cost: 2 }, Item { name: "b", cost: 3 }]
+  expect Plan(Problem { items, min_total: 0, max_total: huge }).budget == 5
+}
+
+test "required copies that cost more than an Int holds are refused" {
+  items = [Item { name: "moon", cost: huge, stock: 2, required: 2 }]
+  expect Plan(Problem { items, min_total: 0, max_total: huge }) fails :total_overflows
+}
