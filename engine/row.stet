@@ -1,0 +1,48 @@
+// A row of large integers, with one for each column of the table.
+//
+// A List<Nat> would take an allocation for every cell. Here plane k holds the k-th 64-bit limb of
+// every cell, so rows are added in flat loops, and a row gains a plane only when a cell needs one.
+
+import big { Nat }
+
+// Any limb that isn't stored is 0, so `Row {}` is 0 in every column.
+pub type Row { planes: List<List<u64>> = [] }
+
+pub fn Row.zero() -> Row { Row {} }
+
+// A row with 1 in its first `count` columns.
+pub fn Row.ones(count: Size) -> Row { Row { planes: [List.filled(count, u64(1))] } }
+
+pub fn Row.cell(self, column: Int) -> Nat {
+  Nat.from_limbs(@planes.map(plane => limb(plane, column)))
+}
+
+// The first `columns` columns of this row plus another, which is moved `shift` columns to the
+// right.
+pub fn Row.plus_shifted(self, other: Row, shift: i128, columns: Size) -> Row {
+  require shift >= 0
+
+  offset = Size(min(shift, columns))
+  var planes = List<List<u64>>(), carries = List.filled(columns, u64(0))
+  for k in 0..max(@planes.size, other.planes.size) {
+    planes.push(add_planes(@plane(k), other.plane(k), offset, edit carries))
+  }
+
+  if carries.any(carry => carry != 0) { planes.push(carries) }
+  Row { planes }
+}
+
+fn add_planes(first: [u64], second: [u64], offset: Size, edit carries: [u64]) -> List<u64> {
+  var sums = List.filled(carries.size, u64(0))
+  for column in 0..carries.size {
+    sum = i128(limb(first, column)) + limb(second, column - offset) + carries[column]
+    sums[column] = u64.wrap(sum)
+    carries[column] = u64(sum >> 64)
+  }
+
+  sums
+}
+
+fn Row.plane(self, k: Int) -> [u64] { @planes.get(k) else [] }
+
+fn limb(plane: [u64], column: Int) -> u64 { plane.get(column) else 0 }
