@@ -38,6 +38,19 @@ pub fn Plan.new(problem: Problem) -> Plan fails Refusal {
   Plan { steps, base, unit, budget, leeway }
 }
 
+// The table has a column for each amount of the budget that may be left.
+pub fn Plan.columns(self) -> Size { max(@budget + 1, 0) }
+
+// The quantity of each item, given the answer to each step.
+pub fn Plan.quantities(self, items: [Item], path: [Bool]) -> List<Int> {
+  var quantities = items.map(item => Int(item.required))
+  for index, step in @steps {
+    if path[index] { quantities[step.item] += step.copies }
+  }
+
+  quantities
+}
+
 // Returns none if the cost doesn't fit in an Int.
 fn required_cost(items: [Item]) -> Whole? {
   var total = 0

@@ -18,6 +18,7 @@ pub data Quota { category: Text, at_least: Whole = 0, at_most: Whole? = none }
 pub data Problem { items: List<Item>, min_total: Whole, max_total: Whole, quotas: List<Quota> = [] }
 
 pub type Refusal =
+  | no_basket
   | backward_total
   | backward_quota(Text)
   | required_over_stock(Text)
@@ -27,6 +28,7 @@ pub type Refusal =
 pub Refusal is Shown {
   fn text(self) -> Text {
     match self {
+      :no_basket => "no basket fits"
       :backward_total => "min_total is more than max_total"
       :backward_quota(category) => "at_least is more than at_most for the category {category}"
       :required_over_stock(name) => "more of {name} is required than is in stock"

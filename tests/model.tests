@@ -1,0 +1,67 @@
+// A slow model, which lists every selection. It's written from SPEC.md, and calls none of the
+// engine.
+
+import baskets { Item, Problem, Quota }
+import random
+
+// Every selection that keeps to the stock, the required items and the quotas, whatever its total.
+pub fn selections(problem: Problem) -> List<List<Int>> {
+  var partial: List<List<Int>> = [[]]
+  for item in problem.items {
+    var longer = List<List<Int>>()
+    for start in partial {
+      for quantity in item.required..=item.stock { longer.push(start + [quantity]) }
+    }
+
+    partial = longer
+  }
+
+  partial.filter(quantities => problem.quotas.all(quota => meets(problem, quota, quantities)))
+}
+
+pub fn valid_baskets(problem: Problem) -> List<List<Int>> {
+  selections(problem).filter(each => problem.min_total <= total(problem, each) <= problem.max_total)
+}
+
+pub fn total(problem: Problem, quantities: [Int]) -> Int {
+  var sum = 0
+  for index, item in problem.items { sum += item.cost * quantities[index] }
+  sum
+}
+
+pub fn meets(problem: Problem, quota: Quota, quantities: [Int]) -> Bool {
+  var count = 0
+  for index, item in problem.items {
+    if item.categories.has(quota.category) { count += quantities[index] }
+  }
+
+  count >= quota.at_least and not (quota.at_most is some(most) and count > most)
+}
+
+// A problem that's small enough to list, with free items, sold-out ones, overlapping categories,
+// repeated quotas and costs that share a factor. It's built from a seed, because a Problem that's
+// generated field by field would seldom have a basket.
+pub fn small_problem(seed: Int) -> Problem {
+  var rng = random.new(seed)
+  names: List<Text> = ["red", "green", "blue"]
+  scale = rng.between(1, 3)
+  items = List.filled_by(rng.between(0, 6), index => {
+    required = if rng.chance(0.2) { rng.between(1, 2) } else { 0 }
+    Item {
+      name: "item {index}",
+      cost: rng.between(0, 9) * scale + Int(rng.chance(0.1)),
+      stock: required + rng.between(0, if index < 2 { 9 } else { 2 }),
+      required,
+      categories: names.filter(_ => rng.chance(0.45)),
+    }
+  })
+
+  quotas = List.filled_by(rng.between(0, 3), _ => {
+    at_least = rng.between(0, 3)
+    at_most: Int? = if rng.chance(0.7) { at_least + rng.between(0, 4) } else { none }
+    Quota { category: names[rng.below(3)], at_least, at_most }
+  })
+
+  min_total = rng.between(0, 7 * scale * items.size + 1)
+  Problem { items, min_total, max_total: min_total + rng.between(0, 8), quotas }
+}
