@@ -4,10 +4,12 @@
 pub module
 
 import big { Nat }
+import random
 import ./engine/completions { Completions }
 import ./engine/diagram { Diagram }
 import ./engine/plan { Plan }
 import ./engine/problem as problems
+import ./engine/uniform
 
 // An Int that's 0 or more. `Whole.of(n)` checks a number from outside.
 pub type Whole = problems.Whole
@@ -16,8 +18,16 @@ pub type Quota = problems.Quota
 pub type Problem = problems.Problem
 pub type Refusal = problems.Refusal
 
-// `quantities` has a number for each of the problem's items, in the same order.
-pub data Basket { quantities: List<Int>, total: Int }
+pub data Basket {
+  // The items that the basket holds, in the problem's order.
+  picks: List<Pick>,
+  // The quantity of every item of the problem, including those that were left out.
+  quantities: List<Int>,
+  total: Int,
+}
+
+// `index` is the item's position in the problem, since names may repeat.
+pub data Pick { index: Size, name: Text, quantity: Int }
 
 // A problem whose baskets have been counted. Counting is the slow part, so keep a Sampler for as
 // many draws as you need.
@@ -42,8 +52,27 @@ pub fn Sampler.new(take problem: Problem) -> Sampler fails Refusal {
 // Each valid basket has one number from 0 to `count - 1`. Returns none for any other number.
 pub fn Sampler.basket_at(self, number: Nat) -> Basket? {
   if number.compare(@count) >= 0 { return none }
-  quantities = @plan.quantities(@problem.items, @completions.path_at(@plan, @diagram, number))
-  var total = 0
-  for index, item in @problem.items { total += item.cost * quantities[index] }
-  Basket { quantities, total }
+  path = @completions.path_at(@plan, @diagram, number)
+  basket_of(@problem.items, @plan.quantities(@problem.items, path))
+}
+
+// Draws a basket. The same problem and seed give the same baskets.
+pub fn Sampler.draw(self, edit rng: random.Rng) -> Basket { @draw_with(() => rng.next()) }
+
+// Draws a basket with your own source of 64 random bits. If they're fair, every valid basket is
+// equally likely. It keeps asking until it gets a number that it can use, so a source that only
+// repeats one word may never finish.
+pub fn Sampler.draw_with<E>(self, next_word: fn() -> u64 fails E) -> Basket fails E {
+  @basket_at(uniform.below(@count, next_word)) else panic("the number is below the count")
+}
+
+fn basket_of(items: [Item], take quantities: List<Int>) -> Basket {
+  var picks = List<Pick>(), total = 0
+  for index, item in items {
+    quantity = quantities[index]
+    if quantity > 0 { picks.push(Pick { index, name: item.name, quantity }) }
+    total += item.cost * quantity
+  }
+
+  Basket { picks, quantities, total }
 }

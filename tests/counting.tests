@@ -51,7 +51,8 @@ test "the largest stocks, costs and totals don't overflow" {
   expect sampler.count.add(Nat.from_u64(2)) == Nat.from_u64(1).shl(127)
 
   last = sampler.count.checked_sub(Nat.from_u64(1)) else panic("the count is positive")
-  expect sampler.basket_at(last) == baskets.Basket { quantities: [huge, huge, 1], total: huge }
+  expect sampler.basket_at(last)?.quantities == [huge, huge, 1]
+  expect sampler.basket_at(last)?.total == huge
 }
 
 test "a category counts an item once, and one with no items counts as 0" {
