@@ -7,6 +7,7 @@ import big { Nat }
 import random
 import ./engine/completions { Completions }
 import ./engine/diagram { Diagram }
+import ./engine/nearest
 import ./engine/plan { Plan }
 import ./engine/problem as problems
 import ./engine/uniform
@@ -16,6 +17,7 @@ pub type Whole = problems.Whole
 pub type Item = problems.Item
 pub type Quota = problems.Quota
 pub type Problem = problems.Problem
+pub type Nearest = problems.Nearest
 pub type Refusal = problems.Refusal
 
 pub data Basket {
@@ -45,7 +47,7 @@ pub fn Sampler.new(take problem: Problem) -> Sampler fails Refusal {
   diagram = Diagram(problem, plan.steps)
   completions = Completions(plan, diagram)
   count = completions.count(plan, diagram)
-  if count.is_zero() { fail :no_basket }
+  if count.is_zero() { fail :no_basket(nearest.totals(plan, diagram)) }
   Sampler { problem, count, plan, diagram, completions }
 }
 

@@ -44,6 +44,9 @@ pub fn Diagram.new(problem: Problem, steps: [Step]) -> Diagram {
   Diagram { start, layers }
 }
 
+// How many positions there are after this many steps.
+pub fn Diagram.width_at(self, depth: Size) -> Size { @layers.get(depth)?.forks.size else 1 }
+
 // How many of these copies of an item count toward the quota.
 fn share(quota: Quota, item: Item, copies: Whole) -> Whole {
   if item.categories.has(quota.category) { copies } else { 0 }

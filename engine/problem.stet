@@ -17,8 +17,21 @@ pub data Quota { category: Text, at_least: Whole = 0, at_most: Whole? = none }
 // Both ends of the range of totals are allowed.
 pub data Problem { items: List<Item>, min_total: Whole, max_total: Whole, quotas: List<Quota> = [] }
 
+// The closest totals on each side of the range, among the baskets that meet every other limit.
+pub data Nearest { below: Int?, above: Int? }
+
+pub Nearest is Shown {
+  fn text(self) -> Text {
+    match (@below, @above) {
+      (some(below), some(above)) => "the nearest totals are {below} and {above}"
+      (some(only), none) | (none, some(only)) => "the nearest total is {only}"
+      (none, none) => "the quotas can't be met at any total"
+    }
+  }
+}
+
 pub type Refusal =
-  | no_basket
+  | no_basket(Nearest)
   | backward_total
   | backward_quota(Text)
   | required_over_stock(Text)
@@ -28,7 +41,7 @@ pub type Refusal =
 pub Refusal is Shown {
   fn text(self) -> Text {
     match self {
-      :no_basket => "no basket fits"
+      :no_basket(nearest) => "no basket fits: {nearest}"
       :backward_total => "min_total is more than max_total"
       :backward_quota(category) => "at_least is more than at_most for the category {category}"
       :required_over_stock(name) => "more of {name} is required than is in stock"

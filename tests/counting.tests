@@ -5,7 +5,7 @@ import ./model
 fn check_numbering(problem: Problem) {
   expected = model.valid_baskets(problem)
   if expected.is_empty() {
-    expect Sampler(problem) fails :no_basket
+    expect Sampler(problem) fails :no_basket(_)
     return
   }
 
