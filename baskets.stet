@@ -5,6 +5,7 @@ pub module
 
 import big { Nat }
 import random
+import ./engine/appearances
 import ./engine/completions { Completions }
 import ./engine/diagram { Diagram }
 import ./engine/nearest
@@ -30,6 +31,25 @@ pub data Basket {
 
 // `index` is the item's position in the problem, since names may repeat.
 pub data Pick { index: Size, name: Text, quantity: Int }
+
+// An item is in `baskets` of the `out_of` valid baskets. It prints in lowest terms, as in "2/3".
+pub type Chance { pub readonly baskets: Nat, pub readonly out_of: Nat }
+
+pub Chance is Shown {
+  fn text(self) -> Text {
+    common = @baskets.gcd(@out_of)
+    (some(top), some(bottom)) = (@baskets.div_rem(common), @out_of.div_rem(common)) else {
+      panic("there's at least one basket")
+    }
+
+    "{top.quotient}/{bottom.quotient}"
+  }
+}
+
+// The nearest float, from 0 to 1.
+pub fn Chance.to_float(self) -> F64 {
+  @baskets.to_integer().divide_to_float(@out_of.to_integer()) else panic("a chance is at most 1")
+}
 
 // A problem whose baskets have been counted. Counting is the slow part, so keep a Sampler for as
 // many draws as you need.
@@ -66,6 +86,13 @@ pub fn Sampler.draw(self, edit rng: random.Rng) -> Basket { @draw_with(() => rng
 // repeats one word may never finish.
 pub fn Sampler.draw_with<E>(self, next_word: fn() -> u64 fails E) -> Basket fails E {
   @basket_at(uniform.below(@count, next_word)) else panic("the number is below the count")
+}
+
+// Each item's exact chance of being in a drawn basket, in the problem's order. This takes about as
+// long as counting did.
+pub fn Sampler.chances(self) -> List<Chance> {
+  holding = appearances.count(@problem.items, @plan, @diagram, @completions)
+  holding.map(baskets => Chance { baskets, out_of: @count })
 }
 
 fn basket_of(items: [Item], take quantities: List<Int>) -> Basket {

@@ -51,6 +51,8 @@ pub fn Completions.path_at(self, plan: Plan, diagram: Diagram, number: Nat) -> L
   path
 }
 
+pub fn Completions.row(self, depth: Size, at: Size) -> read Row { @rows[depth][at] }
+
 fn Completions.ways(self, depth: Size, position: Size?, left: Int) -> Nat {
   if position is some(at) { @rows[depth][at].cell(left) } else { Nat.zero() }
 }

@@ -32,6 +32,34 @@ pub fn Row.plus_shifted(self, other: Row, shift: i128, columns: Size) -> Row {
   Row { planes }
 }
 
+// The sum of the products of a cell here and a cell of `other`, whose columns add up to `column`.
+pub fn Row.convolve_at(self, other: Row, column: Int) -> Nat {
+  // A sum for each limb of the result. The carries between them are left until the end.
+  var sums = List.filled(@planes.size + other.planes.size, i128(0))
+  for j, first in @planes {
+    for k, second in other.planes {
+      var low: i128 = 0, high: i128 = 0
+      for at, factor in first {
+        partner = limb(second, column - at)
+        low += factor *% partner
+        high += factor.mul_high(partner)
+      }
+
+      sums[j + k] += low
+      sums[j + k + 1] += high
+    }
+  }
+
+  var limbs = List<u64>(), carry: i128 = 0
+  for sum in sums {
+    limbs.push(u64.wrap(sum + carry))
+    carry = (sum + carry) >> 64
+  }
+
+  limbs.push(u64(carry))
+  Nat.from_limbs(limbs)
+}
+
 fn add_planes(first: [u64], second: [u64], offset: Size, edit carries: [u64]) -> List<u64> {
   var sums = List.filled(carries.size, u64(0))
   for column in 0..carries.size {

@@ -20,3 +20,21 @@ test "a carry runs through every plane and into a new one" {
 test "a row that's shifted past the last column adds nothing" {
   expect Row.ones(2).plus_shifted(Row.ones(2), i128.max_value(), 2) == Row.ones(2)
 }
+
+fn check_convolution(first: Row, second: Row, column: Int) {
+  var expected = Nat.zero()
+  for at in 0..=column {
+    expected = expected.add(first.cell(at).mul(second.cell(column - at)))
+  }
+
+  expect first.convolve_at(second, column) == expected
+}
+
+test "a convolution is the sum of the products of the cells" (first: Row, second: Row, column: u8) {
+  check_convolution(first, second, column)
+}
+
+test "a convolution of the largest cells keeps its last carry" {
+  full = Row { planes: List.filled(3, List.filled(5, u64.max_value())) }
+  check_convolution(full, full, 4)
+}
