@@ -8,6 +8,7 @@ import random
 import ./engine/appearances
 import ./engine/completions { Completions }
 import ./engine/diagram { Diagram }
+import ./engine/meter { Meter }
 import ./engine/nearest
 import ./engine/plan { Plan }
 import ./engine/problem as problems
@@ -20,6 +21,9 @@ pub type Quota = problems.Quota
 pub type Problem = problems.Problem
 pub type Nearest = problems.Nearest
 pub type Refusal = problems.Refusal
+
+// The table may take a gibibyte, unless you choose another limit.
+pub const default_table_limit = 1 << 30
 
 pub data Basket {
   // The items that the basket holds, in the problem's order.
@@ -62,10 +66,15 @@ pub type Sampler {
   completions: Completions,
 }
 
-pub fn Sampler.new(take problem: Problem) -> Sampler fails Refusal {
+// Counts the problem's baskets, in a table of at most `table_limit` bytes. That includes the room
+// that `chances` needs, so nothing is refused later.
+pub fn Sampler.new(take problem: Problem, table_limit: Whole = default_table_limit) -> Sampler
+    fails Refusal {
   plan = Plan(problem)
-  diagram = Diagram(problem, plan.steps)
-  completions = Completions(plan, diagram)
+  var meter = Meter(table_limit, plan.budget, problem.quotas.size)
+  diagram = Diagram(problem, plan.steps, edit meter)
+  meter.add_planes(appearances.working_planes(diagram))
+  completions = Completions(plan, diagram, edit meter)
   count = completions.count(plan, diagram)
   if count.is_zero() { fail :no_basket(nearest.totals(plan, diagram)) }
   Sampler { problem, count, plan, diagram, completions }

@@ -31,6 +31,17 @@ pub fn count(items: [Item], plan: Plan, diagram: Diagram, completions: Completio
   holding
 }
 
+// The most planes that `count` holds at once. It keeps two layers, and the ways to arrive at a fork
+// at most double with each step.
+pub fn working_planes(diagram: Diagram) -> Size {
+  var most: Size = 0
+  for depth, layer in diagram.layers {
+    most = max(most, (layer.forks.size + diagram.width_at(depth + 1)) * ((depth + 1) / 64 + 1))
+  }
+
+  most
+}
+
 // The number of baskets that skip every step of the item that starts at this depth.
 fn count_without(
   plan: Plan,

@@ -3,13 +3,16 @@
 
 import big { Nat }
 import ./diagram { Diagram }
+import ./meter { Meter }
 import ./plan { Plan }
+import ./problem { Refusal }
 import ./row { Row }
 
 // A row for each fork of each layer, and then one for the end.
 pub type Completions { rows: List<List<Row>> }
 
-pub fn Completions.new(plan: Plan, diagram: Diagram) -> Completions {
+pub fn Completions.new(plan: Plan, diagram: Diagram, edit meter: Meter) -> Completions
+    fails Refusal {
   columns = plan.columns()
   var rows = List.filled(diagram.layers.size, List<Row>())
   rows.push([Row.ones(max(min(plan.leeway, plan.budget) + 1, 0))])
@@ -20,7 +23,11 @@ pub fn Completions.new(plan: Plan, diagram: Diagram) -> Completions {
     for fork in layer.forks {
       skipped = if fork.skip is some(next) { below[next] } else { nowhere }
       added = if fork.add is some(next) { below[next] } else { nowhere }
-      level.push(skipped.plus_shifted(added, layer.step.cost, columns))
+      row = skipped.plus_shifted(added, layer.step.cost, columns)
+
+      // Its first plane was counted with the fork.
+      if row.plane_count() > 1 { meter.add_planes(row.plane_count() - 1) }
+      level.push(row)
     }
 
     rows[depth] = level

@@ -5,8 +5,9 @@
 // same ways, so they share a fork. After the last layer, every path that's left meets at
 // position 0.
 
+import ./meter { Meter }
 import ./plan { Step }
-import ./problem { Item, Problem, Quota, Whole }
+import ./problem { Item, Problem, Quota, Refusal, Whole }
 
 // Where each answer leads in the next layer, or none if it breaks a limit.
 pub data Fork { skip: Size?, add: Size? }
@@ -20,7 +21,7 @@ pub data Diagram { start: Size?, layers: List<Layer> }
 // being decided, and a count for each quota.
 data Tally { added: Int, counts: List<Int> }
 
-pub fn Diagram.new(problem: Problem, steps: [Step]) -> Diagram {
+pub fn Diagram.new(problem: Problem, steps: [Step], edit meter: Meter) -> Diagram fails Refusal {
   // For each quota, the copies that the steps still to come could add to it.
   var supplies = problem.quotas.map(quota => supply(quota, problem.items, steps))
   var tallies = Set<Tally>(), layers = List<Layer>()
@@ -32,6 +33,7 @@ pub fn Diagram.new(problem: Problem, steps: [Step]) -> Diagram {
 
     var next = Set<Tally>(), forks = List<Fork>()
     for tally in tallies {
+      meter.add_fork()
       skip = place(edit next, tally.after(problem, step, gains, supplies, false))
       add = place(edit next, tally.after(problem, step, gains, supplies, true))
       forks.push(Fork { skip, add })

@@ -32,6 +32,8 @@ pub Nearest is Shown {
 
 pub type Refusal =
   | no_basket(Nearest)
+  // The table would take more than this limit, in bytes.
+  | too_large(Int)
   | backward_total
   | backward_quota(Text)
   | required_over_stock(Text)
@@ -42,6 +44,7 @@ pub Refusal is Shown {
   fn text(self) -> Text {
     match self {
       :no_basket(nearest) => "no basket fits: {nearest}"
+      :too_large(limit) => "the problem is too large for a table_limit of {limit} bytes"
       :backward_total => "min_total is more than max_total"
       :backward_quota(category) => "at_least is more than at_most for the category {category}"
       :required_over_stock(name) => "more of {name} is required than is in stock"

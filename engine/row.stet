@@ -13,6 +13,8 @@ pub fn Row.zero() -> Row { Row {} }
 // A row with 1 in its first `count` columns.
 pub fn Row.ones(count: Size) -> Row { Row { planes: [List.filled(count, u64(1))] } }
 
+pub fn Row.plane_count(self) -> Size { @planes.size }
+
 pub fn Row.cell(self, column: Int) -> Nat {
   Nat.from_limbs(@planes.map(plane => limb(plane, column)))
 }

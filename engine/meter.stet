@@ -1,0 +1,31 @@
+// Adds up the table's size as it's built, and refuses the problem as soon as that passes the limit.
+
+import ./problem { Refusal, Whole }
+
+// Estimates of what a fork, a tally and a plane take apart from their numbers.
+const fork_overhead = 160
+const tally_overhead = 160
+const plane_overhead = 64
+const word_size = 8
+
+pub type Meter { limit: Whole, used: Whole, fork_size: i128, plane_size: i128 } where used <= limit
+
+// Starts with the table's last row, which every problem needs.
+pub fn Meter.new(limit: Whole, budget: Int, quota_count: Size) -> Meter fails Refusal {
+  plane_size = plane_overhead + word_size * max(i128(budget) + 1, 0)
+  tally_size = tally_overhead + word_size * i128(quota_count)
+  var meter = Meter { limit, used: 0, fork_size: fork_overhead + 2 * tally_size, plane_size }
+  meter.add_planes(1)
+  meter
+}
+
+// Counts a fork, the two tallies that it leads to, and its row's first plane. The row isn't made
+// until later, so most problems that are too large are refused before there are any rows.
+pub fn Meter.add_fork(edit self) fails Refusal { @add(@fork_size + @plane_size) }
+
+pub fn Meter.add_planes(edit self, count: Size) fails Refusal { @add(@plane_size * count) }
+
+fn Meter.add(edit self, bytes: i128) fails Refusal {
+  if bytes > @limit - @used { fail :too_large(@limit) }
+  @used += Int(bytes)
+}

@@ -1,0 +1,41 @@
+import baskets { Item, Problem, Quota, Sampler, default_table_limit }
+
+fn problem_of(costs: [Int], max_total: Int) -> Problem {
+  Problem { items: costs.map(cost => Item { name: "item", cost }), min_total: 0, max_total }
+}
+
+test "a problem is refused if its rows don't fit, and counted if they do" {
+  // Three rows for the counts and two for the chances, of 2,002 cells each, take 80,080 bytes.
+  problem = problem_of([1000, 1001], 5000)
+  expect Sampler(problem, table_limit: 80_000) fails :too_large(80_000)
+  expect "{Sampler(problem, table_limit: 82_000).count}" == "4"
+}
+
+test "a budget that no machine could hold is refused" {
+  huge = Int.max_value()
+  expect Sampler(problem_of([huge - 1, 1], huge)) fails :too_large(default_table_limit)
+  expect Sampler(problem_of([huge - 1, 1], huge), table_limit: huge) fails :too_large(_)
+}
+
+test "large costs that share a factor need only a small table" {
+  problem = problem_of([2_000_000_000, 3_000_000_000], 4_000_000_000)
+  expect "{Sampler(problem, table_limit: 2000).count}" == "3"
+}
+
+test "the length of the counts is part of the table's size" {
+  // One limb for each cell would take about 1.3 MB, and the real counts take about 4 MB.
+  problem = problem_of(List.filled(1000, 1), 100)
+  expect Sampler(problem, table_limit: 2_000_000) fails :too_large(_)
+  expect Sampler(problem, table_limit: 8_000_000).count.bit_length() > 64
+}
+
+test "categories that cross in too many ways are refused, however small the budget" {
+  items = List.filled_by(900, at => {
+    Item { name: "square", cost: 0, categories: ["row {at / 30}", "column {at % 30}"] }
+  })
+
+  names = List.filled_by(30, n => "row {n}") + List.filled_by(30, n => "column {n}")
+  quotas = names.map(category => Quota { category, at_most: 1 })
+  problem = Problem { items, min_total: 0, max_total: 0, quotas }
+  expect Sampler(problem, table_limit: 1_000_000) fails :too_large(_)
+}
