@@ -4,6 +4,7 @@
 // chosen a binary digit at a time, as in "add 4? add 2? add 1?". So there's exactly one way to
 // reach each basket, and a stock of a million takes only twenty steps.
 
+import ./order
 import ./problem { Item, Problem, Refusal, Whole }
 
 // Adds some copies of the item at an index, or doesn't. The cost is of them all, in units.
@@ -27,7 +28,8 @@ pub fn Plan.new(problem: Problem) -> Plan fails Refusal {
   unit = common_unit(problem.items)
 
   var steps = List<Step>()
-  for index, item in problem.items {
+  for index in order.indexes(problem) {
+    item = problem.items[index]
     for copies in binary_digits(useful_copies(problem, item)) {
       steps.push(Step { item: index, copies, cost: i128(copies) * (item.cost / unit) })
     }

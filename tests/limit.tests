@@ -39,3 +39,13 @@ test "categories that cross in too many ways are refused, however small the budg
   problem = Problem { items, min_total: 0, max_total: 0, quotas }
   expect Sampler(problem, table_limit: 1_000_000) fails :too_large(_)
 }
+
+test "many categories need only a small table, however their items are mixed" {
+  items =
+    List.filled_by(120, at => Item { name: "song", cost: 0, categories: ["artist {at % 40}"] })
+  quotas = List.filled_by(40, n => Quota { category: "artist {n}", at_most: 1 })
+  problem = Problem { items, min_total: 0, max_total: 0, quotas }
+
+  // Each of 40 artists has four choices.
+  expect "{Sampler(problem, table_limit: 1_000_000).count}" == "1208925819614629174706176"
+}

@@ -1,0 +1,51 @@
+// Chooses the order in which the items are decided. Any order gives the right answers, but it sets
+// the table's size: a category is *open* from its first item to its last, and the table needs a row
+// for each combination of the open categories' counts.
+
+import ./problem { Problem }
+
+// The items that count toward some quota, last first, and how many of them still need a turn.
+type Category { members: List<Size> = [], waiting: Int = 0 }
+
+// The items' indexes, in the order to decide them.
+pub fn indexes(problem: Problem) -> List<Size> {
+  turns = choose_turns(problem)
+  List.filled_by(problem.items.size, index => Size(index)).sorted_by(index => turns[index])
+}
+
+// Always takes an item of the open category that's closest to being finished, so that each artist
+// is kept together inside a genre, however the items were listed.
+fn choose_turns(problem: Problem) -> Map<Size, Size> {
+  var categories = limited_categories(problem), turns = Map<Size, Size>(), open = Set<Text>()
+  for first in 0..problem.items.size {
+    var next: Size? = first
+    while next is some(index) {
+      if not turns.has(index) {
+        turns.put(index, turns.size)
+        for name in Set.of(problem.items[index].categories) {
+          edit category = categories.get(name) else continue
+          category.waiting -= 1
+          if category.waiting > 0 { open.add(name) } else { open.swap_remove(name) }
+        }
+      }
+
+      closest = open.keys().min_by(name => categories[name].waiting)
+      next = if closest is some(name) { categories[name].members.pop() } else { none }
+    }
+  }
+
+  turns
+}
+
+fn limited_categories(problem: Problem) -> Map<Text, Category> {
+  var categories = Map.of(problem.quotas, quota => (quota.category, Category {}))
+  for index, item in reverse problem.items {
+    for name in Set.of(item.categories) {
+      edit category = categories.get(name) else continue
+      category.members.push(index)
+      category.waiting += 1
+    }
+  }
+
+  categories
+}

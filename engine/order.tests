@@ -1,0 +1,21 @@
+import ./problem { Item, Quota }
+
+// Each item is written as the names of its categories.
+fn order_of(tags: [Str], limited: Str) -> List<Size> {
+  items =
+    tags.map(names => Item { name: names, cost: 1, categories: names.words().map(n => copy n) })
+  quotas = limited.words().map(category => Quota { category, at_most: 1 })
+  indexes(Problem { items, min_total: 0, max_total: 9, quotas })
+}
+
+expect order_of([], "") == []
+
+test "only a category with a quota is kept together" {
+  expect order_of(["a", "b", "a", "b"], "") == [0, 1, 2, 3]
+  expect order_of(["a", "b", "a a", "b"], "a b") == [0, 2, 1, 3]
+}
+
+test "a small category is finished before a large one that it overlaps" {
+  songs = ["jazz ella", "jazz nina", "folk joan", "jazz", "jazz ella", "nina", "jazz"]
+  expect order_of(songs, "jazz folk ella nina joan") == [0, 4, 1, 5, 3, 6, 2]
+}
