@@ -4,8 +4,9 @@
 
 import ./problem { Problem }
 
-// The items that count toward some quota, last first, and how many of them still need a turn.
-type Category { members: List<Size> = [], waiting: Int = 0 }
+// A category that has a quota. Its members are popped in the order that they were listed, and
+// `waiting` counts those that still need a turn.
+type Category { members: List<Size> = [], size: Int = 0, waiting: Int = 0 }
 
 // The items' indexes, in the order to decide them.
 pub fn indexes(problem: Problem) -> List<Size> {
@@ -13,8 +14,9 @@ pub fn indexes(problem: Problem) -> List<Size> {
   List.filled_by(problem.items.size, index => Size(index)).sorted_by(index => turns[index])
 }
 
-// Always takes an item of the open category that's closest to being finished, so that each artist
-// is kept together inside a genre, however the items were listed.
+// Always takes an item of the smallest open category, so that each artist is kept together inside a
+// genre, however the items were listed. A tie always goes the same way, so a grid goes row by row.
+// Switching between its rows and its columns would leave twice as many open.
 fn choose_turns(problem: Problem) -> Map<Size, Size> {
   var categories = limited_categories(problem), turns = Map<Size, Size>(), open = Set<Text>()
   for first in 0..problem.items.size {
@@ -29,8 +31,8 @@ fn choose_turns(problem: Problem) -> Map<Size, Size> {
         }
       }
 
-      closest = open.keys().min_by(name => categories[name].waiting)
-      next = if closest is some(name) { categories[name].members.pop() } else { none }
+      smallest = open.keys().min_by(name => (categories[name].size, name))
+      next = if smallest is some(name) { categories[name].members.pop() } else { none }
     }
   }
 
@@ -43,6 +45,7 @@ fn limited_categories(problem: Problem) -> Map<Text, Category> {
     for name in Set.of(item.categories) {
       edit category = categories.get(name) else continue
       category.members.push(index)
+      category.size += 1
       category.waiting += 1
     }
   }

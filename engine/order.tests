@@ -19,3 +19,8 @@ test "a small category is finished before a large one that it overlaps" {
   songs = ["jazz ella", "jazz nina", "folk joan", "jazz", "jazz ella", "nina", "jazz"]
   expect order_of(songs, "jazz folk ella nina joan") == [0, 4, 1, 5, 3, 6, 2]
 }
+
+test "a grid is decided a row at a time" {
+  grid = ["a x", "a y", "a z", "b x", "b y", "b z", "c x", "c y", "c z"]
+  expect order_of(grid, "a b c x y z") == [0, 1, 2, 3, 4, 5, 6, 7, 8]
+}
