@@ -22,6 +22,9 @@ pub data Diagram { start: Size?, layers: List<Layer> }
 data Tally { added: Int, counts: List<Int> }
 
 pub fn Diagram.new(problem: Problem, steps: [Step], edit meter: Meter) -> Diagram fails Refusal {
+  // The supplies take time for each step and quota, so a hopeless problem is refused before them.
+  meter.check_room(steps.size)
+
   // For each quota, the copies that the steps still to come could add to it.
   var supplies = problem.quotas.map(quota => supply(quota, problem.items, steps))
   var tallies = Set<Tally>(), layers = List<Layer>()

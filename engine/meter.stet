@@ -23,6 +23,11 @@ pub fn Meter.new(limit: Whole, budget: Int, quota_count: Size) -> Meter fails Re
 // until later, so most problems that are too large are refused before there are any rows.
 pub fn Meter.add_fork(edit self) fails Refusal { @add(@fork_size + @plane_size) }
 
+// Fails if there's no room for this many forks, but doesn't count them.
+pub fn Meter.check_room(self, forks: Size) fails Refusal {
+  if (@fork_size + @plane_size) * forks > @limit - @used { fail :too_large(@limit) }
+}
+
 pub fn Meter.add_planes(edit self, count: Size) fails Refusal { @add(@plane_size * count) }
 
 fn Meter.add(edit self, bytes: i128) fails Refusal {

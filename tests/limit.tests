@@ -49,3 +49,9 @@ test "many categories need only a small table, however their items are mixed" {
   // Each of 40 artists has four choices.
   expect "{Sampler(problem, table_limit: 1_000_000).count}" == "1208925819614629174706176"
 }
+
+test "very many items and quotas are refused without comparing each with each" {
+  items = List.filled_by(30_000, n => Item { name: "song", cost: 1, categories: ["artist {n}"] })
+  quotas = List.filled_by(30_000, n => Quota { category: "artist {n}", at_most: 1 })
+  expect Sampler(Problem { items, min_total: 0, max_total: 9, quotas }) fails :too_large(_)
+}
