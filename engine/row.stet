@@ -3,34 +3,89 @@
 // A List<Nat> would take an allocation for every cell. Here plane k holds the k-th 64-bit limb of
 // every cell, so rows are added in flat loops, and a row gains a plane only when a cell needs one.
 
+part proofs/row
+
 import big { Nat }
 
 // Any limb that isn't stored is 0, so `Row {}` is 0 in every column.
 pub type Row { planes: List<List<u64>> = [] }
 
-pub fn Row.zero() -> Row { Row {} }
+pub spec fn Row.value(self, column: Int) -> Int { low_value(@planes, @planes.size, column) }
+
+pub fn Row.zero() -> Row {
+  claim every column: Int { result.value(column) == 0 }
+
+  Row {}
+}
 
 // A row with 1 in its first `count` columns.
-pub fn Row.ones(count: Size) -> Row { Row { planes: [List.filled(count, u64(1))] } }
+pub fn Row.ones(count: Size) -> Row {
+  claim every column: Int {
+    result.value(column) == if 0 <= column < count { 1 } else { 0 }
+  }
+
+  Row { planes: [List.filled(count, u64(1))] }
+}
 
 pub fn Row.plane_count(self) -> Size { @planes.size }
 
 pub fn Row.cell(self, column: Int) -> Nat {
-  Nat.from_limbs(@planes.map(plane => limb(plane, column)))
+  claim result.value() == @value(column)
+
+  limbs = @planes.map(plane => limb(plane, column))
+  proof low_value_of_limbs(@planes, limbs, limbs.size, column)
+  Nat.from_limbs(limbs)
 }
 
 // The first `columns` columns of this row plus another, which is moved `shift` columns to the
 // right.
 pub fn Row.plus_shifted(self, other: Row, shift: i128, columns: Size) -> Row {
   require shift >= 0
+  claim every column in 0..columns {
+    result.value(column)
+      == @value(column) + if column >= shift { other.value(column - shift) } else { 0 }
+  }
 
   offset = Size(min(shift, columns))
   var planes = List<List<u64>>(), carries = List.filled(columns, u64(0))
   for k in 0..max(@planes.size, other.planes.size) {
-    planes.push(add_planes(@plane(k), other.plane(k), offset, edit carries))
+    invariant planes.size == k and carries.size == columns
+    invariant every column in 0..columns {
+      is_partial_sum(@planes, other.planes, offset, planes, carries[column], column)
+    }
+
+    spec carried_in = carries
+    sums = add_planes(@plane(k), other.plane(k), offset, edit carries)
+    prove every column in 0..columns {
+      is_partial_sum(@planes, other.planes, offset, planes + [sums], carries[column], column)
+    } by {
+      one_more_plane(
+        @planes,
+        other.planes,
+        offset,
+        planes,
+        sums,
+        carried_in[column],
+        carries[column],
+        column,
+      )
+    }
+
+    planes.push(sums)
   }
 
+  spec lower = planes
+  spec top = carries
   if carries.any(carry => carry != 0) { planes.push(carries) }
+  prove every column in 0..columns {
+    low_value(planes, planes.size, column)
+      == @value(column) + if column >= offset { other.value(column - offset) } else { 0 }
+  } by {
+    missing_planes_add_nothing(@planes, lower.size, column)
+    missing_planes_add_nothing(other.planes, lower.size, column - offset)
+    a_new_plane_is_above_the_rest(lower, top, lower.size, column)
+  }
+
   Row { planes }
 }
 
@@ -63,6 +118,12 @@ pub fn Row.convolve_at(self, other: Row, column: Int) -> Nat {
 }
 
 fn add_planes(first: [u64], second: [u64], offset: Size, edit carries: [u64]) -> List<u64> {
+  claim result.size == carries.size
+  claim every column in 0..carries.size {
+    result[column] + (1 << 64) * carries[column]
+      == limb_or_zero(first, column) + limb_or_zero(second, column - offset) + (old carries)[column]
+  }
+
   var sums = List.filled(carries.size, u64(0))
   for column in 0..carries.size {
     sum = i128(limb(first, column)) + limb(second, column - offset) + carries[column]
