@@ -6,7 +6,7 @@ pub module
 import big { Nat }
 import random
 import ./engine/appearances
-import ./engine/completions { Completions }
+import ./engine/completions { Completions, path_count }
 import ./engine/diagram { Diagram }
 import ./engine/meter { Meter }
 import ./engine/nearest
@@ -65,6 +65,8 @@ pub type Sampler {
   diagram: Diagram,
   completions: Completions,
 }
+  claim @completions.is_for(@plan, @diagram)
+  claim 0 < @count.value() and @count.value() == path_count(@plan, @diagram)
 
 // Counts the problem's baskets, in a table of at most `table_limit` bytes. That includes the room
 // that `chances` needs, so nothing is refused later.

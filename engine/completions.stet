@@ -1,6 +1,8 @@
 // The table: how many ways there are to finish a basket from each fork, with each amount of the
 // budget left. It numbers the valid baskets, with those that skip a step before those that take it.
 
+part proofs/completions
+
 import big { Nat }
 import ./diagram { Diagram }
 import ./meter { Meter }
@@ -11,19 +13,45 @@ import ./row { Row }
 // A row for each fork of each layer, and then one for the end.
 pub type Completions { rows: List<List<Row>> }
 
+// A path has an answer for each step. It's accepted if it reaches the end and spends a valid
+// amount.
+pub spec fn accepts(plan: Plan, diagram: Diagram, path: [Bool]) -> Bool {
+  path.size == diagram.layers.size and finishes(outset(plan, diagram), path)
+}
+
+pub spec fn path_count(plan: Plan, diagram: Diagram) -> Int { ways_from(outset(plan, diagram)) }
+
+pub spec fn path_number(plan: Plan, diagram: Diagram, path: [Bool]) -> Int {
+  number_from(outset(plan, diagram), path)
+}
+
+pub spec fn Completions.is_for(self, plan: Plan, diagram: Diagram) -> Bool {
+  every depth, level in @rows { is_level_right(plan, diagram, depth, level) }
+}
+
 pub fn Completions.new(plan: Plan, diagram: Diagram, edit meter: Meter) -> Completions
     fails Refusal {
+  claim if succeeds { result.is_for(plan, diagram) }
+
   columns = plan.columns()
   var rows = List.filled(diagram.layers.size, List<Row>())
   rows.push([Row.ones(max(min(plan.leeway, plan.budget) + 1, 0))])
   for depth, layer in reverse diagram.layers {
+    invariant rows.size == diagram.layers.size + 1
+    invariant every done in depth..rows.size { is_level_right(plan, diagram, done, rows[done]) }
+
     below = rows[depth + 1]
     nowhere = Row.zero()
     var level = List<Row>()
-    for fork in layer.forks {
+    for at, fork in layer.forks {
+      invariant level.size == at and is_level_right(plan, diagram, depth, level)
+
       skipped = if fork.skip is some(next) { below[next] } else { nowhere }
       added = if fork.add is some(next) { below[next] } else { nowhere }
       row = skipped.plus_shifted(added, layer.step.cost, columns)
+      prove is_row_right(plan, diagram, depth + 1, fork.skip, skipped)
+      prove is_row_right(plan, diagram, depth + 1, fork.add, added)
+      prove is_row_right(plan, diagram, depth, at, row)
 
       // Its first plane was counted with the fork.
       if row.plane_count() > 1 { meter.add_planes(row.plane_count() - 1) }
@@ -38,13 +66,24 @@ pub fn Completions.new(plan: Plan, diagram: Diagram, edit meter: Meter) -> Compl
 
 // The number of valid paths through the whole diagram.
 pub fn Completions.count(self, plan: Plan, diagram: Diagram) -> Nat {
+  claim if @is_for(plan, diagram) { result.value() == path_count(plan, diagram) }
+
   @ways(0, diagram.start, plan.budget)
 }
 
 // The answer to each step, for the path that has this number. It has to be less than `count`.
 pub fn Completions.path_at(self, plan: Plan, diagram: Diagram, number: Nat) -> List<Bool> {
+  proved require @is_for(plan, diagram), number.value() < path_count(plan, diagram)
+  claim accepts(plan, diagram, result) and path_number(plan, diagram, result) == number.value()
+
   var path = List<Bool>(), position = diagram.start, left = plan.budget, rest = copy number
   for depth, layer in diagram.layers {
+    spec walk = Walk { diagram, leeway: plan.leeway, depth, position, left }
+
+    invariant path.size == depth and left <= plan.budget and rest.value() < ways_from(walk)
+    invariant path + path_from(walk, rest.value())
+      == path_from(outset(plan, diagram), number.value())
+
     fork = layer.forks[position else panic("a path with completions has a next fork")]
     past_skips = rest.checked_sub(@ways(depth + 1, fork.skip, left))
     path.push(past_skips is not none)
@@ -55,6 +94,7 @@ pub fn Completions.path_at(self, plan: Plan, diagram: Diagram, number: Nat) -> L
     }
   }
 
+  proof a_number_has_a_path(outset(plan, diagram), number.value(), path)
   path
 }
 

@@ -17,6 +17,29 @@ pub data Layer { step: Step, forks: List<Fork> }
 // `start` is a position in the first layer, or none if some quota plainly can't be met.
 pub data Diagram { start: Size?, layers: List<Layer> }
 
+pub spec fn Layer.next(self, position: Size?, is_added: Bool) -> Size? {
+  fork = try @forks.get(try position)
+  if is_added { fork.add } else { fork.skip }
+}
+
+// Whether a path's answers from `depth` on lead from this position to the end.
+pub spec fn Diagram.allows_from(self, depth: Int, position: Size?, path: [Bool]) -> Bool {
+  claim if result { position is not none }
+  decreases @layers.size - depth
+
+  if position is none { return false }
+  layer = @layers.get(depth) else return true
+  @allows_from(depth + 1, layer.next(position, path.get(depth) == true), path)
+}
+
+pub spec fn Diagram.cost_from(self, depth: Int, path: [Bool]) -> Int {
+  claim result >= 0
+  decreases @layers.size - depth
+
+  layer = @layers.get(depth) else return 0
+  @cost_from(depth + 1, path) + if path.get(depth) == true { layer.step.cost } else { 0 }
+}
+
 // What the limits need to know of a partial basket: the copies that were added of the item that's
 // being decided, and a count for each quota.
 data Tally { added: Int, counts: List<Int> }

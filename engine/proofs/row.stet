@@ -8,6 +8,7 @@ spec fn limb_at(planes: [List<u64>], k: Int, column: Int) -> u64 {
 
 // The value of a cell's lowest `count` limbs.
 spec fn low_value(planes: [List<u64>], count: Int, column: Int) -> Int {
+  claim if column < 0 { result == 0 }
   decreases count
 
   if count <= 0 { return 0 }
