@@ -10,6 +10,13 @@ type Category { members: List<Size> = [], size: Int = 0, waiting: Int = 0 }
 
 // The items' indexes, in the order to decide them.
 pub fn indexes(problem: Problem) -> List<Size> {
+  claim every index in result { index < problem.items.size }
+  claim every index: Size {
+    if index < problem.items.size { result.has(index) }
+  }
+
+  claim every at, index in result { not result[..at].has(index) }
+
   turns = choose_turns(problem)
   List.filled_by(problem.items.size, index => Size(index)).sorted_by(index => turns[index])
 }

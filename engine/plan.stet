@@ -4,8 +4,11 @@
 // chosen a binary digit at a time, as in "add 4? add 2? add 1?". So there's exactly one way to
 // reach each basket, and a stock of a million takes only twenty steps.
 
+part proofs/plan
+
 import ./order
-import ./problem { Item, Problem, Refusal, Whole }
+import ./problem { Item, Problem, Refusal, Whole, cost_of }
+import ./proofs/paths { are_digits, held, is_digit, to_come }
 
 // Adds some copies of the item at an index, or doesn't. The cost is of them all, in units.
 pub data Step { item: Size, copies: Whole, cost: i128 } where cost >= 0
@@ -22,17 +25,41 @@ pub data Plan {
   leeway: Int,
 } where unit >= 1
 
+pub spec fn Plan.is_for(self, problem: Problem) -> Bool {
+  items = problem.items
+  are_digits(items, @steps)
+    and (every step in @steps { is_priced(items, @unit, step) })
+    and (every item in items { item.required <= item.stock })
+    and (every index, item in items { is_enough(problem, item, to_come(@steps, 0, index)) })
+    and @base == cost_of(items, items.map(item => Int(item.required)))
+    and @budget == min(@steps.sum(step => step.cost), (problem.max_total - @base).floor_div(@unit))
+    and @leeway == @budget - (problem.min_total - @base).ceil_div(@unit)
+}
+
+// The units that a path spends on its first `depth` steps.
+pub spec fn Plan.spent(self, path: [Bool], depth: Int) -> Int {
+  decreases depth
+
+  step = @steps.get(depth - 1) else return 0
+  @spent(path, depth - 1) + if path.get(depth - 1) == true { step.cost } else { 0 }
+}
+
 pub fn Plan.new(problem: Problem) -> Plan fails Refusal {
+  claim if succeeds { result.is_for(problem) }
+
   problem.check_ranges()
   base = required_cost(problem.items) else fail :total_overflows
   unit = common_unit(problem.items)
 
   var steps = List<Step>()
-  for index in order.indexes(problem) {
-    item = problem.items[index]
-    for copies in binary_digits(useful_copies(problem, item)) {
-      steps.push(Step { item: index, copies, cost: i128(copies) * (item.cost / unit) })
-    }
+  indexes = order.indexes(problem)
+  for at, index in indexes {
+    invariant are_steps_of(problem, unit, indexes[..at], steps)
+
+    more = steps_for(problem, unit, index)
+    proof one_more_item(problem, unit, indexes[..at], steps, index, more)
+    prove indexes[..at + 1] == indexes[..at] + [index]
+    steps.append(more)
   }
 
   budget = spendable(steps, (problem.max_total - base).floor_div(unit))
@@ -45,18 +72,45 @@ pub fn Plan.columns(self) -> Size { max(@budget + 1, 0) }
 
 // The quantity of each item, given the answer to each step.
 pub fn Plan.quantities(self, items: [Item], path: [Bool]) -> List<Int> {
+  claim result == held(items, @steps, path, @steps.size)
+
   var quantities = items.map(item => Int(item.required))
   for index, step in @steps {
+    invariant quantities == held(items, @steps, path, index)
+
     if path[index] { quantities[step.item] += step.copies }
   }
 
   quantities
 }
 
+fn steps_for(problem: Problem, unit: Int, index: Size) -> List<Step> {
+  require unit >= 1, index < problem.items.size
+  proved require is_unit_of(problem.items[index], unit)
+  claim are_steps_of(problem, unit, [index], result)
+
+  item = problem.items[index]
+  digits = binary_digits(useful_copies(problem, item))
+  steps =
+    digits.map(copies => Step { item: index, copies, cost: i128(copies) * (item.cost / unit) })
+  prove every depth in 0..steps.size + 1 {
+    to_come(steps, depth, index) == digits[depth..].sum()
+  } by {
+    to_come_of_digits(steps, digits, depth, index)
+  }
+
+  steps
+}
+
 // Returns none if the cost doesn't fit in an Int.
 fn required_cost(items: [Item]) -> Whole? {
+  spec required = items.map(item => Int(item.required))
+  claim if result is some(cost) { cost == cost_of(items, required) }
+
   var total = 0
-  for item in items {
+  for at, item in items {
+    invariant total == cost_of(items[..at], required)
+
     total = try total.checked_add(try item.cost.checked_mul(item.required))
   }
 
@@ -65,9 +119,19 @@ fn required_cost(items: [Item]) -> Whole? {
 
 // The greatest common divisor of the costs of the items that leave a choice.
 fn common_unit(items: [Item]) -> Int {
+  claim result >= 1 and every item in items { is_unit_of(item, result) }
+
   var unit = 0
-  for item in items {
-    if item.stock > item.required { unit = unit.gcd(item.cost) }
+  for at, item in items {
+    invariant unit >= 0 and every earlier in items[..at] { is_unit_of(earlier, unit) }
+
+    if item.stock <= item.required { continue }
+    smaller = unit.gcd(item.cost)
+    prove every earlier in items[..at] { is_unit_of(earlier, smaller) } by {
+      a_factor_is_a_unit(earlier, unit, smaller)
+    }
+
+    unit = smaller
   }
 
   max(unit, 1)
@@ -76,6 +140,8 @@ fn common_unit(items: [Item]) -> Int {
 // The most copies worth adding to the required ones: enough to fill any quota and to pass
 // max_total. A basket with more is neither valid nor the nearest one above the range.
 fn useful_copies(problem: Problem, item: Item) -> Int {
+  claim result <= item.stock - item.required and is_enough(problem, item, result)
+
   spare = item.stock - item.required
   if item.cost == 0 or spare <= problem.max_total / item.cost { return spare }
 
@@ -89,8 +155,13 @@ fn useful_copies(problem: Problem, item: Item) -> Int {
 
 // The powers of two that are at most `n`, from the largest down.
 fn binary_digits(n: Int) -> List<Whole> {
+  claim are_binary(result) and result.sum() >= n
+  claim if n <= 0 { result.is_empty() }
+
   var digits = List<Whole>(), covered = 0
   while covered < n {
+    invariant are_binary(digits) and covered == digits.sum() and (n > 0 or digits.is_empty())
+
     digits.insert(0, covered + 1)
     covered += covered + 1
   }
@@ -100,6 +171,8 @@ fn binary_digits(n: Int) -> List<Whole> {
 
 // The lesser of `allowed` and the cost of every step, so that a huge max_total costs no memory.
 fn spendable(steps: [Step], allowed: Int) -> Int {
+  claim result == min(steps.sum(step => step.cost), allowed)
+
   var total = 0
   for step in steps {
     if step.cost > allowed - total { return allowed }

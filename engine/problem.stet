@@ -17,6 +17,37 @@ pub data Quota { category: Text, at_least: Whole = 0, at_most: Whole? = none }
 // Both ends of the range of totals are allowed.
 pub data Problem { items: List<Item>, min_total: Whole, max_total: Whole, quotas: List<Quota> = [] }
 
+// What makes a basket valid, given its quantity of each item. Only claims use this.
+pub spec fn Problem.allows(self, quantities: [Int]) -> Bool {
+  @has_stock_for(quantities)
+    and @has_quotas_met_by(quantities)
+    and @min_total <= cost_of(@items, quantities) <= @max_total
+}
+
+pub spec fn Problem.has_stock_for(self, quantities: [Int]) -> Bool {
+  quantities.size == @items.size
+    and every index, item in @items { item.required <= quantities[index] <= item.stock }
+}
+
+pub spec fn Problem.has_quotas_met_by(self, quantities: [Int]) -> Bool {
+  every quota in @quotas { quota.allows(copies_in(quota.category, @items, quantities)) }
+}
+
+pub spec fn Quota.allows(self, copies: Int) -> Bool {
+  copies >= @at_least and not (@at_most is some(most) and copies > most)
+}
+
+pub spec fn cost_of(items: [Item], quantities: [Int]) -> Int {
+  item = items.last() else return 0
+  cost_of(items[..items.size - 1], quantities) + item.cost * (quantities.get(items.size - 1) else 0)
+}
+
+pub spec fn copies_in(category: Text, items: [Item], quantities: [Int]) -> Int {
+  item = items.last() else return 0
+  copies = if item.categories.has(category) { quantities.get(items.size - 1) else 0 } else { 0 }
+  copies_in(category, items[..items.size - 1], quantities) + copies
+}
+
 // The closest totals on each side of the range, among the baskets that meet every other limit.
 pub data Nearest { below: Int?, above: Int? }
 
@@ -55,6 +86,10 @@ pub Refusal is Shown {
 
 // Fails if one of the problem's ranges is empty. Naming it helps more than "no basket" would.
 pub fn Problem.check_ranges(self) fails Refusal {
+  claim if succeeds {
+    every item in @items { item.required <= item.stock }
+  }
+
   if @min_total > @max_total { fail :backward_total }
   for item in @items {
     if item.required > item.stock { fail :required_over_stock(item.name) }

@@ -1,0 +1,148 @@
+part of plan
+
+spec fn divides(factor: Int, n: Int) -> Bool { n == 0 or (factor > 0 and n % factor == 0) }
+
+spec fn is_unit_of(item: Item, unit: Int) -> Bool {
+  item.stock <= item.required or divides(unit, item.cost)
+}
+
+proof fn a_factor_is_a_unit(item: Item, unit: Int, factor: Int) {
+  require is_unit_of(item, unit), divides(factor, unit)
+  claim is_unit_of(item, factor)
+
+  if item.stock > item.required and item.cost > 0 {
+    prove item.cost == (item.cost / unit) * (unit / factor) * factor
+  }
+}
+
+spec fn are_binary(digits: [Whole]) -> Bool {
+  every at in 0..digits.size { digits[at] == digits[at + 1..].sum() + 1 }
+}
+
+spec fn is_priced(items: [Item], unit: Int, step: Step) -> Bool {
+  step.item < items.size and step.cost * unit == items[step.item].cost * step.copies
+}
+
+// No valid basket adds more than this many copies of the item.
+spec fn is_enough(problem: Problem, item: Item, copies: Int) -> Bool {
+  copies >= item.stock - item.required or (item.cost > 0 and copies > problem.max_total / item.cost)
+}
+
+// The steps are those of the items at these indexes.
+spec fn are_steps_of(problem: Problem, unit: Int, indexes: [Size], steps: [Step]) -> Bool {
+  are_digits(problem.items, steps)
+    and (every step in steps {
+      indexes.has(step.item) and is_priced(problem.items, unit, step)
+    })
+    and every index in indexes {
+      index < problem.items.size
+        and is_enough(problem, problem.items[index], to_come(steps, 0, index))
+    }
+}
+
+proof fn to_come_of_joined(a: [Step], b: [Step], depth: Int, index: Int) {
+  require 0 <= depth <= a.size + b.size
+  claim to_come(a + b, depth, index)
+    == to_come(a, depth, index) + to_come(b, max(depth - a.size, 0), index)
+  decreases a.size + b.size - depth
+
+  if depth < a.size + b.size { to_come_of_joined(a, b, depth + 1, index) }
+}
+
+proof fn nothing_to_come(steps: [Step], depth: Int, index: Int) {
+  require every step in steps { step.item != index }
+  claim to_come(steps, depth, index) == 0
+}
+
+proof fn to_come_of_digits(steps: [Step], digits: [Whole], depth: Int, index: Int) {
+  require steps.size == digits.size, 0 <= depth <= steps.size
+  require every at in 0..steps.size { steps[at].item == index and steps[at].copies == digits[at] }
+  claim to_come(steps, depth, index) == digits[depth..].sum()
+  decreases steps.size - depth
+
+  if depth < steps.size { to_come_of_digits(steps, digits, depth + 1, index) }
+}
+
+proof fn one_more_item(
+  problem: Problem,
+  unit: Int,
+  done: [Size],
+  a: [Step],
+  index: Size,
+  b: [Step],
+) {
+  require are_steps_of(problem, unit, done, a), are_steps_of(problem, unit, [index], b)
+  require not done.has(index)
+  claim are_steps_of(problem, unit, done + [index], a + b)
+
+  prove every depth in 0..a.size { is_digit(a + b, depth) } by {
+    prove is_digit(a, depth) and a[depth].item != index
+    to_come_of_joined(a, b, depth + 1, a[depth].item)
+    nothing_to_come(b, 0, a[depth].item)
+  }
+
+  prove every depth in a.size..a.size + b.size { is_digit(a + b, depth) } by {
+    prove is_digit(b, depth - a.size) and b[depth - a.size].item == index
+    to_come_of_joined(a, b, depth + 1, index)
+  }
+
+  prove every other in done + [index] {
+    is_enough(problem, problem.items[other], to_come(a + b, 0, other))
+  } by {
+    to_come_of_joined(a, b, 0, other)
+  }
+}
+
+proof fn cost_of_a_path(problem: Problem, plan: Plan, path: [Bool], depth: Int) {
+  require plan.is_for(problem), 0 <= depth <= plan.steps.size
+  claim cost_of(problem.items, held(problem.items, plan.steps, path, depth))
+    == plan.base + plan.unit * plan.spent(path, depth)
+  decreases depth
+
+  if depth == 0 { return }
+  cost_of_a_path(problem, plan, path, depth - 1)
+  step = plan.steps[depth - 1]
+  prove is_priced(problem.items, plan.unit, step)
+  paths.adding_to_the_cost(
+    problem.items,
+    held(problem.items, plan.steps, path, depth - 1),
+    step.item,
+    step.copies,
+  )
+}
+
+proof fn no_path_costs_more_than_all(plan: Plan, path: [Bool], depth: Int) {
+  require 0 <= depth <= plan.steps.size
+  claim 0 <= plan.spent(path, depth) <= plan.steps[..depth].sum(step => step.cost)
+}
+
+// A path's total is in the problem's range exactly when what it spends is in the plan's.
+pub proof fn the_budget_is_the_range(problem: Problem, plan: Plan, path: [Bool]) {
+  require plan.is_for(problem)
+
+  spec total = cost_of(problem.items, held(problem.items, plan.steps, path, plan.steps.size))
+  claim (problem.min_total <= total <= problem.max_total)
+    == (0 <= plan.budget - plan.spent(path, plan.steps.size) <= plan.leeway)
+
+  cost_of_a_path(problem, plan, path, plan.steps.size)
+  no_path_costs_more_than_all(plan, path, plan.steps.size)
+}
+
+proof fn one_item_costs_no_more_than_all(items: [Item], quantities: [Int]) {
+  require quantities.size >= items.size, every index in 0..items.size { quantities[index] >= 0 }
+  claim cost_of(items, quantities) >= 0
+  claim every index in 0..items.size {
+    items[index].cost * quantities[index] <= cost_of(items, quantities)
+  }
+}
+
+// The steps that were left out of a large stock lose no valid basket.
+pub proof fn valid_baskets_are_in_reach(problem: Problem, plan: Plan, quantities: [Int]) {
+  require plan.is_for(problem), problem.allows(quantities)
+  claim paths.can_reach(plan.steps, 0, held(problem.items, plan.steps, [], 0), quantities)
+
+  one_item_costs_no_more_than_all(problem.items, quantities)
+  prove every index, item in problem.items {
+    item.cost == 0 or quantities[index] <= problem.max_total / item.cost
+  }
+}
