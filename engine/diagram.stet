@@ -5,9 +5,12 @@
 // same ways, so they share a fork. After the last layer, every path that's left meets at
 // position 0.
 
+part proofs/diagram
+
 import ./meter { Meter }
 import ./plan { Step }
-import ./problem { Item, Problem, Quota, Refusal, Whole }
+import ./problem { Item, Problem, Quota, Refusal, Whole, copies_in }
+import ./proofs/paths
 
 // Where each answer leads in the next layer, or none if it breaks a limit.
 pub data Fork { skip: Size?, add: Size? }
@@ -44,32 +47,82 @@ pub spec fn Diagram.cost_from(self, depth: Int, path: [Bool]) -> Int {
 // being decided, and a count for each quota.
 data Tally { added: Int, counts: List<Int> }
 
+// What a yes to a step adds to each quota, and what the later steps could still add.
+data Change { step: Step, gains: [Whole], supplies: [i128] }
+
+pub spec fn keeps_limits(problem: Problem, steps: [Step], path: [Bool]) -> Bool {
+  quantities = paths.held(problem.items, steps, path, steps.size)
+  problem.has_stock_for(quantities) and problem.has_quotas_met_by(quantities)
+}
+
+// It has these steps, and a path reaches its end exactly when the basket keeps to the limits.
+pub spec fn Diagram.is_for(self, problem: Problem, steps: [Step]) -> Bool {
+  @layers.size == steps.size
+    and (every depth, layer in @layers { layer.step == steps[depth] })
+    and every path: List<Bool> {
+      if path.size == steps.size {
+        @allows_from(0, @start, path) == keeps_limits(problem, steps, path)
+      }
+    }
+}
+
 pub fn Diagram.new(problem: Problem, steps: [Step], edit meter: Meter) -> Diagram fails Refusal {
+  spec outset = Stage { problem, steps, depth: 0 }
+  proved require outset.is_sound()
+  claim if succeeds { result.is_for(problem, steps) }
+
   // The supplies take time for each step and quota, so a hopeless problem is refused before them.
   meter.check_room(steps.size)
 
   // For each quota, the copies that the steps still to come could add to it.
-  var supplies = problem.quotas.map(quota => supply(quota, problem.items, steps))
-  var tallies = Set<Tally>(), layers = List<Layer>()
-  start = place(edit tallies, first_tally(problem, supplies))
-  for step in steps {
+  var supplies = all_supplies(problem, steps), tallies = Set<Tally>(), layers = List<Layer>()
+  start = place(edit tallies, first_tally(problem, supplies, proof_only(steps)))
+  spec var levels: List<List<Tally>> = [tallies.keys()]
+  spec first = tallies.keys()
+  for depth, step in steps {
+    spec stage = Stage { problem, steps, depth }
+
+    invariant layers.size == depth and are_linked(problem, steps, layers, levels)
+    invariant levels[0] == first
+      and levels[depth] == tallies.keys()
+      and stage.has_supplies(supplies)
+
     item = problem.items[step.item]
     gains = problem.quotas.map(quota => share(quota, item, step.copies))
     for index, gain in gains { supplies[index] -= gain }
 
+    change = Change { step, gains, supplies }
+    prove change.is_at(problem, stage)
     var next = Set<Tally>(), forks = List<Fork>()
-    for tally in tallies {
+    for at in 0..tallies.size {
+      invariant forks.size == at
+      invariant every done, fork in forks {
+        stage.is_fork_for(tallies.keys()[done], fork, next.keys())
+      }
+
       meter.add_fork()
-      skip = place(edit next, tally.after(problem, step, gains, supplies, false))
-      add = place(edit next, tally.after(problem, step, gains, supplies, true))
+      tally = tallies.key_at(at)
+      skip = place(edit next, tally.after(problem, change, false, proof_only(stage)))
+      add = place(edit next, tally.after(problem, change, true, proof_only(stage)))
       forks.push(Fork { skip, add })
     }
 
     layers.push(Layer { step, forks })
+    spec levels = levels + [next.keys()]
     tallies = next
   }
 
-  Diagram { start, layers }
+  diagram = Diagram { start, layers }
+  prove every path: List<Bool> {
+    if path.size == steps.size {
+      diagram.allows_from(0, start, path) == keeps_limits(problem, steps, path)
+    }
+  } by {
+    the_first_tally_describes_any_path(outset, path, tally_at(first, start))
+    a_path_ends_if_it_keeps_the_limits(outset, diagram, levels, start, path)
+  }
+
+  diagram
 }
 
 // How many positions there are after this many steps.
@@ -80,14 +133,31 @@ fn share(quota: Quota, item: Item, copies: Whole) -> Whole {
   if item.categories.has(quota.category) { copies } else { 0 }
 }
 
-fn supply(quota: Quota, items: [Item], steps: [Step]) -> i128 {
-  var total: i128 = 0
-  for step in steps { total += share(quota, items[step.item], step.copies) }
-  total
+fn all_supplies(problem: Problem, steps: [Step]) -> List<i128> {
+  claim Stage { problem, steps, depth: 0 }.has_supplies(result)
+
+  items = problem.items
+  var supplies = List<i128>()
+  for quota in problem.quotas {
+    var total: i128 = 0
+    for depth, step in steps {
+      invariant total + supply_from(quota, items, steps, depth)
+        == supply_from(quota, items, steps, 0)
+
+      total += share(quota, items[step.item], step.copies)
+    }
+
+    supplies.push(total)
+  }
+
+  supplies
 }
 
 // Returns a tally's position, and adds it if it's new.
 fn place(edit tallies: Set<Tally>, tally: Tally?) -> Size? {
+  claim (old tallies).keys().is_prefix_of(tallies.keys())
+  claim is_inside(tallies.keys(), result) and tally_at(tallies.keys(), result) == tally
+
   live = try tally
   if tallies.position(live) is some(known) { return known }
   tallies.add(live)
@@ -95,26 +165,38 @@ fn place(edit tallies: Set<Tally>, tally: Tally?) -> Size? {
 }
 
 // The tally of the required copies alone.
-fn first_tally(problem: Problem, supplies: [i128]) -> Tally? {
+fn first_tally(problem: Problem, supplies: [i128], steps: ProofOnly<List<Step>>) -> Tally? {
+  spec stage = Stage { problem, steps, depth: 0 }
+  proved require stage.has_supplies(supplies)
+  claim stage.starts_at(result)
+
   var counts = List<Int>()
   for index, quota in problem.quotas {
     var count: i128 = 0
-    for item in problem.items { count += share(quota, item, item.required) }
+    for at, item in problem.items {
+      invariant count == copies_in(quota.category, problem.items[..at], stage.held([]))
+
+      count += share(quota, item, item.required)
+    }
+
     counts.push(try settle(count, supplies[index], quota.at_least, quota.at_most))
   }
 
   Tally { added: 0, counts }
 }
 
-// The tally after one answer to a step. `gains` has what a yes adds to each quota.
+// The tally after one answer to a step.
 fn Tally.after(
   self,
   problem: Problem,
-  step: Step,
-  gains: [Whole],
-  supplies: [i128],
+  change: Change,
   is_added: Bool,
+  stage: ProofOnly<Stage>,
 ) -> Tally? {
+  proved require change.is_at(problem, stage)
+  claim stage.leads_to(self, is_added, result)
+
+  Change { step, gains, supplies } = change
   item = problem.items[step.item]
   copies = i128(@added) + if is_added { step.copies } else { 0 }
 

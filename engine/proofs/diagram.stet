@@ -1,0 +1,285 @@
+part of diagram
+
+// What `settle` returns, for numbers of any size.
+spec fn settled(count: Int, supply: Int, least: Int, most: Whole?) -> Int? {
+  if count + supply < least or (most is some(limit) and count > limit) { return none }
+  if most is some(limit) and count + supply > limit { count } else { min(count, least) }
+}
+
+// What a yes to the step at this depth adds to a quota.
+spec fn gain_at(quota: Quota, items: [Item], steps: [Step], depth: Int) -> Int {
+  claim result >= 0
+
+  step = steps.get(depth) else return 0
+  item = items.get(step.item) else return 0
+  if item.categories.has(quota.category) { step.copies } else { 0 }
+}
+
+spec fn supply_from(quota: Quota, items: [Item], steps: [Step], depth: Int) -> Int {
+  claim result >= 0
+  decreases steps.size - depth
+
+  if not (0 <= depth < steps.size) { return 0 }
+  gain_at(quota, items, steps, depth) + supply_from(quota, items, steps, depth + 1)
+}
+
+// A problem whose first `depth` steps have been answered.
+spec data Stage { problem: Problem, steps: List<Step>, depth: Int }
+
+spec fn Stage.next(self) -> Stage { Stage { ..self, depth: @depth + 1 } }
+
+spec fn Stage.is_sound(self) -> Bool {
+  0 <= @depth <= @steps.size
+    and paths.are_digits(@problem.items, @steps)
+    and every item in @problem.items { item.required <= item.stock }
+}
+
+spec fn Stage.has_supplies(self, supplies: [i128]) -> Bool {
+  supplies.size == @problem.quotas.size and every index, quota in @problem.quotas {
+    supplies[index] == supply_from(quota, @problem.items, @steps, @depth)
+  }
+}
+
+spec fn Stage.has_gains(self, gains: [Whole]) -> Bool {
+  gains.size == @problem.quotas.size and every index, quota in @problem.quotas {
+    gains[index] == gain_at(quota, @problem.items, @steps, @depth)
+  }
+}
+
+spec fn Change.is_at(self, problem: Problem, stage: Stage) -> Bool {
+  stage.problem == problem
+    and stage.steps.get(stage.depth) == @step
+    and stage.has_gains(@gains)
+    and stage.next().has_supplies(@supplies)
+}
+
+spec fn Stage.held(self, path: [Bool]) -> List<Int> {
+  paths.held(@problem.items, @steps, path, @depth)
+}
+
+spec fn Stage.settled_count(self, quota: Quota, count: Int) -> Int? {
+  settled(count, supply_from(quota, @problem.items, @steps, @depth), quota.at_least, quota.at_most)
+}
+
+// What a tally should remember of a quota, for this path.
+spec fn Stage.count_for(self, quota: Quota, path: [Bool]) -> Int? {
+  @settled_count(quota, copies_in(quota.category, @problem.items, @held(path)))
+}
+
+// What a tally should remember of the item that's decided next.
+spec fn Stage.added_for(self, path: [Bool]) -> Int? {
+  step = @steps.get(@depth) else return 0
+  item = try @problem.items.get(step.item)
+  settled(@held(path)[step.item] - item.required, 2 * step.copies - 1, 0, spare(item))
+}
+
+spec fn spare(item: Item) -> Whole { max(item.stock - item.required, 0) }
+
+// The tally is this path's, or it's none and the path goes on to break a limit.
+spec fn Stage.describes(self, path: [Bool], tally: Tally?) -> Bool {
+  live = tally else return not keeps_limits(@problem, @steps, path)
+  @problem.has_stock_for(@held(path))
+    and @added_for(path) == live.added
+    and live.counts.size == @problem.quotas.size
+    and every index, quota in @problem.quotas { @count_for(quota, path) == live.counts[index] }
+}
+
+spec fn Stage.next_added(self, tally: Tally, is_added: Bool) -> Int? {
+  step = try @steps.get(@depth)
+  item = try @problem.items.get(step.item)
+  settled(tally.added + if is_added { step.copies } else { 0 }, step.copies - 1, 0, spare(item))
+}
+
+spec fn Stage.next_count(self, tally: Tally, is_added: Bool, index: Int) -> Int? {
+  quota = try @problem.quotas.get(index)
+  gain = if is_added { gain_at(quota, @problem.items, @steps, @depth) } else { 0 }
+  @next().settled_count(quota, (try tally.counts.get(index)) + gain)
+}
+
+spec fn Stage.leads_to(self, tally: Tally, is_added: Bool, next: Tally?) -> Bool {
+  live = next
+    else return @next_added(tally, is_added) is none
+      or any index in 0..@problem.quotas.size { @next_count(tally, is_added, index) is none }
+
+  @next_added(tally, is_added) == live.added
+    and live.counts.size == @problem.quotas.size
+    and every index in 0..live.counts.size {
+      @next_count(tally, is_added, index) == live.counts[index]
+    }
+}
+
+spec fn Stage.starts_at(self, tally: Tally?) -> Bool {
+  live = tally else return any quota in @problem.quotas { @count_for(quota, []) is none }
+  live.added == 0
+    and live.counts.size == @problem.quotas.size
+    and every index, quota in @problem.quotas { @count_for(quota, []) == live.counts[index] }
+}
+
+spec fn is_inside(tallies: [Tally], position: Size?) -> Bool {
+  not (position is some(at) and at >= tallies.size)
+}
+
+spec fn tally_at(tallies: [Tally], position: Size?) -> Tally? { tallies.get(try position) }
+
+spec fn Stage.is_fork_for(self, tally: Tally, fork: Fork, next: [Tally]) -> Bool {
+  is_inside(next, fork.skip)
+    and @leads_to(tally, false, tally_at(next, fork.skip))
+    and is_inside(next, fork.add)
+    and @leads_to(tally, true, tally_at(next, fork.add))
+}
+
+spec fn Stage.is_layer_for(self, tallies: [Tally], layer: Layer, next: [Tally]) -> Bool {
+  @steps.get(@depth) == layer.step
+    and layer.forks.size == tallies.size
+    and every at, fork in layer.forks { @is_fork_for(tallies[at], fork, next) }
+}
+
+// `levels` has the tallies before each of these layers, and after the last.
+spec fn are_linked(
+  problem: Problem,
+  steps: [Step],
+  layers: [Layer],
+  levels: [List<Tally>],
+) -> Bool {
+  levels.size == layers.size + 1 and every depth, layer in layers {
+    Stage { problem, steps, depth }.is_layer_for(levels[depth], layer, levels[depth + 1])
+  }
+}
+
+proof fn a_step_adds_its_gain(
+  quota: Quota,
+  items: [Item],
+  steps: [Step],
+  path: [Bool],
+  depth: Int,
+) {
+  require 0 <= depth < steps.size
+  claim copies_in(quota.category, items, paths.held(items, steps, path, depth + 1))
+    == copies_in(quota.category, items, paths.held(items, steps, path, depth))
+      + if path.get(depth) == true { gain_at(quota, items, steps, depth) } else { 0 }
+
+  step = steps[depth]
+  if step.item < items.size {
+    paths.adding_to_a_category(
+      quota,
+      items,
+      paths.held(items, steps, path, depth),
+      step.item,
+      step.copies,
+    )
+  }
+}
+
+proof fn a_count_grows_by_at_most_its_supply(
+  quota: Quota,
+  items: [Item],
+  steps: [Step],
+  path: [Bool],
+  depth: Int,
+) {
+  require 0 <= depth <= steps.size
+
+  spec now = copies_in(quota.category, items, paths.held(items, steps, path, depth))
+  spec at_end = copies_in(quota.category, items, paths.held(items, steps, path, steps.size))
+  claim now <= at_end <= now + supply_from(quota, items, steps, depth)
+
+  decreases steps.size - depth
+
+  if depth == steps.size { return }
+  a_step_adds_its_gain(quota, items, steps, path, depth)
+  a_count_grows_by_at_most_its_supply(quota, items, steps, path, depth + 1)
+}
+
+proof fn a_lost_quota_stays_lost(stage: Stage, path: [Bool]) {
+  require stage.is_sound()
+  claim every quota in stage.problem.quotas {
+    if stage.count_for(quota, path) is none { not keeps_limits(stage.problem, stage.steps, path) }
+  } by {
+    a_count_grows_by_at_most_its_supply(quota, stage.problem.items, stage.steps, path, stage.depth)
+  }
+}
+
+proof fn an_item_starts_at_its_required_copies(
+  items: [Item],
+  steps: [Step],
+  path: [Bool],
+  depth: Int,
+  index: Int,
+) {
+  require paths.are_digits(items, steps), 0 <= depth <= steps.size, 0 <= index < items.size
+  require paths.to_come(steps, depth, index) > 0, depth == 0 or steps[depth - 1].item != index
+  claim paths.held(items, steps, path, depth)[index] == items[index].required
+  decreases depth
+
+  if depth == 0 { return }
+  prove depth == 1 or paths.is_digit(steps, depth - 2)
+  an_item_starts_at_its_required_copies(items, steps, path, depth - 1, index)
+}
+
+proof fn the_stock_is_tracked(stage: Stage, path: [Bool], tally: Tally) {
+  require stage.is_sound(), stage.depth < stage.steps.size, path.size == stage.steps.size
+  require stage.problem.has_stock_for(stage.held(path)), stage.added_for(path) == tally.added
+  claim if stage.next_added(tally, path[stage.depth]) is some(added) {
+    stage.next().added_for(path) == added and stage.problem.has_stock_for(stage.next().held(path))
+  } else {
+    not keeps_limits(stage.problem, stage.steps, path)
+  }
+
+  (items, steps, depth) = (stage.problem.items, stage.steps, stage.depth)
+  prove steps[depth].item < items.size and paths.is_digit(steps, depth)
+  paths.the_end_is_in_reach(items, steps, path, depth + 1)
+  next = steps.get(depth + 1) else return
+  prove next.item < items.size and paths.is_digit(steps, depth + 1)
+  if next.item != steps[depth].item {
+    an_item_starts_at_its_required_copies(items, steps, path, depth + 1, next.item)
+  }
+}
+
+proof fn a_tally_follows_its_path(stage: Stage, path: [Bool], tally: Tally, next: Tally?) {
+  require stage.is_sound(), stage.depth < stage.steps.size, path.size == stage.steps.size
+  require stage.describes(path, tally), stage.leads_to(tally, path[stage.depth], next)
+  claim stage.next().describes(path, next)
+
+  the_stock_is_tracked(stage, path, tally)
+  a_lost_quota_stays_lost(stage.next(), path)
+  prove every index, quota in stage.problem.quotas {
+    stage.next_count(tally, path[stage.depth], index) == stage.next().count_for(quota, path)
+  } by {
+    a_step_adds_its_gain(quota, stage.problem.items, stage.steps, path, stage.depth)
+  }
+}
+
+proof fn the_first_tally_describes_any_path(stage: Stage, path: [Bool], tally: Tally?) {
+  require stage.is_sound(), stage.depth == 0, stage.starts_at(tally)
+  claim stage.describes(path, tally)
+
+  prove stage.held(path) == stage.held([])
+  prove stage.steps.is_empty() or paths.is_digit(stage.steps, 0)
+
+  a_lost_quota_stays_lost(stage, path)
+}
+
+proof fn a_path_ends_if_it_keeps_the_limits(
+  stage: Stage,
+  diagram: Diagram,
+  levels: [List<Tally>],
+  position: Size?,
+  path: [Bool],
+) {
+  require stage.is_sound(), path.size == stage.steps.size, diagram.layers.size == stage.steps.size
+  require are_linked(stage.problem, stage.steps, diagram.layers, levels)
+  require is_inside(levels[stage.depth], position)
+  require stage.describes(path, tally_at(levels[stage.depth], position))
+  claim diagram.allows_from(stage.depth, position, path)
+    == keeps_limits(stage.problem, stage.steps, path)
+  decreases stage.steps.size - stage.depth
+
+  at = position else return
+  depth = stage.depth
+  layer = diagram.layers.get(depth) else return
+  prove stage.is_layer_for(levels[depth], layer, levels[depth + 1])
+  prove stage.is_fork_for(levels[depth][at], layer.forks[at], levels[depth + 1])
+  next = layer.next(position, path[depth])
+  a_tally_follows_its_path(stage, path, levels[depth][at], tally_at(levels[depth + 1], next))
+  a_path_ends_if_it_keeps_the_limits(stage.next(), diagram, levels, next, path)
+}
