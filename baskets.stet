@@ -12,6 +12,7 @@ import ./engine/meter { Meter }
 import ./engine/nearest
 import ./engine/plan { Plan }
 import ./engine/problem as problems
+import ./engine/proofs/numbering
 import ./engine/uniform
 
 // An Int that's 0 or more. `Whole.of(n)` checks a number from outside.
@@ -65,37 +66,93 @@ pub type Sampler {
   diagram: Diagram,
   completions: Completions,
 }
+  claim @plan.is_for(@problem) and @diagram.is_for(@problem, @plan.steps)
   claim @completions.is_for(@plan, @diagram)
   claim 0 < @count.value() and @count.value() == path_count(@plan, @diagram)
+
+// The basket meets every limit, and its total and its picks agree with its quantities.
+pub spec fn Basket.is_valid_for(self, problem: Problem) -> Bool {
+  problem.allows(@quantities)
+    and @total == problems.cost_of(problem.items, @quantities)
+    and are_picks_of(@picks, problem.items, @quantities)
+}
+
+spec fn are_picks_of(picks: [Pick], items: [Item], quantities: [Int]) -> Bool {
+  picks.map(pick => Int(pick.index))
+      == range_list(0, items.size).filter(index => (quantities.get(index) else 0) > 0)
+    and every pick in picks {
+      items.get(pick.index)?.name == pick.name and quantities.get(pick.index) == pick.quantity
+    }
+}
+
+pub spec fn Sampler.number_of(self, quantities: [Int]) -> Int {
+  numbering.number_of(@problem, @plan, @diagram, quantities)
+}
+
+// Every valid basket has a number below the count, and no two have the same one. `basket_at` claims
+// that every such number has a valid basket, so the count is exact and a fair number is a fair
+// draw.
+pub proof fn every_basket_has_its_own_number(sampler: Sampler, a: [Int], b: [Int]) {
+  require sampler.problem.allows(a), sampler.problem.allows(b)
+  claim 0 <= sampler.number_of(a) < sampler.count.value()
+  claim if sampler.number_of(a) == sampler.number_of(b) { a == b }
+
+  numbering.baskets_have_distinct_numbers(sampler.problem, sampler.plan, sampler.diagram, a, b)
+}
 
 // Counts the problem's baskets, in a table of at most `table_limit` bytes. That includes the room
 // that `chances` needs, so nothing is refused later.
 pub fn Sampler.new(take problem: Problem, table_limit: Whole = default_table_limit) -> Sampler
     fails Refusal {
+  claim if succeeds { result.problem == old problem }
+
+  // A problem that has a basket is only ever refused for its size.
+  claim every quantities: List<Int> {
+    if (old problem).allows(quantities) { succeeds or fails :too_large(_) }
+  }
+
   plan = Plan(problem)
   var meter = Meter(table_limit, plan.budget, problem.quotas.size)
   diagram = Diagram(problem, plan.steps, edit meter)
   meter.add_planes(appearances.working_planes(diagram))
   completions = Completions(plan, diagram, edit meter)
   count = completions.count(plan, diagram)
+  prove every quantities: List<Int> {
+    if problem.allows(quantities) { count.value() > 0 }
+  } by {
+    numbering.baskets_have_distinct_numbers(problem, plan, diagram, quantities, quantities)
+  }
+
   if count.is_zero() { fail :no_basket(nearest.totals(plan, diagram)) }
   Sampler { problem, count, plan, diagram, completions }
 }
 
 // Each valid basket has one number from 0 to `count - 1`. Returns none for any other number.
 pub fn Sampler.basket_at(self, number: Nat) -> Basket? {
+  claim (result is not none) == (number.value() < @count.value())
+  claim if result is some(basket) {
+    basket.is_valid_for(@problem) and @number_of(basket.quantities) == number.value()
+  }
+
   if number.compare(@count) >= 0 { return none }
   path = @completions.path_at(@plan, @diagram, number)
+  proof numbering.a_path_gives_its_basket(@problem, @plan, @diagram, path)
   basket_of(@problem.items, @plan.quantities(@problem.items, path))
 }
 
 // Draws a basket. The same problem and seed give the same baskets.
-pub fn Sampler.draw(self, edit rng: random.Rng) -> Basket { @draw_with(() => rng.next()) }
+pub fn Sampler.draw(self, edit rng: random.Rng) -> Basket {
+  claim result.is_valid_for(@problem)
+
+  @draw_with(() => rng.next())
+}
 
 // Draws a basket with your own source of 64 random bits. If they're fair, every valid basket is
 // equally likely. It keeps asking until it gets a number that it can use, so a source that only
 // repeats one word may never finish.
 pub fn Sampler.draw_with<E>(self, next_word: fn() -> u64 fails E) -> Basket fails E {
+  claim if succeeds { result.is_valid_for(@problem) }
+
   @basket_at(uniform.below(@count, next_word)) else panic("the number is below the count")
 }
 
@@ -107,8 +164,15 @@ pub fn Sampler.chances(self) -> List<Chance> {
 }
 
 fn basket_of(items: [Item], take quantities: List<Int>) -> Basket {
+  claim result.quantities == old quantities
+  claim result.total == problems.cost_of(items, result.quantities)
+  claim are_picks_of(result.picks, items, result.quantities)
+
   var picks = List<Pick>(), total = 0
   for index, item in items {
+    invariant total == problems.cost_of(items[..index], quantities)
+    invariant are_picks_of(picks, items[..index], quantities)
+
     quantity = quantities[index]
     if quantity > 0 { picks.push(Pick { index, name: item.name, quantity }) }
     total += item.cost * quantity

@@ -31,7 +31,7 @@ pub spec fn Completions.is_for(self, plan: Plan, diagram: Diagram) -> Bool {
 
 pub fn Completions.new(plan: Plan, diagram: Diagram, edit meter: Meter) -> Completions
     fails Refusal {
-  claim if succeeds { result.is_for(plan, diagram) }
+  claim if succeeds { result.is_for(plan, diagram) } else { fails :too_large(_) }
 
   columns = plan.columns()
   var rows = List.filled(diagram.layers.size, List<Row>())

@@ -69,7 +69,7 @@ pub spec fn Diagram.is_for(self, problem: Problem, steps: [Step]) -> Bool {
 pub fn Diagram.new(problem: Problem, steps: [Step], edit meter: Meter) -> Diagram fails Refusal {
   spec outset = Stage { problem, steps, depth: 0 }
   proved require outset.is_sound()
-  claim if succeeds { result.is_for(problem, steps) }
+  claim if succeeds { result.is_for(problem, steps) } else { fails :too_large(_) }
 
   // The supplies take time for each step and quota, so a hopeless problem is refused before them.
   meter.check_room(steps.size)

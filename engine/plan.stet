@@ -31,7 +31,7 @@ pub spec fn Plan.is_for(self, problem: Problem) -> Bool {
     and (every step in @steps { is_priced(items, @unit, step) })
     and (every item in items { item.required <= item.stock })
     and (every index, item in items { is_enough(problem, item, to_come(@steps, 0, index)) })
-    and @base == cost_of(items, items.map(item => Int(item.required)))
+    and @base == cost_of(items, required_of(items))
     and @budget == min(@steps.sum(step => step.cost), (problem.max_total - @base).floor_div(@unit))
     and @leeway == @budget - (problem.min_total - @base).ceil_div(@unit)
 }
@@ -46,8 +46,19 @@ pub spec fn Plan.spent(self, path: [Bool], depth: Int) -> Int {
 
 pub fn Plan.new(problem: Problem) -> Plan fails Refusal {
   claim if succeeds { result.is_for(problem) }
+  claim every quantities: List<Int> {
+    if problem.allows(quantities) { succeeds }
+  }
 
   problem.check_ranges()
+  prove every quantities: List<Int> {
+    if problem.allows(quantities) {
+      cost_of(problem.items, required_of(problem.items)) <= problem.max_total
+    }
+  } by {
+    more_never_costs_less(problem.items, required_of(problem.items), quantities)
+  }
+
   base = required_cost(problem.items) else fail :total_overflows
   unit = common_unit(problem.items)
 
@@ -104,13 +115,18 @@ fn steps_for(problem: Problem, unit: Int, index: Size) -> List<Step> {
 
 // Returns none if the cost doesn't fit in an Int.
 fn required_cost(items: [Item]) -> Whole? {
-  spec required = items.map(item => Int(item.required))
-  claim if result is some(cost) { cost == cost_of(items, required) }
+  spec required = required_of(items)
+  claim if result is some(cost) {
+    cost == cost_of(items, required)
+  } else {
+    cost_of(items, required) > Int.max_value()
+  }
 
   var total = 0
   for at, item in items {
     invariant total == cost_of(items[..at], required)
 
+    proof a_prefix_costs_no_more(items, required, at + 1)
     total = try total.checked_add(try item.cost.checked_mul(item.required))
   }
 

@@ -15,6 +15,18 @@ proof fn a_factor_is_a_unit(item: Item, unit: Int, factor: Int) {
   }
 }
 
+spec fn required_of(items: [Item]) -> List<Int> { items.map(item => Int(item.required)) }
+
+proof fn more_never_costs_less(items: [Item], fewer: [Int], more: [Int]) {
+  require fewer.size == more.size, every index in 0..more.size { fewer[index] <= more[index] }
+  claim cost_of(items, fewer) <= cost_of(items, more)
+}
+
+proof fn a_prefix_costs_no_more(items: [Item], quantities: [Int], size: Int) {
+  require 0 <= size <= items.size, every quantity in quantities { quantity >= 0 }
+  claim cost_of(items[..size], quantities) <= cost_of(items, quantities)
+}
+
 spec fn are_binary(digits: [Whole]) -> Bool {
   every at in 0..digits.size { digits[at] == digits[at + 1..].sum() + 1 }
 }
