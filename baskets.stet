@@ -170,9 +170,6 @@ fn basket_of(items: [Item], take quantities: List<Int>) -> Basket {
 
   var picks = List<Pick>(), total = 0
   for index, item in items {
-    invariant total == problems.cost_of(items[..index], quantities)
-    invariant are_picks_of(picks, items[..index], quantities)
-
     quantity = quantities[index]
     if quantity > 0 { picks.push(Pick { index, name: item.name, quantity }) }
     total += item.cost * quantity

@@ -37,7 +37,6 @@ pub fn Completions.new(plan: Plan, diagram: Diagram, edit meter: Meter) -> Compl
   var rows = List.filled(diagram.layers.size, List<Row>())
   rows.push([Row.ones(max(min(plan.leeway, plan.budget) + 1, 0))])
   for depth, layer in reverse diagram.layers {
-    invariant rows.size == diagram.layers.size + 1
     invariant every done in depth..rows.size { is_level_right(plan, diagram, done, rows[done]) }
 
     below = rows[depth + 1]
@@ -50,8 +49,6 @@ pub fn Completions.new(plan: Plan, diagram: Diagram, edit meter: Meter) -> Compl
       added = if fork.add is some(next) { below[next] } else { nowhere }
       row = skipped.plus_shifted(added, layer.step.cost, columns)
       prove is_row_right(plan, diagram, depth + 1, fork.skip, skipped)
-      prove is_row_right(plan, diagram, depth + 1, fork.add, added)
-      prove is_row_right(plan, diagram, depth, at, row)
 
       // Its first plane was counted with the fork.
       if row.plane_count() > 1 { meter.add_planes(row.plane_count() - 1) }

@@ -92,7 +92,6 @@ pub fn Diagram.new(problem: Problem, steps: [Step], edit meter: Meter) -> Diagra
     for index, gain in gains { supplies[index] -= gain }
 
     change = Change { step, gains, supplies }
-    prove change.is_at(problem, stage)
     var next = Set<Tally>(), forks = List<Fork>()
     for at in 0..tallies.size {
       invariant forks.size == at

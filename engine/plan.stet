@@ -87,6 +87,7 @@ pub fn Plan.quantities(self, items: [Item], path: [Bool]) -> List<Int> {
 
   var quantities = items.map(item => Int(item.required))
   for index, step in @steps {
+    // This ties the loop to `held`, which is how the proofs describe a path's basket.
     invariant quantities == held(items, @steps, path, index)
 
     if path[index] { quantities[step.item] += step.copies }
@@ -126,7 +127,6 @@ fn required_cost(items: [Item]) -> Whole? {
   for at, item in items {
     invariant total == cost_of(items[..at], required)
 
-    proof a_prefix_costs_no_more(items, required, at + 1)
     total = try total.checked_add(try item.cost.checked_mul(item.required))
   }
 
@@ -143,9 +143,6 @@ fn common_unit(items: [Item]) -> Int {
 
     if item.stock <= item.required { continue }
     smaller = unit.gcd(item.cost)
-    prove every earlier in items[..at] { is_unit_of(earlier, smaller) } by {
-      a_factor_is_a_unit(earlier, unit, smaller)
-    }
 
     unit = smaller
   }

@@ -49,7 +49,6 @@ pub fn Row.plus_shifted(self, other: Row, shift: i128, columns: Size) -> Row {
   offset = Size(min(shift, columns))
   var planes = List<List<u64>>(), carries = List.filled(columns, u64(0))
   for k in 0..max(@planes.size, other.planes.size) {
-    invariant planes.size == k and carries.size == columns
     invariant every column in 0..columns {
       is_partial_sum(@planes, other.planes, offset, planes, carries[column], column)
     }
@@ -82,7 +81,6 @@ pub fn Row.plus_shifted(self, other: Row, shift: i128, columns: Size) -> Row {
       == @value(column) + if column >= offset { other.value(column - offset) } else { 0 }
   } by {
     missing_planes_add_nothing(@planes, lower.size, column)
-    missing_planes_add_nothing(other.planes, lower.size, column - offset)
     a_new_plane_is_above_the_rest(lower, top, lower.size, column)
   }
 

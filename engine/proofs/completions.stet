@@ -84,7 +84,6 @@ proof fn a_number_has_a_path(walk: Walk, number: Int, path: [Bool]) {
 
   if walk.is_over() { return }
   skips = ways_from(walk.after(false))
-  prove path[walk.depth..] == [path[walk.depth]] + path[walk.depth + 1..]
   if number < skips {
     a_number_has_a_path(walk.after(false), number, path)
   } else {
@@ -112,6 +111,8 @@ proof fn a_number_has_one_path(walk: Walk, a: [Bool], b: [Bool]) {
   if walk.is_over() { return }
   if not a[walk.depth] { a_number_is_in_range(walk.after(false), a) }
   if not b[walk.depth] { a_number_is_in_range(walk.after(false), b) }
+
+  // Every path that skips this step has a lower number than every path that takes it.
   prove a[walk.depth] == b[walk.depth]
   a_number_has_one_path(walk.after(a[walk.depth]), a, b)
 }

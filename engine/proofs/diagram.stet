@@ -157,17 +157,6 @@ proof fn a_step_adds_its_gain(
   claim copies_in(quota.category, items, paths.held(items, steps, path, depth + 1))
     == copies_in(quota.category, items, paths.held(items, steps, path, depth))
       + if path.get(depth) == true { gain_at(quota, items, steps, depth) } else { 0 }
-
-  step = steps[depth]
-  if step.item < items.size {
-    paths.adding_to_a_category(
-      quota,
-      items,
-      paths.held(items, steps, path, depth),
-      step.item,
-      step.copies,
-    )
-  }
 }
 
 proof fn a_count_grows_by_at_most_its_supply(
@@ -212,7 +201,6 @@ proof fn an_item_starts_at_its_required_copies(
   decreases depth
 
   if depth == 0 { return }
-  prove depth == 1 or paths.is_digit(steps, depth - 2)
   an_item_starts_at_its_required_copies(items, steps, path, depth - 1, index)
 }
 
@@ -226,10 +214,8 @@ proof fn the_stock_is_tracked(stage: Stage, path: [Bool], tally: Tally) {
   }
 
   (items, steps, depth) = (stage.problem.items, stage.steps, stage.depth)
-  prove steps[depth].item < items.size and paths.is_digit(steps, depth)
   paths.the_end_is_in_reach(items, steps, path, depth + 1)
   next = steps.get(depth + 1) else return
-  prove next.item < items.size and paths.is_digit(steps, depth + 1)
   if next.item != steps[depth].item {
     an_item_starts_at_its_required_copies(items, steps, path, depth + 1, next.item)
   }
@@ -253,9 +239,6 @@ proof fn the_first_tally_describes_any_path(stage: Stage, path: [Bool], tally: T
   require stage.is_sound(), stage.depth == 0, stage.starts_at(tally)
   claim stage.describes(path, tally)
 
-  prove stage.held(path) == stage.held([])
-  prove stage.steps.is_empty() or paths.is_digit(stage.steps, 0)
-
   a_lost_quota_stays_lost(stage, path)
 }
 
@@ -277,8 +260,6 @@ proof fn a_path_ends_if_it_keeps_the_limits(
   at = position else return
   depth = stage.depth
   layer = diagram.layers.get(depth) else return
-  prove stage.is_layer_for(levels[depth], layer, levels[depth + 1])
-  prove stage.is_fork_for(levels[depth][at], layer.forks[at], levels[depth + 1])
   next = layer.next(position, path[depth])
   a_tally_follows_its_path(stage, path, levels[depth][at], tally_at(levels[depth + 1], next))
   a_path_ends_if_it_keeps_the_limits(stage.next(), diagram, levels, next, path)

@@ -56,7 +56,6 @@ proof fn a_basket_gives_its_path(
 
   valid_baskets_are_in_reach(problem, plan, quantities)
   paths.a_basket_has_a_path(problem.items, plan.steps, quantities, plan.steps.size)
-  prove held(problem.items, plan.steps, path, plan.steps.size) == quantities
   accepted_means_valid(problem, plan, diagram, path)
 }
 

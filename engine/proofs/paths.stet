@@ -1,7 +1,7 @@
 // How a path, which answers yes or no to each step, stands for a basket. Only proofs use this.
 
 import ../plan { Step }
-import ../problem { Item, Quota, copies_in, cost_of }
+import ../problem { Item, cost_of }
 
 // The quantities once the first `depth` steps have been answered.
 pub spec fn held(items: [Item], steps: [Step], path: [Bool], depth: Int) -> List<Int> {
@@ -98,7 +98,6 @@ pub proof fn a_basket_has_a_path(items: [Item], steps: [Step], quantities: [Int]
     path_to(items, steps, quantities, depth),
     depth - 1,
   )
-  prove steps[depth - 1].item < items.size and is_digit(steps, depth - 1)
 }
 
 pub proof fn a_basket_has_one_path(items: [Item], steps: [Step], path: [Bool], depth: Int) {
@@ -108,32 +107,11 @@ pub proof fn a_basket_has_one_path(items: [Item], steps: [Step], path: [Bool], d
 
   if depth == 0 { return }
   a_basket_has_one_path(items, steps, path, depth - 1)
-  later_answers_dont_matter(items, steps, path[..depth - 1], path, depth - 1)
   the_end_is_in_reach(items, steps, path, depth)
-  prove steps[depth - 1].item < items.size and is_digit(steps, depth - 1)
-  prove path[depth - 1] == is_needed(
-    steps,
-    depth - 1,
-    held(items, steps, path, depth - 1),
-    held(items, steps, path, steps.size),
-  )
 }
 
 pub proof fn adding_to_the_cost(items: [Item], before: [Int], index: Int, copies: Int) {
   require 0 <= index < before.size
   claim cost_of(items, before.with_item_at(index, before[index] + copies))
     == cost_of(items, before) + if index < items.size { items[index].cost * copies } else { 0 }
-}
-
-pub proof fn adding_to_a_category(
-  quota: Quota,
-  items: [Item],
-  before: [Int],
-  index: Int,
-  copies: Int,
-) {
-  require 0 <= index < before.size
-  claim copies_in(quota.category, items, before.with_item_at(index, before[index] + copies))
-    == copies_in(quota.category, items, before)
-      + if index < items.size and items[index].categories.has(quota.category) { copies } else { 0 }
 }

@@ -6,25 +6,11 @@ spec fn is_unit_of(item: Item, unit: Int) -> Bool {
   item.stock <= item.required or divides(unit, item.cost)
 }
 
-proof fn a_factor_is_a_unit(item: Item, unit: Int, factor: Int) {
-  require is_unit_of(item, unit), divides(factor, unit)
-  claim is_unit_of(item, factor)
-
-  if item.stock > item.required and item.cost > 0 {
-    prove item.cost == (item.cost / unit) * (unit / factor) * factor
-  }
-}
-
 spec fn required_of(items: [Item]) -> List<Int> { items.map(item => Int(item.required)) }
 
 proof fn more_never_costs_less(items: [Item], fewer: [Int], more: [Int]) {
   require fewer.size == more.size, every index in 0..more.size { fewer[index] <= more[index] }
   claim cost_of(items, fewer) <= cost_of(items, more)
-}
-
-proof fn a_prefix_costs_no_more(items: [Item], quantities: [Int], size: Int) {
-  require 0 <= size <= items.size, every quantity in quantities { quantity >= 0 }
-  claim cost_of(items[..size], quantities) <= cost_of(items, quantities)
 }
 
 spec fn are_binary(digits: [Whole]) -> Bool {
@@ -92,17 +78,6 @@ proof fn one_more_item(
     to_come_of_joined(a, b, depth + 1, a[depth].item)
     nothing_to_come(b, 0, a[depth].item)
   }
-
-  prove every depth in a.size..a.size + b.size { is_digit(a + b, depth) } by {
-    prove is_digit(b, depth - a.size) and b[depth - a.size].item == index
-    to_come_of_joined(a, b, depth + 1, index)
-  }
-
-  prove every other in done + [index] {
-    is_enough(problem, problem.items[other], to_come(a + b, 0, other))
-  } by {
-    to_come_of_joined(a, b, 0, other)
-  }
 }
 
 proof fn cost_of_a_path(problem: Problem, plan: Plan, path: [Bool], depth: Int) {
@@ -114,7 +89,6 @@ proof fn cost_of_a_path(problem: Problem, plan: Plan, path: [Bool], depth: Int) 
   if depth == 0 { return }
   cost_of_a_path(problem, plan, path, depth - 1)
   step = plan.steps[depth - 1]
-  prove is_priced(problem.items, plan.unit, step)
   paths.adding_to_the_cost(
     problem.items,
     held(problem.items, plan.steps, path, depth - 1),
@@ -154,7 +128,4 @@ pub proof fn valid_baskets_are_in_reach(problem: Problem, plan: Plan, quantities
   claim paths.can_reach(plan.steps, 0, held(problem.items, plan.steps, [], 0), quantities)
 
   one_item_costs_no_more_than_all(problem.items, quantities)
-  prove every index, item in problem.items {
-    item.cost == 0 or quantities[index] <= problem.max_total / item.cost
-  }
 }

@@ -73,5 +73,4 @@ proof fn one_more_plane(
   claim is_partial_sum(first, second, offset, done + [sums], carry_out, column)
 
   a_new_plane_is_above_the_rest(done, sums, done.size, column)
-  big.limb_place_value(done.size)
 }
