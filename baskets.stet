@@ -153,6 +153,14 @@ pub fn Sampler.draw(self, edit rng: random.Rng) -> Basket {
 pub fn Sampler.draw_with<E>(self, next_word: fn() -> u64 fails E) -> Basket fails E {
   claim if succeeds { result.is_valid_for(@problem) }
 
+  // It's the basket of one number, which was drawn from the whole count.
+  claim uniform.below.calls.size == 1
+  claim if succeeds {
+    any uniform.below(bound, _) returned number {
+      bound == @count and @number_of(result.quantities) == number.value()
+    }
+  }
+
   @basket_at(uniform.below(@count, next_word)) else panic("the number is below the count")
 }
 
