@@ -39,3 +39,31 @@ test "a basket's picks name the items that it holds" {
   expect basket.picks
     == [Pick { index: 0, name: "mint", quantity: 1 }, Pick { index: 1, name: "tea", quantity: 1 }]
 }
+
+// Generated numbers lean toward the ends of their ranges, so this looks for overflows.
+test "any problem is refused or gives a basket and chances" (
+  items: List<Item>,
+  quotas: List<Quota>,
+  ends: (baskets.Whole, baskets.Whole),
+  is_ordered: Bool,
+) {
+  var problem = Problem { items, min_total: ends.0, max_total: ends.1, quotas }
+  if is_ordered { put_ranges_in_order(edit problem) }
+  sampler = Sampler(problem, table_limit: 500_000) catch _ { return }
+  var rng = random.new(1)
+  basket = sampler.draw(edit rng)
+  expect problem.min_total <= basket.total <= problem.max_total
+  chances = sampler.chances()
+  expect basket.picks.all(pick => not chances[pick.index].baskets.is_zero())
+}
+
+fn put_ranges_in_order(edit problem: Problem) {
+  problem.min_total = min(problem.min_total, problem.max_total)
+  for edit item in problem.items {
+    if item.required > item.stock { item.required = 0 }
+  }
+
+  for edit quota in problem.quotas {
+    if quota.at_most is some(most) and quota.at_least > most { quota.at_least = 0 }
+  }
+}
