@@ -12,3 +12,12 @@
 3. The number of baskets and each item's chance are exact, however large they get.
 4. I'm told that there's no basket only when there's none, and then I get the nearest totals that I could reach.
 5. A problem that's too large for the table limit is refused before anything is drawn, and before it fills my memory.
+
+## Other rules that a user would notice
+- The empty basket is valid if it meets the limits.
+- Items are told apart by position, so names may repeat.
+- Category names are compared exactly. An item that names a category twice counts in it once.
+- A quota for a category that no item has sees a count of 0, and isn't an error, since a filtered list may have none. A misspelled category in an `at_most` quota therefore limits nothing.
+- Several quotas for one category all apply.
+- A problem that's too large is refused as such, even if it has no basket.
+- The table limit doesn't cover the problem itself, or the baskets and chances that are returned. A limit above the machine's memory protects nothing.

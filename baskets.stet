@@ -164,8 +164,8 @@ pub fn Sampler.draw_with<E>(self, next_word: fn() -> u64 fails E) -> Basket fail
   @basket_at(uniform.below(@count, next_word)) else panic("the number is below the count")
 }
 
-// Each item's exact chance of being in a drawn basket, in the problem's order. This takes about as
-// long as counting did.
+// Each item's exact chance of being in a drawn basket, in the problem's order. Each call goes
+// through the whole table, so keep the result.
 pub fn Sampler.chances(self) -> List<Chance> {
   holding = appearances.count(@problem.items, @plan, @diagram, @completions)
   holding.map(baskets => Chance { baskets, out_of: @count })
