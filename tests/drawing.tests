@@ -25,6 +25,63 @@ test "draws are spread evenly over the valid baskets" {
   expect seen.all((_, count) => 877 <= count <= 1123)
 }
 
+// Every selection is valid, so each coin of a fair draw is a toss of its own.
+fn coins(count: Size) -> Sampler {
+  items = List.filled(count, Item { name: "coin", cost: 0 })
+  Sampler(Problem { items, min_total: 0, max_total: 0 })
+}
+
+test "no item is favored or tied to another when the count takes several words" {
+  coin_count = each(64, 100, 200)
+  sampler = coins(coin_count)
+
+  // Each coin's 256 tosses, as the bits of four words.
+  var rng = random.new(1), tosses = List.filled(coin_count, [u64(0); 4])
+  for draw in 0..256 {
+    for pick in sampler.draw(edit rng).picks {
+      tosses[pick.index][draw / 64] |= u64(1) << (draw % 64)
+    }
+  }
+
+  // These allow five standard deviations, since there are 20,000 pairs.
+  for index, coin in tosses {
+    expect 88 <= differences(coin, [0; 4]) <= 168
+    for other in tosses[..index] { expect 88 <= differences(coin, other) <= 168 }
+  }
+}
+
+fn differences(a: [u64; 4], b: [u64; 4]) -> Int {
+  var count = 0
+  for at, word in a { count += (word ^ b[at]).count_ones() }
+  count
+}
+
+test "a large playlist's songs are drawn as often as their chances say" {
+  var rng = random.new(1)
+  items = List.filled_by(300, _ => Item { name: "song", cost: rng.between(1, 7) })
+  sampler = Sampler(Problem { items, min_total: 118, max_total: 120 })
+  expect sampler.count.bit_length() > 160
+
+  draws = 500
+  var hits = List.filled(items.size, 0)
+  for _ in 0..draws {
+    for pick in sampler.draw(edit rng).picks { hits[pick.index] += 1 }
+  }
+
+  for index, chance in sampler.chances() {
+    mean = F64(draws) * chance.to_float()
+    deviation = (mean * (1.0 - chance.to_float())).sqrt()
+    expect (F64(hits[index]) - mean).abs() <= 4.0 * deviation
+  }
+}
+
+test "a draw uses the generator's words whole, and leaves it just past them" (seed: Int) {
+  sampler = coins(200)
+  var rng = random.new(seed), twin = random.new(seed)
+  expect sampler.draw(edit rng) == sampler.draw_with(() => twin.next())
+  expect rng.next() == twin.next()
+}
+
 test "a failure of the source of bits reaches the caller" {
   expect Sampler(snacks).draw_with(() => read_device()) fails Unplugged {}
 }
