@@ -100,6 +100,24 @@ pub proof fn every_basket_has_its_own_number(sampler: Sampler, a: [Int], b: [Int
   numbering.baskets_have_distinct_numbers(sampler.problem, sampler.plan, sampler.diagram, a, b)
 }
 
+// A draw makes tries, each with fresh words, and stops at the first that gives a basket's number.
+pub spec fn Sampler.is_drawn_by(self, words: [u64], basket: Basket) -> Bool {
+  uniform.is_drawn_by(@count, words, @number_of(basket.quantities))
+}
+
+// Of all the patterns of bits that a try can read, each valid basket has as many as any other.
+pub proof fn every_basket_is_equally_likely(sampler: Sampler, a: [Int], b: [Int]) {
+  require sampler.problem.allows(a), sampler.problem.allows(b)
+
+  spec share = uniform.patterns_giving(sampler.count, sampler.number_of(a))
+  claim share > 0 and share == uniform.patterns_giving(sampler.count, sampler.number_of(b))
+
+  every_basket_has_its_own_number(sampler, a, b)
+  every_basket_has_its_own_number(sampler, b, a)
+  uniform.every_number_has_an_equal_share(sampler.count, sampler.number_of(a))
+  uniform.every_number_has_an_equal_share(sampler.count, sampler.number_of(b))
+}
+
 // Counts the problem's baskets, in a table of at most `table_limit` bytes. That includes the room
 // that `chances` needs, so nothing is refused later.
 pub fn Sampler.new(take problem: Problem, table_limit: Whole = default_table_limit) -> Sampler
@@ -143,6 +161,11 @@ pub fn Sampler.basket_at(self, number: Nat) -> Basket? {
 // Draws a basket. The same problem and seed give the same baskets.
 pub fn Sampler.draw(self, edit rng: random.Rng) -> Basket {
   claim result.is_valid_for(@problem)
+  claim @is_drawn_by(uniform.words_read(), result)
+
+  // The words are the generator's, whole and in order.
+  claim uniform.read_word.calls.map(call => call.result)
+    == random.Rng.next.calls.map(call => call.result)
 
   @draw_with(() => rng.next())
 }
@@ -152,6 +175,7 @@ pub fn Sampler.draw(self, edit rng: random.Rng) -> Basket {
 // repeats one word may never finish.
 pub fn Sampler.draw_with<E>(self, next_word: fn() -> u64 fails E) -> Basket fails E {
   claim if succeeds { result.is_valid_for(@problem) }
+  claim if succeeds { @is_drawn_by(uniform.words_read(), result) }
 
   // It's the basket of one number, which was drawn from the whole count.
   claim uniform.below.calls.size == 1
