@@ -31,12 +31,13 @@ pub fn count(items: [Item], plan: Plan, diagram: Diagram, completions: Completio
   holding
 }
 
-// The most planes that `count` holds at once. It keeps two layers, and the ways to arrive at a fork
-// at most double with each step.
+// The most planes that `count` holds at once. It keeps two layers, and a sum takes one more row and
+// a plane of carries. The ways to arrive at a fork at most double with each step.
 pub fn working_planes(diagram: Diagram) -> Size {
   var most: Size = 0
   for depth, layer in diagram.layers {
-    most = max(most, (layer.forks.size + diagram.width_at(depth + 1)) * ((depth + 1) / 64 + 1))
+    rows = layer.forks.size + diagram.width_at(depth + 1) + 1
+    most = max(most, rows * ((depth + 1) / 64 + 1) + 1)
   }
 
   most

@@ -5,10 +5,10 @@ fn problem_of(costs: [Int], max_total: Int) -> Problem {
 }
 
 test "a problem is refused if its rows don't fit, and counted if they do" {
-  // Three rows for the counts and two for the chances, of 2,002 cells each, take 80,080 bytes.
+  // Three rows for the counts and four for the chances, of 2,002 cells each, take 112,112 bytes.
   problem = problem_of([1000, 1001], 5000)
-  expect Sampler(problem, table_limit: 80_000) fails :too_large(80_000)
-  expect "{Sampler(problem, table_limit: 82_000).count}" == "4"
+  expect Sampler(problem, table_limit: 112_000) fails :too_large(112_000)
+  expect "{Sampler(problem, table_limit: 114_000).count}" == "4"
 }
 
 test "a budget that no machine could hold is refused" {

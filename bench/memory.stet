@@ -1,0 +1,70 @@
+// Compares the table limit with the memory that the built library really takes. Give the name of a
+// case to check it, or nothing to list them. test/memory.sh checks them all.
+
+import baskets { Item, Problem, Quota, Sampler, Whole }
+import unix
+
+// Room for the runtime's own growth, and for the copy of the problem that a Sampler keeps.
+const slack = 4 << 20
+
+type Case = playlist | long_counts | few_wide_rows | no_basket | many_quotas
+
+fn Case.problem(self) -> Problem {
+  match self {
+    :playlist => up_to(3600, priced(1000, 120, 300))
+    :long_counts => up_to(400, priced(300, 1, 2) + endless(16))
+    :few_wide_rows => up_to(2_000_001, priced(2, 1_000_000, 2))
+    :no_basket => Problem { ..up_to(2_000_000, priced(2, 1_000_000, 2)), min_total: 2_000_000 }
+    :many_quotas => {
+      quotas = List.filled(2000, Quota { category: "all", at_least: 2000, at_most: 2000 })
+      item = Item { name: "item", cost: 0, stock: 2000, categories: ["all"] }
+      Problem { ..up_to(0, [item, item]), quotas }
+    }
+  }
+}
+
+fn up_to(max_total: Whole, take items: List<Item>) -> Problem {
+  Problem { items, min_total: 0, max_total }
+}
+
+fn priced(count: Size, least: Whole, spread: Int) -> List<Item> {
+  List.filled_by(count, at => Item { name: "item", cost: least + at % spread })
+}
+
+// Each of these takes 63 steps, and makes the counts 63 bits longer.
+fn endless(count: Size) -> List<Item> {
+  List.filled(count, Item { name: "air", cost: 0, stock: Int.max_value() })
+}
+
+fn peak_memory() -> Int {
+  :ok(_, _, bytes) = Process.resource_usage() else panic("can't read the peak memory")
+  bytes
+}
+
+// Does all that a caller could with the problem, unless it's too large.
+fn fits(problem: Problem, table_limit: Whole) -> Bool {
+  sampler = Sampler(problem, table_limit) catch refusal { return refusal is not :too_large(_) }
+  _ = sampler.chances()
+  _ = sampler.draw_with(() => 0)
+  true
+}
+
+// A limit has to refuse any problem that really takes more.
+fn check_the_estimate(problem: Problem) {
+  before = peak_memory()
+  if not fits(problem, baskets.default_table_limit) { panic("it's refused at the default limit") }
+  taken = peak_memory() - before
+  Console.print("it took {taken >> 20} MiB")
+  if taken < 10 * slack { panic("that's too little to judge by") }
+  if fits(problem, taken - slack) { panic("a lower limit allows it") }
+}
+
+fn main() {
+  [name] = Env.args() else {
+    for case in Case.all { Console.print(case.name) }
+    return
+  }
+
+  case = Case.all.first_where(each => name == each.name) else panic("there's no such case")
+  check_the_estimate(case.problem())
+}
