@@ -7,12 +7,14 @@ import unix
 // Room for the runtime's own growth, and for the copy of the problem that a Sampler keeps.
 const slack = 4 << 20
 
-type Case = playlist | long_counts | few_wide_rows | no_basket | many_quotas
+type Case = playlist | long_counts | awkward_rows | few_wide_rows | no_basket | many_quotas
 
 fn Case.problem(self) -> Problem {
   match self {
     :playlist => up_to(3600, priced(1000, 120, 300))
     :long_counts => up_to(400, priced(300, 1, 2) + endless(16))
+    // The allocator rounds planes of this size up by a third.
+    :awkward_rows => up_to(192, priced(1000, 60, 2) + endless(16))
     :few_wide_rows => up_to(2_000_001, priced(2, 1_000_000, 2))
     :no_basket => Problem { ..up_to(2_000_000, priced(2, 1_000_000, 2)), min_total: 2_000_000 }
     :many_quotas => {

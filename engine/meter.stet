@@ -8,11 +8,15 @@ const tally_overhead = 160
 const plane_overhead = 64
 const word_size = 8
 
+// The allocator was measured to round a block of up to this size up by as much as a third.
+const small_block = 2048
+
 pub type Meter { limit: Whole, used: Whole, fork_size: i128, plane_size: i128 } where used <= limit
 
 // Starts with the table's last row, which every problem needs.
 pub fn Meter.new(limit: Whole, budget: Int, quota_count: Size) -> Meter fails Refusal {
-  plane_size = plane_overhead + word_size * max(i128(budget) + 1, 0)
+  numbers = word_size * max(i128(budget) + 1, 0)
+  plane_size = plane_overhead + numbers + if numbers <= small_block { numbers / 3 } else { 0 }
   tally_size = tally_overhead + word_size * i128(quota_count)
   var meter = Meter { limit, used: 0, fork_size: fork_overhead + 2 * tally_size, plane_size }
   meter.add_planes(1)
