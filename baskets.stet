@@ -129,7 +129,7 @@ pub fn Sampler.new(take problem: Problem, table_limit: Whole = default_table_lim
     if (old problem).allows(quantities) { succeeds or fails :too_large(_) }
   }
 
-  plan = Plan(problem)
+  plan = Plan(problem, table_limit)
   var meter = Meter(table_limit, plan.budget, problem.quotas.size)
   diagram = Diagram(problem, plan.steps, edit meter)
   meter.add_planes(appearances.working_planes(diagram))

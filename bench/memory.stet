@@ -7,7 +7,17 @@ import unix
 // Room for the runtime's own growth, and for the copy of the problem that a Sampler keeps.
 const slack = 4 << 20
 
-type Case = playlist | long_counts | awkward_rows | few_wide_rows | no_basket | many_quotas
+table Case        | is_too_large: Bool {
+  playlist        | false
+  long_counts     | false
+  awkward_rows    | false
+  few_wide_rows   | false
+  no_basket       | false
+  many_quotas     | false
+  too_many_steps  | true
+  too_many_forks  | true
+  too_long_counts | true
+}
 
 fn Case.problem(self) -> Problem {
   match self {
@@ -22,6 +32,12 @@ fn Case.problem(self) -> Problem {
       item = Item { name: "item", cost: 0, stock: 2000, categories: ["all"] }
       Problem { ..up_to(0, [item, item]), quotas }
     }
+    :too_many_steps => up_to(0, endless(30_000))
+    :too_many_forks => {
+      quotas = [Quota { category: "all", at_least: 1 << 40, at_most: 1 << 40 }]
+      Problem { ..up_to(0, endless(2).map(item => Item { ..item, categories: ["all"] })), quotas }
+    }
+    :too_long_counts => up_to(400, priced(300, 1, 2) + endless(40))
   }
 }
 
@@ -61,6 +77,16 @@ fn check_the_estimate(problem: Problem) {
   if fits(problem, taken - slack) { panic("a lower limit allows it") }
 }
 
+// A problem has to be refused before it has taken more than the limit.
+fn check_the_refusal(problem: Problem) {
+  table_limit = 16 << 20
+  before = peak_memory()
+  if fits(problem, table_limit) { panic("it isn't refused") }
+  taken = peak_memory() - before
+  Console.print("it took {taken >> 20} MiB to refuse")
+  if taken > table_limit + slack { panic("that's more than the limit") }
+}
+
 fn main() {
   [name] = Env.args() else {
     for case in Case.all { Console.print(case.name) }
@@ -68,5 +94,9 @@ fn main() {
   }
 
   case = Case.all.first_where(each => name == each.name) else panic("there's no such case")
-  check_the_estimate(case.problem())
+  if case.is_too_large {
+    check_the_refusal(case.problem())
+  } else {
+    check_the_estimate(case.problem())
+  }
 }

@@ -13,6 +13,11 @@ const small_block = 2048
 
 pub type Meter { limit: Whole, used: Whole, fork_size: i128, plane_size: i128 } where used <= limit
 
+// Fails if this many steps can't fit, whatever the budget. Each step has a fork at least.
+pub fn check_steps(limit: Whole, steps: Size) fails Refusal {
+  if i128(fork_overhead) * steps > limit { fail :too_large(limit) }
+}
+
 // Starts with the table's last row, which every problem needs.
 pub fn Meter.new(limit: Whole, budget: Int, quota_count: Size) -> Meter fails Refusal {
   numbers = word_size * max(i128(budget) + 1, 0)

@@ -6,6 +6,7 @@
 
 part proofs/plan
 
+import ./meter
 import ./order
 import ./problem { Item, Problem, Refusal, Whole, cost_of }
 import ./proofs/paths { are_digits, held, is_digit, to_come }
@@ -44,10 +45,10 @@ pub spec fn Plan.spent(self, path: [Bool], depth: Int) -> Int {
   @spent(path, depth - 1) + if path.get(depth - 1) == true { step.cost } else { 0 }
 }
 
-pub fn Plan.new(problem: Problem) -> Plan fails Refusal {
+pub fn Plan.new(problem: Problem, table_limit: Whole) -> Plan fails Refusal {
   claim if succeeds { result.is_for(problem) }
   claim every quantities: List<Int> {
-    if problem.allows(quantities) { succeeds }
+    if problem.allows(quantities) { succeeds or fails :too_large(_) }
   }
 
   problem.check_ranges()
@@ -71,6 +72,9 @@ pub fn Plan.new(problem: Problem) -> Plan fails Refusal {
     proof one_more_item(problem, unit, indexes[..at], steps, index, more)
     prove indexes[..at + 1] == indexes[..at] + [index]
     steps.append(more)
+
+    // An item's steps can be 30 times its own size, so they could fill memory before the table.
+    meter.check_steps(table_limit, steps.size)
   }
 
   budget = spendable(steps, (problem.max_total - base).floor_div(unit))

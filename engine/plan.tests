@@ -13,7 +13,7 @@ test "required copies are paid for first, and the rest is counted in the common 
     Item { name: "tea", cost: 500, stock: 4, required: 1 },
     Item { name: "jam", cost: 750 },
   ]
-  plan = Plan(Problem { items, min_total: 1500, max_total: 2500 })
+  plan = Plan(Problem { items, min_total: 1500, max_total: 2500 }, huge)
   expect (plan.base, plan.unit, plan.budget, plan.leeway) == (699, 250, 7, 3)
   expect plan.steps == [
     Step { item: 1, copies: 2, cost: 4 },
@@ -33,10 +33,10 @@ test "a huge stock only gets the steps that the total or a quota could use" {
 
 test "the budget is no more than everything costs" {
   items = [Item { name: "a", cost: 2 }, Item { name: "b", cost: 3 }]
-  expect Plan(Problem { items, min_total: 0, max_total: huge }).budget == 5
+  expect Plan(Problem { items, min_total: 0, max_total: huge }, huge).budget == 5
 }
 
 test "required copies that cost more than an Int holds are refused" {
   items = [Item { name: "moon", cost: huge, stock: 2, required: 2 }]
-  expect Plan(Problem { items, min_total: 0, max_total: huge }) fails :total_overflows
+  expect Plan(Problem { items, min_total: 0, max_total: huge }, huge) fails :total_overflows
 }
