@@ -55,3 +55,33 @@ test "very many items and quotas are refused without comparing each with each" {
   quotas = List.filled_by(30_000, n => Quota { category: "artist {n}", at_most: 1 })
   expect Sampler(Problem { items, min_total: 0, max_total: 9, quotas }) fails :too_large(_)
 }
+
+fn least_limit(problem: Problem) -> Int {
+  var refused = 0, allowed = 1 << 24
+  while allowed - refused > 1 {
+    middle = (refused + allowed) / 2
+    if fits(problem, middle) { allowed = middle } else { refused = middle }
+  }
+
+  allowed
+}
+
+fn fits(problem: Problem, table_limit: Int) -> Bool {
+  _ = Sampler(problem, table_limit) catch :too_large(_) { return false }
+  true
+}
+
+// Comparing two budgets leaves out the overheads, which are only estimates.
+test "a column costs exactly a word for each limb of each row" {
+  doublings = each(61, 62, 200, 400)
+  free = List.filled(doublings, 0)
+  narrow = least_limit(problem_of([130, 131] + free, 261))
+  wide = least_limit(problem_of([131, 132] + free, 263))
+
+  // Every selection is valid, so the largest count that's n steps from the end is 2^n.
+  limbs = List.filled_by(doublings + 3, n => n / 64 + 1)
+
+  // The chances hold a row above a step, one below it, their sum and its carries.
+  for_chances = 3 * limbs[limbs.size - 1] + 1
+  expect wide - narrow == 2 * 8 * (limbs.sum() + for_chances)
+}
