@@ -123,6 +123,7 @@ pub proof fn every_basket_is_equally_likely(sampler: Sampler, a: [Int], b: [Int]
 pub fn Sampler.new(take problem: Problem, table_limit: Whole = default_table_limit) -> Sampler
     fails Refusal {
   claim if succeeds { result.problem == old problem }
+  claim if succeeds { result.completions.bytes() <= table_limit }
 
   // A problem that has a basket is only ever refused for its size.
   claim every quantities: List<Int> {

@@ -29,21 +29,43 @@ pub spec fn Completions.is_for(self, plan: Plan, diagram: Diagram) -> Bool {
   every depth, level in @rows { is_level_right(plan, diagram, depth, level) }
 }
 
+// The memory that its numbers take.
+pub spec fn Completions.bytes(self) -> Int { @rows.sum(level => bytes_of(level)) }
+
+pub spec fn bytes_of(rows: [Row]) -> Int { rows.sum(row => row.bytes()) }
+
 pub fn Completions.new(plan: Plan, diagram: Diagram, edit meter: Meter) -> Completions
     fails Refusal {
   claim if succeeds { result.is_for(plan, diagram) } else { fails :too_large(_) }
+
+  // It counts every plane but the first of each row, which the meter already has.
+  spec first_plane = 8 * plan.columns()
+  claim if succeeds and (old meter).covers(plan.columns()) {
+    result.bytes() + meter.room() <= (old meter).room() + first_plane * (diagram.fork_count() + 1)
+  }
 
   columns = plan.columns()
   var rows = List.filled(diagram.layers.size, List<Row>())
   rows.push([Row.ones(max(min(plan.leeway, plan.budget) + 1, 0))])
   for depth, layer in reverse diagram.layers {
     invariant every done in depth..rows.size { is_level_right(plan, diagram, done, rows[done]) }
+    invariant meter.covers(columns) == (old meter).covers(columns)
+    invariant if meter.covers(columns) {
+      rows[depth..].sum(level => bytes_of(level)) + meter.room()
+        <= (old meter).room()
+          + first_plane * (diagram.layers[depth..].sum(each => each.forks.size) + 1)
+    }
 
     below = rows[depth + 1]
     nowhere = Row.zero()
     var level = List<Row>()
+    spec room = meter.room()
     for at, fork in layer.forks {
       invariant level.size == at and is_level_right(plan, diagram, depth, level)
+      invariant meter.covers(columns) == (old meter).covers(columns)
+      invariant if meter.covers(columns) {
+        bytes_of(level) + meter.room() <= room + first_plane * at
+      }
 
       skipped = if fork.skip is some(next) { below[next] } else { nowhere }
       added = if fork.add is some(next) { below[next] } else { nowhere }

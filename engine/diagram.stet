@@ -20,6 +20,8 @@ pub data Layer { step: Step, forks: List<Fork> }
 // `start` is a position in the first layer, or none if some quota plainly can't be met.
 pub data Diagram { start: Size?, layers: List<Layer> }
 
+pub spec fn Diagram.fork_count(self) -> Int { @layers.sum(layer => layer.forks.size) }
+
 pub spec fn Layer.next(self, position: Size?, is_added: Bool) -> Size? {
   fork = try @forks.get(try position)
   if is_added { fork.add } else { fork.skip }
@@ -70,6 +72,7 @@ pub fn Diagram.new(problem: Problem, steps: [Step], edit meter: Meter) -> Diagra
   spec outset = Stage { problem, steps, depth: 0 }
   proved require outset.is_sound()
   claim if succeeds { result.is_for(problem, steps) } else { fails :too_large(_) }
+  claim if succeeds { meter.has_counted(old meter, result.fork_count()) }
 
   // The supplies take time for each step and quota, so a hopeless problem is refused before them.
   meter.check_room(steps.size)
@@ -86,6 +89,7 @@ pub fn Diagram.new(problem: Problem, steps: [Step], edit meter: Meter) -> Diagra
     invariant levels[0] == first
       and levels[depth] == tallies.keys()
       and stage.has_supplies(supplies)
+    invariant meter.has_counted(old meter, layers.sum(layer => layer.forks.size))
 
     item = problem.items[step.item]
     gains = problem.quotas.map(quota => share(quota, item, step.copies))
@@ -95,6 +99,7 @@ pub fn Diagram.new(problem: Problem, steps: [Step], edit meter: Meter) -> Diagra
     var next = Set<Tally>(), forks = List<Fork>()
     for at in 0..tallies.size {
       invariant forks.size == at
+      invariant meter.has_counted(old meter, layers.sum(layer => layer.forks.size) + at)
       invariant every done, fork in forks {
         stage.is_fork_for(tallies.keys()[done], fork, next.keys())
       }

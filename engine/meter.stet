@@ -12,6 +12,17 @@ const word_size = 8
 const small_block = 2048
 
 pub type Meter { limit: Whole, used: Whole, fork_size: i128, plane_size: i128 } where used <= limit
+  claim @fork_size >= 0
+
+pub spec fn Meter.room(self) -> Int { @limit - @used }
+
+// It counts at least 8 bytes for each cell of a plane that has this many columns.
+pub spec fn Meter.covers(self, columns: Int) -> Bool { @plane_size >= 8 * columns }
+
+// It's the earlier meter, after counting at least this many more planes.
+pub spec fn Meter.has_counted(self, earlier: Meter, planes: Int) -> Bool {
+  @plane_size == earlier.plane_size and @room() <= earlier.room() - @plane_size * planes
+}
 
 // Fails if this many steps can't fit, whatever the budget. Each step has a fork at least.
 pub fn check_steps(limit: Whole, steps: Size) fails Refusal {
@@ -20,6 +31,11 @@ pub fn check_steps(limit: Whole, steps: Size) fails Refusal {
 
 // Starts with the table's last row, which every problem needs.
 pub fn Meter.new(limit: Whole, budget: Int, quota_count: Size) -> Meter fails Refusal {
+  spec columns = max(budget + 1, 0)
+  claim if succeeds {
+    result.covers(columns) and result.room() <= limit - 8 * columns
+  }
+
   numbers = word_size * max(i128(budget) + 1, 0)
   plane_size = plane_overhead + numbers + if numbers <= small_block { numbers / 3 } else { 0 }
   tally_size = tally_overhead + word_size * i128(quota_count)

@@ -12,6 +12,9 @@ pub type Row { planes: List<List<u64>> = [] }
 
 pub spec fn Row.value(self, column: Int) -> Int { low_value(@planes, @planes.size, column) }
 
+// The memory that its numbers take.
+pub spec fn Row.bytes(self) -> Int { 8 * @planes.sum(plane => plane.size) }
+
 pub fn Row.zero() -> Row {
   claim every column: Int { result.value(column) == 0 }
 
@@ -46,12 +49,16 @@ pub fn Row.plus_shifted(self, other: Row, shift: i128, columns: Size) -> Row {
       == @value(column) + if column >= shift { other.value(column - shift) } else { 0 }
   }
 
+  claim result.bytes() == 8 * columns * result.plane_count()
+
   offset = Size(min(shift, columns))
   var planes = List<List<u64>>(), carries = List.filled(columns, u64(0))
   for k in 0..max(@planes.size, other.planes.size) {
     invariant every column in 0..columns {
       is_partial_sum(@planes, other.planes, offset, planes, carries[column], column)
     }
+
+    invariant planes.sum(plane => plane.size) == columns * planes.size
 
     spec carried_in = carries
     sums = add_planes(@plane(k), other.plane(k), offset, edit carries)
