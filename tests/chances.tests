@@ -1,5 +1,6 @@
 import baskets { Item, Problem, Sampler }
 import big { Nat }
+import ./large_model
 import ./model
 
 fn check_against_model(problem: Problem) {
@@ -19,6 +20,31 @@ test "each item's chance is the model's" (seed: Int) {
 
 test "it is for a thousand fixed problems" {
   for seed in 0..1000 { check_against_model(model.small_problem(seed)) }
+}
+
+test "it is when the totals are near the largest Int" {
+  for seed in 0..300 { check_against_model(model.costly_problem(seed)) }
+}
+
+test "it is for ninety unlike items, whose count takes more than a word" {
+  problem = large_model.large_problem(each(0..2), 90, [0, 1, 2, 0, 3, 5], 30)
+  chances = Sampler(problem).chances()
+  count = large_model.basket_count(problem)
+  expect count.bit_length() > 64 and chances.all(chance => chance.out_of == count)
+
+  // The model is slow, so this takes one item of each cost.
+  for index in 0..90 by 17 {
+    var holding = copy problem
+    holding.items[index].required = max(problem.items[index].required, 1)
+    expect chances[index].baskets == large_model.basket_count(holding)
+  }
+}
+
+test "a free item with a stock of n has a chance of n in n + 1" {
+  stocks = [1, 2, 1000, 1 << 32, (1 << 62) - 1, 1 << 62, Int.max_value()]
+  items = stocks.map(stock => Item { name: "air", cost: 0, stock })
+  chances = Sampler(Problem { items, min_total: 0, max_total: 0 }).chances()
+  expect chances.map(chance => "{chance}") == stocks.map(stock => "{stock}/{i128(stock) + 1}")
 }
 
 test "a chance prints in lowest terms" {

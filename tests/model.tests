@@ -23,9 +23,9 @@ pub fn valid_baskets(problem: Problem) -> List<List<Int>> {
   selections(problem).filter(each => problem.min_total <= total(problem, each) <= problem.max_total)
 }
 
-pub fn total(problem: Problem, quantities: [Int]) -> Int {
-  var sum = 0
-  for index, item in problem.items { sum += item.cost * quantities[index] }
+pub fn total(problem: Problem, quantities: [Int]) -> i128 {
+  var sum: i128 = 0
+  for index, item in problem.items { sum += i128(item.cost) * quantities[index] }
   sum
 }
 
@@ -64,4 +64,18 @@ pub fn small_problem(seed: Int) -> Problem {
 
   min_total = rng.between(0, 7 * scale * items.size + 1)
   Problem { items, min_total, max_total: min_total + rng.between(0, 8), quotas }
+}
+
+// A small problem whose costs are multiplied by up to 2^55. A required item moves its range to just
+// under the largest Int, so the totals above the range may or may not fit in one.
+pub fn costly_problem(seed: Int) -> Problem {
+  var rng = random.stream(seed, 1), problem = small_problem(seed)
+  factor = rng.between(1, 1 << rng.between(0, 55))
+  for edit item in problem.items { item.cost *= factor }
+
+  fee = Int.max_value() - factor * (problem.max_total + rng.between(1, 4)) + rng.between(0, 1)
+  problem.items.push(Item { name: "fee", cost: fee, required: 1 })
+  problem.min_total = fee + factor * problem.min_total - rng.below(factor)
+  problem.max_total = fee + factor * problem.max_total + rng.below(factor)
+  problem
 }

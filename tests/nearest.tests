@@ -1,4 +1,5 @@
 import baskets { Item, Nearest, Problem, Quota, Refusal, Sampler }
+import ./large_model
 import ./model
 
 const huge = Int.max_value()
@@ -12,7 +13,12 @@ fn check_against_model(problem: Problem) {
   totals = model.selections(problem).map(each => model.total(problem, each))
   below = totals.filter(total => total < problem.min_total).max()
   above = totals.filter(total => total > problem.max_total).min()
-  expect_nearest(problem, below, above)
+  required = model.total(problem, problem.items.map(item => Int(item.required)))
+  if required > huge or (above is some(total) and total > huge) {
+    expect Sampler(problem) fails :total_overflows
+  } else {
+    expect_nearest(problem, below.map(total => Int(total)), above.map(total => Int(total)))
+  }
 }
 
 test "the nearest totals are the model's" (seed: Int) {
@@ -25,6 +31,42 @@ test "they are for a thousand fixed problems, and for exact totals" {
     check_against_model(problem)
     check_against_model(Problem { ..problem, max_total: problem.min_total })
   }
+}
+
+test "they are when the totals are near the largest Int" {
+  for seed in 0..500 {
+    problem = model.costly_problem(seed)
+    check_against_model(problem)
+    check_against_model(Problem { ..problem, min_total: problem.max_total })
+  }
+}
+
+test "they are in every gap between the totals of twenty items" {
+  problem = large_model.large_problem(each(0..4), 20, [30, 60, 31, 90, 30], 0)
+  totals = large_model.ways_by_total(problem, huge).keys().sorted()
+  var gaps = 0
+  for at in 1..totals.size {
+    (below, above) = (totals[at - 1], totals[at])
+    if above == below + 1 { continue }
+    expect_nearest(Problem { ..problem, min_total: below + 1, max_total: above - 1 }, below, above)
+    gaps += 1
+  }
+
+  expect gaps >= 30
+}
+
+test "the total above includes the required items, up to the largest Int" {
+  box = Item { name: "box", cost: 5, required: 1 }
+  var problem = Problem {
+    items: [box, Item { name: "moon", cost: huge - 5 }],
+    min_total: 6,
+    max_total: 9,
+  }
+
+  expect_nearest(problem, 5, huge)
+
+  problem.items[0].cost = 6
+  expect Sampler(Problem { ..problem, min_total: 7 }) fails :total_overflows
 }
 
 test "the total above may be far past the range" {
