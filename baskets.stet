@@ -130,6 +130,9 @@ pub fn Sampler.new(take problem: Problem, table_limit: Whole = default_table_lim
     if (old problem).allows(quantities) { succeeds or fails :too_large(_) }
   }
 
+  // The totals that it reports are the nearest, and it never gives a false reason in their place.
+  claim if fails refusal { refusal.is_true_of(old problem) }
+
   plan = Plan(problem, table_limit)
   var meter = Meter(table_limit, plan.budget, problem.quotas.size)
   diagram = Diagram(problem, plan.steps, edit meter)
@@ -142,7 +145,10 @@ pub fn Sampler.new(take problem: Problem, table_limit: Whole = default_table_lim
     numbering.baskets_have_distinct_numbers(problem, plan, diagram, quantities, quantities)
   }
 
-  if count.is_zero() { fail :no_basket(nearest.totals(plan, diagram)) }
+  if count.is_zero() {
+    fail :no_basket(nearest.totals(plan, diagram, proof_only(problem)))
+  }
+
   Sampler { problem, count, plan, diagram, completions }
 }
 

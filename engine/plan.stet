@@ -8,7 +8,7 @@ part proofs/plan
 
 import ./meter
 import ./order
-import ./problem { Item, Problem, Refusal, Whole, cost_of }
+import ./problem { Item, Problem, Quota, Refusal, Whole, copies_in, cost_of, required_of }
 import ./proofs/paths { are_digits, held, is_digit, to_come }
 
 // Adds some copies of the item at an index, or doesn't. The cost is of them all, in units.
@@ -29,6 +29,7 @@ pub data Plan {
 pub spec fn Plan.is_for(self, problem: Problem) -> Bool {
   items = problem.items
   are_digits(items, @steps)
+    and problem.min_total <= problem.max_total
     and (every step in @steps { is_priced(items, @unit, step) })
     and (every item in items { item.required <= item.stock })
     and (every index, item in items { is_enough(problem, item, to_come(@steps, 0, index)) })
@@ -47,6 +48,7 @@ pub spec fn Plan.spent(self, path: [Bool], depth: Int) -> Int {
 
 pub fn Plan.new(problem: Problem, table_limit: Whole) -> Plan fails Refusal {
   claim if succeeds { result.is_for(problem) }
+  claim if fails refusal { refusal.is_true_of(problem) }
   claim every quantities: List<Int> {
     if problem.allows(quantities) { succeeds or fails :too_large(_) }
   }

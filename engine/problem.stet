@@ -24,6 +24,11 @@ pub spec fn Problem.allows(self, quantities: [Int]) -> Bool {
     and @min_total <= cost_of(@items, quantities) <= @max_total
 }
 
+// A *selection* meets every limit but the range of totals.
+pub spec fn Problem.is_selection(self, quantities: [Int]) -> Bool {
+  @has_stock_for(quantities) and @has_quotas_met_by(quantities)
+}
+
 pub spec fn Problem.has_stock_for(self, quantities: [Int]) -> Bool {
   quantities.size == @items.size
     and every index, item in @items { item.required <= quantities[index] <= item.stock }
@@ -42,6 +47,8 @@ pub spec fn cost_of(items: [Item], quantities: [Int]) -> Int {
   cost_of(items[..items.size - 1], quantities) + item.cost * (quantities.get(items.size - 1) else 0)
 }
 
+pub spec fn required_of(items: [Item]) -> List<Int> { items.map(item => Int(item.required)) }
+
 pub spec fn copies_in(category: Text, items: [Item], quantities: [Int]) -> Int {
   item = items.last() else return 0
   copies = if item.categories.has(category) { quantities.get(items.size - 1) else 0 } else { 0 }
@@ -50,6 +57,41 @@ pub spec fn copies_in(category: Text, items: [Item], quantities: [Int]) -> Int {
 
 // The closest totals on each side of the range, among the baskets that meet every other limit.
 pub data Nearest { below: Int?, above: Int? }
+
+pub spec fn Problem.reaches(self, total: Int) -> Bool {
+  any quantities: List<Int> {
+    @is_selection(quantities) and cost_of(@items, quantities) == total
+  }
+}
+
+// It's the greatest total of a selection that's under the range, or none if none is.
+pub spec fn Problem.has_nearest_below(self, nearest: Int?) -> Bool {
+  (if nearest is some(total) { total < @min_total and @reaches(total) } else { true })
+    and every quantities: List<Int> {
+      if @is_selection(quantities) and cost_of(@items, quantities) < @min_total {
+        nearest is some(total) and cost_of(@items, quantities) <= total
+      }
+    }
+}
+
+// It's the least total of a selection that's over the range, or none if none is.
+pub spec fn Problem.has_nearest_above(self, nearest: Int?) -> Bool {
+  (if nearest is some(total) { total > @max_total and @reaches(total) } else { true })
+    and every quantities: List<Int> {
+      if @is_selection(quantities) and cost_of(@items, quantities) > @max_total {
+        nearest is some(total) and total <= cost_of(@items, quantities)
+      }
+    }
+}
+
+// Some selections are over the range, and they all cost more than an Int holds.
+pub spec fn Problem.overflows_above(self) -> Bool {
+  not @has_nearest_above(none) and every quantities: List<Int> {
+    if @is_selection(quantities) and cost_of(@items, quantities) > @max_total {
+      cost_of(@items, quantities) > Int.max_value()
+    }
+  }
+}
 
 pub Nearest is Shown {
   fn text(self) -> Text {
@@ -70,6 +112,25 @@ pub type Refusal =
   | required_over_stock(Text)
   // There's no basket, and the total to report is more than an Int holds.
   | total_overflows
+
+// The table's size is an estimate, so this says nothing of `:too_large`.
+pub spec fn Refusal.is_true_of(self, problem: Problem) -> Bool {
+  items = problem.items
+  match self {
+    :no_basket(nearest) =>
+      problem.has_nearest_below(nearest.below) and problem.has_nearest_above(nearest.above)
+    :too_large(_) => true
+    :backward_total => problem.min_total > problem.max_total
+    :backward_quota(category) => any quota in problem.quotas {
+      quota.category == category and not quota.allows(quota.at_least)
+    }
+    :required_over_stock(name) => any item in items {
+      item.name == name and item.required > item.stock
+    }
+    :total_overflows =>
+      cost_of(items, required_of(items)) > Int.max_value() or problem.overflows_above()
+  }
+}
 
 pub Refusal is Shown {
   fn text(self) -> Text {

@@ -6,8 +6,6 @@ spec fn is_unit_of(item: Item, unit: Int) -> Bool {
   item.stock <= item.required or divides(unit, item.cost)
 }
 
-spec fn required_of(items: [Item]) -> List<Int> { items.map(item => Int(item.required)) }
-
 proof fn more_never_costs_less(items: [Item], fewer: [Int], more: [Int]) {
   require fewer.size == more.size, every index in 0..more.size { fewer[index] <= more[index] }
   claim cost_of(items, fewer) <= cost_of(items, more)
@@ -21,9 +19,18 @@ spec fn is_priced(items: [Item], unit: Int, step: Step) -> Bool {
   step.item < items.size and step.cost * unit == items[step.item].cost * step.copies
 }
 
-// No valid basket adds more than this many copies of the item.
+// No valid basket adds more than this many copies of the item, and no quota needs more.
 spec fn is_enough(problem: Problem, item: Item, copies: Int) -> Bool {
-  copies >= item.stock - item.required or (item.cost > 0 and copies > problem.max_total / item.cost)
+  copies >= item.stock - item.required
+    or (item.cost > 0
+      and copies > problem.max_total / item.cost
+      and fills_quotas(problem, item, copies))
+}
+
+spec fn fills_quotas(problem: Problem, item: Item, copies: Int) -> Bool {
+  every quota in problem.quotas {
+    if item.categories.has(quota.category) { copies >= quota.at_least }
+  }
 }
 
 // The steps are those of the items at these indexes.
@@ -80,7 +87,7 @@ proof fn one_more_item(
   }
 }
 
-proof fn cost_of_a_path(problem: Problem, plan: Plan, path: [Bool], depth: Int) {
+pub proof fn cost_of_a_path(problem: Problem, plan: Plan, path: [Bool], depth: Int) {
   require plan.is_for(problem), 0 <= depth <= plan.steps.size
   claim cost_of(problem.items, held(problem.items, plan.steps, path, depth))
     == plan.base + plan.unit * plan.spent(path, depth)
@@ -97,7 +104,7 @@ proof fn cost_of_a_path(problem: Problem, plan: Plan, path: [Bool], depth: Int) 
   )
 }
 
-proof fn no_path_costs_more_than_all(plan: Plan, path: [Bool], depth: Int) {
+pub proof fn no_path_costs_more_than_all(plan: Plan, path: [Bool], depth: Int) {
   require 0 <= depth <= plan.steps.size
   claim 0 <= plan.spent(path, depth) <= plan.steps[..depth].sum(step => step.cost)
 }
@@ -128,4 +135,61 @@ pub proof fn valid_baskets_are_in_reach(problem: Problem, plan: Plan, quantities
   claim paths.can_reach(plan.steps, 0, held(problem.items, plan.steps, [], 0), quantities)
 
   one_item_costs_no_more_than_all(problem.items, quantities)
+}
+
+// The same quantities, without the copies that the steps were too few for.
+pub spec fn Plan.trimmed(self, items: [Item], quantities: [Int]) -> List<Int> {
+  range_list(0, items.size).map(
+    index => min(
+      quantities.get(index) else 0,
+      (items.get(index)?.required else 0) + to_come(@steps, 0, index),
+    )
+  )
+}
+
+proof fn trimming_keeps_a_quota(quota: Quota, items: [Item], fewer: [Int], more: [Int]) {
+  require fewer.size == more.size, items.size <= more.size
+  require every index, item in items {
+    0 <= fewer[index] <= more[index]
+      and if item.categories.has(quota.category) {
+        fewer[index] >= min(more[index], quota.at_least)
+      }
+  }
+
+  spec copies = copies_in(quota.category, items, more)
+  claim 0 <= min(copies, quota.at_least) <= copies_in(quota.category, items, fewer) <= copies
+
+  decreases items.size
+
+  if items.size > 0 {
+    trimming_keeps_a_quota(quota, items[..items.size - 1], fewer, more)
+  }
+}
+
+// Nor do they lose a nearest total: a selection that they miss is past another that's over the
+// range.
+pub proof fn nearest_selections_are_in_reach(problem: Problem, plan: Plan, quantities: [Int]) {
+  require plan.is_for(problem), problem.is_selection(quantities)
+
+  spec items = problem.items
+  spec fewer = plan.trimmed(items, quantities)
+  claim problem.is_selection(fewer)
+  claim paths.can_reach(plan.steps, 0, held(items, plan.steps, [], 0), fewer)
+  claim fewer == quantities
+    or problem.max_total < cost_of(items, fewer) <= cost_of(items, quantities)
+
+  prove problem.has_stock_for(fewer)
+  prove every index, item in items {
+    fewer[index] <= quantities[index]
+      and (fewer[index] == quantities[index]
+        or (item.cost * fewer[index] > problem.max_total
+          and fills_quotas(problem, item, fewer[index])))
+  }
+
+  prove every quota in problem.quotas { quota.allows(copies_in(quota.category, items, fewer)) } by {
+    trimming_keeps_a_quota(quota, items, fewer, quantities)
+  }
+
+  more_never_costs_less(items, fewer, quantities)
+  one_item_costs_no_more_than_all(items, fewer)
 }
