@@ -3,7 +3,7 @@
 // A List<Nat> would take an allocation for every cell. Here plane k holds the k-th 64-bit limb of
 // every cell, so rows are added in flat loops, and a row gains a plane only when a cell needs one.
 
-part proofs/row
+part proofs/row, proofs/convolution
 
 import big { Nat }
 
@@ -14,6 +14,14 @@ pub spec fn Row.value(self, column: Int) -> Int { low_value(@planes, @planes.siz
 
 // The memory that its numbers take.
 pub spec fn Row.bytes(self) -> Int { 8 * @planes.sum(plane => plane.size) }
+
+// The first `count` terms of `convolve_at`.
+pub spec fn Row.products(self, other: Row, column: Int, count: Int) -> Int {
+  decreases count
+
+  if count <= 0 { return 0 }
+  @products(other, column, count - 1) + @value(count - 1) * other.value(column - (count - 1))
+}
 
 pub fn Row.zero() -> Row {
   claim every column: Int { result.value(column) == 0 }
@@ -96,29 +104,63 @@ pub fn Row.plus_shifted(self, other: Row, shift: i128, columns: Size) -> Row {
 
 // The sum of the products of a cell here and a cell of `other`, whose columns add up to `column`.
 pub fn Row.convolve_at(self, other: Row, column: Int) -> Nat {
+  spec terms = column + 1
+  claim result.value() == @products(other, column, terms)
+
   // A sum for each limb of the result. The carries between them are left until the end.
   var sums = List.filled(@planes.size + other.planes.size, i128(0))
   for j, first in @planes {
+    invariant sums.size == @planes.size + other.planes.size
+    invariant weighted(sums, sums.size) == low_products(@planes, j, other, column, terms)
+
     for k, second in other.planes {
+      invariant sums.size == @planes.size + other.planes.size
+      invariant weighted(sums, sums.size)
+        == low_products(@planes, j, other, column, terms)
+          + big.place_value(2 * j) * plane_products(first, other.planes, k, column, terms)
+
       var low: i128 = 0, high: i128 = 0
       for at, factor in first {
+        invariant low + (1 << 64) * high == limb_products(first, second, column, at)
+
         partner = limb(second, column - at)
+        proof big.word_product_splits(factor, partner)
         low += factor *% partner
         high += factor.mul_high(partner)
       }
 
+      spec before = sums
       sums[j + k] += low
       sums[j + k + 1] += high
+      proof adding_two_sums(before, sums, j + k, low, high, sums.size)
+      proof one_more_pair_of_planes(first, j, other.planes, k, column)
     }
+
+    proof one_more_first_plane(@planes, j, other, column, terms)
   }
 
+  proof all_planes_give_the_products(self, other, column, terms)
+
+  carry_through(sums)
+}
+
+fn carry_through(sums: [i128]) -> Nat {
+  claim result.value() == weighted(sums, sums.size)
+
   var limbs = List<u64>(), carry: i128 = 0
-  for sum in sums {
-    limbs.push(u64.wrap(sum + carry))
+  for at, sum in sums {
+    invariant limbs.size == at
+    invariant big.limbs_value(limbs) + big.place_value(2 * at) * carry == weighted(sums, at)
+
+    low = u64.wrap(sum + carry)
+    proof big.value_after_push(limbs, low)
+    limbs.push(low)
     carry = (sum + carry) >> 64
   }
 
-  limbs.push(u64(carry))
+  top = u64(carry)
+  proof big.value_after_push(limbs, top)
+  limbs.push(top)
   Nat.from_limbs(limbs)
 }
 
