@@ -89,6 +89,11 @@ pub spec fn Sampler.number_of(self, quantities: [Int]) -> Int {
   numbering.number_of(@problem, @plan, @diagram, quantities)
 }
 
+// What `basket_at` gives for this number.
+pub spec fn Sampler.quantities_at(self, number: Int) -> List<Int> {
+  numbering.quantities_at(@problem.items, @plan, @diagram, number)
+}
+
 // Every valid basket has a number below the count, and no two have the same one. `basket_at` claims
 // that every such number has a valid basket, so the count is exact and a fair number is a fair
 // draw.
@@ -158,6 +163,8 @@ pub fn Sampler.basket_at(self, number: Nat) -> Basket? {
   claim if result is some(basket) {
     basket.is_valid_for(@problem) and @number_of(basket.quantities) == number.value()
   }
+
+  claim if result is some(basket) { basket.quantities == @quantities_at(number.value()) }
 
   if number.compare(@count) >= 0 { return none }
   path = @completions.path_at(@plan, @diagram, number)

@@ -94,6 +94,7 @@ pub fn Completions.count(self, plan: Plan, diagram: Diagram) -> Nat {
 pub fn Completions.path_at(self, plan: Plan, diagram: Diagram, number: Nat) -> List<Bool> {
   proved require @is_for(plan, diagram), number.value() < path_count(plan, diagram)
   claim accepts(plan, diagram, result) and path_number(plan, diagram, result) == number.value()
+  claim result == path_from(outset(plan, diagram), number.value())
 
   var path = List<Bool>(), position = diagram.start, left = plan.budget, rest = copy number
   for depth, layer in diagram.layers {

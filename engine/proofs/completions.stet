@@ -1,15 +1,15 @@
 part of completions
 
 // A place partway down the diagram, with some of the budget left.
-spec data Walk { diagram: Diagram, leeway: Int, depth: Int, position: Size?, left: Int }
+pub spec data Walk { diagram: Diagram, leeway: Int, depth: Int, position: Size?, left: Int }
 
-spec fn outset(plan: Plan, diagram: Diagram) -> Walk {
+pub spec fn outset(plan: Plan, diagram: Diagram) -> Walk {
   Walk { diagram, leeway: plan.leeway, depth: 0, position: diagram.start, left: plan.budget }
 }
 
-spec fn Walk.is_over(self) -> Bool { not (0 <= @depth < @diagram.layers.size) }
+pub spec fn Walk.is_over(self) -> Bool { not (0 <= @depth < @diagram.layers.size) }
 
-spec fn Walk.after(self, is_added: Bool) -> Walk {
+pub spec fn Walk.after(self, is_added: Bool) -> Walk {
   require not @is_over()
 
   layer = @diagram.layers[@depth]
@@ -18,7 +18,7 @@ spec fn Walk.after(self, is_added: Bool) -> Walk {
 }
 
 // The number of valid ways to finish.
-spec fn ways_from(walk: Walk) -> Int {
+pub spec fn ways_from(walk: Walk) -> Int {
   claim result >= 0
   decreases walk.diagram.layers.size - walk.depth
 
@@ -62,7 +62,7 @@ spec fn number_from(walk: Walk, path: [Bool]) -> Int {
 }
 
 // The remaining answers, for the way to finish that has this number.
-spec fn path_from(walk: Walk, number: Int) -> [Bool] {
+pub spec fn path_from(walk: Walk, number: Int) -> [Bool] {
   decreases walk.diagram.layers.size - walk.depth
 
   if walk.is_over() { return [] }

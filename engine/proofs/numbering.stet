@@ -1,14 +1,18 @@
 // Joins the proofs about the plan, the diagram and the table: the table's accepted paths are the
 // problem's valid baskets, one for one.
 
-import ../completions { accepts, numbers_are_distinct, path_count, path_number }
+import ../completions { accepts, numbers_are_distinct, outset, path_count, path_from, path_number }
 import ../diagram { Diagram }
 import ../plan { Plan, the_budget_is_the_range, valid_baskets_are_in_reach }
-import ../problem { Problem }
+import ../problem { Item, Problem }
 import ./paths { held, path_to }
 
 pub spec fn number_of(problem: Problem, plan: Plan, diagram: Diagram, quantities: [Int]) -> Int {
   path_number(plan, diagram, path_to(problem.items, plan.steps, quantities, plan.steps.size))
+}
+
+pub spec fn quantities_at(items: [Item], plan: Plan, diagram: Diagram, number: Int) -> List<Int> {
+  held(items, plan.steps, path_from(outset(plan, diagram), number), plan.steps.size)
 }
 
 proof fn both_count_the_same_cost(

@@ -1,0 +1,150 @@
+// Counts the paths that leave an item out, and shows that all the other numbers' baskets hold it.
+
+import ../completions { Walk, outset, path_count, path_from, ways_from }
+import ../diagram { Diagram }
+import ../plan { Plan, Step }
+import ../problem { Item }
+import ./numbering { quantities_at }
+import ./paths { held, is_digit, to_come }
+
+pub spec fn has_digits(diagram: Diagram, steps: [Step]) -> Bool {
+  diagram.layers.size == steps.size and every depth, layer in diagram.layers {
+    layer.step == steps[depth] and is_digit(steps, depth)
+  }
+}
+
+pub spec fn decides(walk: Walk, item: Int) -> Bool {
+  walk.diagram.layers.get(walk.depth) is some(layer) and layer.step.item == item
+}
+
+// The number of valid ways to finish that add no copy of the item.
+pub spec fn ways_without(walk: Walk, item: Int) -> Int {
+  decreases walk.diagram.layers.size - walk.depth
+
+  if walk.position is none or walk.left < 0 { return 0 }
+  if walk.is_over() { return ways_from(walk) }
+  ways_without(walk.after(false), item)
+    + if decides(walk, item) { 0 } else { ways_without(walk.after(true), item) }
+}
+
+pub proof fn a_finished_item_rules_nothing_out(steps: [Step], walk: Walk, item: Int) {
+  require has_digits(walk.diagram, steps), to_come(steps, walk.depth, item) == 0
+  claim ways_without(walk, item) == ways_from(walk)
+  decreases walk.diagram.layers.size - walk.depth
+
+  if walk.is_over() { return }
+  prove is_digit(steps, walk.depth) and not decides(walk, item)
+  a_finished_item_rules_nothing_out(steps, walk.after(false), item)
+  a_finished_item_rules_nothing_out(steps, walk.after(true), item)
+}
+
+// Whether the way to finish that has this number adds a copy of the item.
+spec fn adds(walk: Walk, number: Int, item: Int) -> Bool {
+  decreases walk.diagram.layers.size - walk.depth
+
+  if walk.is_over() { return false }
+  skips = ways_from(walk.after(false))
+  if number < skips { return adds(walk.after(false), number, item) }
+  decides(walk, item) or adds(walk.after(true), number - skips, item)
+}
+
+// How many of the numbers below `end` add none.
+spec fn numbers_without(walk: Walk, item: Int, end: Int) -> Int {
+  decreases end
+
+  if end <= 0 { return 0 }
+  numbers_without(walk, item, end - 1) + if adds(walk, end - 1, item) { 0 } else { 1 }
+}
+
+proof fn the_numbers_split_at_a_fork(walk: Walk, item: Int, end: Int) {
+  require not walk.is_over()
+
+  spec skips = ways_from(walk.after(false))
+  claim numbers_without(walk, item, end)
+    == numbers_without(walk.after(false), item, min(end, skips))
+      + if decides(walk, item) { 0 } else { numbers_without(walk.after(true), item, end - skips) }
+
+  decreases end
+
+  if end > 0 { the_numbers_split_at_a_fork(walk, item, end - 1) }
+}
+
+proof fn each_way_without_has_a_number(walk: Walk, item: Int) {
+  claim numbers_without(walk, item, ways_from(walk)) == ways_without(walk, item)
+  decreases walk.diagram.layers.size - walk.depth
+
+  if walk.is_over() { return }
+  the_numbers_split_at_a_fork(walk, item, ways_from(walk))
+  each_way_without_has_a_number(walk.after(false), item)
+  each_way_without_has_a_number(walk.after(true), item)
+}
+
+proof fn adding_raises_the_quantity(
+  items: [Item],
+  steps: [Step],
+  walk: Walk,
+  number: Int,
+  path: [Bool],
+  item: Int,
+) {
+  require has_digits(walk.diagram, steps), 0 <= item < items.size
+  require 0 <= walk.depth <= min(steps.size, path.size),
+    path[walk.depth..] == path_from(walk, number)
+
+  spec added =
+    held(items, steps, path, steps.size)[item] - held(items, steps, path, walk.depth)[item]
+  claim added >= 0 and (added > 0) == adds(walk, number, item)
+
+  decreases steps.size - walk.depth
+
+  if walk.is_over() { return }
+  prove is_digit(steps, walk.depth)
+  skips = ways_from(walk.after(false))
+  if number < skips {
+    adding_raises_the_quantity(items, steps, walk.after(false), number, path, item)
+  } else {
+    adding_raises_the_quantity(items, steps, walk.after(true), number - skips, path, item)
+  }
+}
+
+// The number of valid baskets that hold the item.
+pub spec fn ways_with(items: [Item], plan: Plan, diagram: Diagram, item: Int) -> Int {
+  is_required = items.get(item) is some(listed) and listed.required > 0
+  path_count(plan, diagram)
+    - if is_required { 0 } else { ways_without(outset(plan, diagram), item) }
+}
+
+// How many of the numbers below `end` have a basket that holds the item.
+pub spec fn numbers_with(items: [Item], plan: Plan, diagram: Diagram, item: Int, end: Int) -> Int {
+  range_list(0, end)
+    .count(number => (quantities_at(items, plan, diagram, number).get(item) else 0) > 0)
+}
+
+proof fn the_other_numbers_hold_it(
+  items: [Item],
+  plan: Plan,
+  diagram: Diagram,
+  item: Int,
+  end: Int,
+) {
+  require has_digits(diagram, plan.steps), 0 <= item < items.size, end >= 0
+
+  spec walk = outset(plan, diagram)
+  claim numbers_with(items, plan, diagram, item, end)
+    == end - if items[item].required > 0 { 0 } else { numbers_without(walk, item, end) }
+
+  decreases end
+
+  if end == 0 { return }
+  the_other_numbers_hold_it(items, plan, diagram, item, end - 1)
+  adding_raises_the_quantity(items, plan.steps, walk, end - 1, path_from(walk, end - 1), item)
+}
+
+pub proof fn each_way_with_has_a_number(items: [Item], plan: Plan, diagram: Diagram, item: Int) {
+  require has_digits(diagram, plan.steps), 0 <= item < items.size
+  claim numbers_with(items, plan, diagram, item, path_count(plan, diagram))
+    == ways_with(items, plan, diagram, item)
+
+  the_other_numbers_hold_it(items, plan, diagram, item, path_count(plan, diagram))
+  each_way_without_has_a_number(outset(plan, diagram), item)
+}
