@@ -13,6 +13,7 @@ import ./engine/nearest
 import ./engine/plan { Plan }
 import ./engine/problem as problems
 import ./engine/proofs/numbering
+import ./engine/proofs/omissions
 import ./engine/uniform
 
 // An Int that's 0 or more. `Whole.of(n)` checks a number from outside.
@@ -202,9 +203,26 @@ pub fn Sampler.draw_with<E>(self, next_word: fn() -> u64 fails E) -> Basket fail
   @basket_at(uniform.below(@count, next_word)) else panic("the number is below the count")
 }
 
+// How many valid baskets hold the item at this index. Each has one number, so it counts those.
+pub spec fn Sampler.baskets_holding(self, index: Int) -> Int {
+  range_list(0, @count.value()).count(number => (@quantities_at(number).get(index) else 0) > 0)
+}
+
 // Each item's exact chance of being in a drawn basket, in the problem's order. Each call goes
 // through the whole table, so keep the result.
 pub fn Sampler.chances(self) -> List<Chance> {
+  claim result.size == @problem.items.size
+  claim every index, chance in result {
+    chance.baskets.value() == @baskets_holding(index) and chance.out_of == @count
+  }
+
+  prove omissions.has_digits(@diagram, @plan.steps)
+  prove every index in 0..@problem.items.size {
+    @baskets_holding(index) == omissions.ways_with(@problem.items, @plan, @diagram, index)
+  } by {
+    omissions.each_way_with_has_a_number(@problem.items, @plan, @diagram, index)
+  }
+
   holding = appearances.count(@problem.items, @plan, @diagram, @completions)
   holding.map(baskets => Chance { baskets, out_of: @count })
 }

@@ -3,29 +3,68 @@
 // The baskets that leave an item out are the ways to arrive at its first step, times the ways to
 // finish once all its steps have been skipped.
 
+part proofs/appearances
+
 import big { Nat }
-import ./completions { Completions }
+import ./completions { Completions, Walk, outset, path_count, ways_from }
 import ./diagram { Diagram }
-import ./plan { Plan }
+import ./plan { Plan, Step }
 import ./problem { Item }
+import ./proofs/omissions { decides, has_digits, ways_with, ways_without }
+import ./proofs/paths { is_digit, to_come }
 import ./row { Row }
 
 pub fn count(items: [Item], plan: Plan, diagram: Diagram, completions: Completions) -> List<Nat> {
+  proved require has_digits(diagram, plan.steps), completions.is_for(plan, diagram)
+  claim result.size == items.size
+  claim every index, baskets in result { baskets.value() == ways_with(items, plan, diagram, index) }
+
   all = completions.count(plan, diagram)
   var holding = items.map(item => if item.required > 0 { all } else { Nat.zero() })
 
   // For each fork of a layer, the ways to arrive there with each amount spent.
   var arrivals = List.filled(diagram.width_at(0), Row.zero())
   if diagram.start is some(start) { arrivals[start] = Row.ones(1) }
+  spec top = Level { plan, diagram, depth: 0 }
+  prove every item: Size { are_arrivals(top, arrivals, item) } by {
+    only_one_fork_counts(top, arrivals, diagram.start, item, arrivals.size)
+  }
+
   for depth, layer in diagram.layers {
+    invariant arrivals.size == diagram.width_at(depth) and holding.size == items.size
+    invariant every later: Size {
+      if is_waiting(plan.steps, depth, later) {
+        are_arrivals(Level { plan, diagram, depth }, arrivals, later)
+      }
+    }
+
+    invariant every index, baskets in holding {
+      baskets.value()
+        == if items[index].required == 0 and is_waiting(plan.steps, depth, index) {
+          0
+        } else {
+          ways_with(items, plan, diagram, index)
+        }
+    }
+
     item = layer.step.item
     is_first_step = depth == 0 or diagram.layers[depth - 1].step.item != item
+    proof an_item_waits_for_its_first_step(diagram, plan.steps, depth)
     if is_first_step and items[item].required == 0 {
       without = count_without(plan, diagram, completions, depth, arrivals)
       holding[item] = all.checked_sub(without) else panic("some baskets outnumber all of them")
     }
 
     arrivals = next_arrivals(plan, diagram, depth, arrivals)
+  }
+
+  prove every index in 0..items.size {
+    if is_waiting(plan.steps, plan.steps.size, index) {
+      ways_without(outset(plan, diagram), index) == path_count(plan, diagram)
+    }
+  } by {
+    a_waiting_item_is_all_to_come(plan.steps, plan.steps.size, index)
+    omissions.a_finished_item_rules_nothing_out(plan.steps, outset(plan, diagram), index)
   }
 
   holding
@@ -51,19 +90,37 @@ fn count_without(
   depth: Size,
   arrivals: [Row],
 ) -> Nat {
+  spec level = Level { plan, diagram, depth }
+  proved require has_digits(diagram, plan.steps), completions.is_for(plan, diagram)
+  proved require depth < plan.steps.size
+  claim result.value() == through_level(level, arrivals, plan.steps[depth].item, arrivals.size)
+
   item = diagram.layers[depth].step.item
   var total = Nat.zero()
   for start, ways_in in arrivals {
+    invariant total.value() == through_level(level, arrivals, item, start)
+
+    spec first = walk_at(level, start)
     var position: Size? = start, end = depth
     while position is some(at)
         and diagram.layers.get(end) is some(layer)
         and layer.step.item == item {
+      invariant depth <= end <= plan.steps.size
+        and (end == depth or plan.steps[end - 1].item == item)
+      invariant skipped(Walk { ..first, depth: end, position }, item) == skipped(first, item)
+
       position = layer.forks[at].skip
       end += 1
     }
 
+    spec last = Walk { ..first, depth: end, position }
+    prove last == skipped(first, item)
+    proof skipping_loses_no_path(ways_in, first, item, plan.budget + 1)
     if position is some(at) {
-      total = total.add(ways_in.convolve_at(completions.row(end, at), plan.budget))
+      ways_out = completions.row(end, at)
+      prove end > depth and is_digit(plan.steps, end - 1) and to_come(plan.steps, end, item) == 0
+      proof the_table_counts_the_rest(plan.steps, ways_in, ways_out, last, item, plan.budget + 1)
+      total = total.add(ways_in.convolve_at(ways_out, plan.budget))
     }
   }
 
@@ -71,17 +128,34 @@ fn count_without(
 }
 
 fn next_arrivals(plan: Plan, diagram: Diagram, depth: Size, arrivals: [Row]) -> List<Row> {
+  spec level = Level { plan, diagram, depth }
+  proved require depth < diagram.layers.size, arrivals.size == diagram.width_at(depth)
+  claim result.size == diagram.width_at(depth + 1)
+  claim are_passed_on(level, arrivals, result, arrivals.size)
+
   layer = diagram.layers[depth]
   var below = List.filled(diagram.width_at(depth + 1), Row.zero())
-  for at, fork in layer.forks {
-    if fork.skip is some(next) {
-      below[next] = below[next].plus_shifted(arrivals[at], 0, plan.columns())
-    }
+  prove every item: Size { through_level(level.next(), below, item, below.size) == 0 } by {
+    only_one_fork_counts(level.next(), below, none, item, below.size)
+  }
 
-    if fork.add is some(next) {
-      below[next] = below[next].plus_shifted(arrivals[at], layer.step.cost, plan.columns())
-    }
+  for at, fork in layer.forks {
+    invariant below.size == diagram.width_at(depth + 1)
+    invariant are_passed_on(level, arrivals, below, at)
+
+    spec before = below
+    send(edit below, fork.skip, arrivals[at], 0, plan.columns())
+    spec between = below
+    send(edit below, fork.add, arrivals[at], layer.step.cost, plan.columns())
+    proof one_more_fork(level, arrivals, at, before, between, below)
   }
 
   below
+}
+
+// Adds the ways that an answer brings to the position that it leads to.
+fn send(edit below: List<Row>, position: Size?, ways: Row, cost: i128, columns: Size) {
+  claim is_sent(old below, below, position, ways, cost, columns)
+
+  if position is some(next) { below[next] = below[next].plus_shifted(ways, cost, columns) }
 }
