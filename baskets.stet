@@ -121,6 +121,8 @@ pub proof fn every_basket_is_equally_likely(sampler: Sampler, a: [Int], b: [Int]
   every_basket_has_its_own_number(sampler, a, b)
   every_basket_has_its_own_number(sampler, b, a)
   uniform.every_number_has_an_equal_share(sampler.count, sampler.number_of(a))
+
+  // That share depends only on the count, so the other basket's is the same.
   uniform.every_number_has_an_equal_share(sampler.count, sampler.number_of(b))
 }
 
@@ -216,7 +218,6 @@ pub fn Sampler.chances(self) -> List<Chance> {
     chance.baskets.value() == @baskets_holding(index) and chance.out_of == @count
   }
 
-  prove omissions.has_digits(@diagram, @plan.steps)
   prove every index in 0..@problem.items.size {
     @baskets_holding(index) == omissions.ways_with(@problem.items, @plan, @diagram, index)
   } by {

@@ -105,8 +105,6 @@ fn count_without(
     while position is some(at)
         and diagram.layers.get(end) is some(layer)
         and layer.step.item == item {
-      invariant depth <= end <= plan.steps.size
-        and (end == depth or plan.steps[end - 1].item == item)
       invariant skipped(Walk { ..first, depth: end, position }, item) == skipped(first, item)
 
       position = layer.forks[at].skip
@@ -114,11 +112,9 @@ fn count_without(
     }
 
     spec last = Walk { ..first, depth: end, position }
-    prove last == skipped(first, item)
     proof skipping_loses_no_path(ways_in, first, item, plan.budget + 1)
     if position is some(at) {
       ways_out = completions.row(end, at)
-      prove end > depth and is_digit(plan.steps, end - 1) and to_come(plan.steps, end, item) == 0
       proof the_table_counts_the_rest(plan.steps, ways_in, ways_out, last, item, plan.budget + 1)
       total = total.add(ways_in.convolve_at(ways_out, plan.budget))
     }
@@ -140,7 +136,7 @@ fn next_arrivals(plan: Plan, diagram: Diagram, depth: Size, arrivals: [Row]) -> 
   }
 
   for at, fork in layer.forks {
-    invariant below.size == diagram.width_at(depth + 1)
+    // Each path through a fork that's done has been counted once in the layer below.
     invariant are_passed_on(level, arrivals, below, at)
 
     spec before = below

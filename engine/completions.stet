@@ -49,7 +49,6 @@ pub fn Completions.new(plan: Plan, diagram: Diagram, edit meter: Meter) -> Compl
   rows.push([Row.ones(max(min(plan.leeway, plan.budget) + 1, 0))])
   for depth, layer in reverse diagram.layers {
     invariant every done in depth..rows.size { is_level_right(plan, diagram, done, rows[done]) }
-    invariant meter.covers(columns) == (old meter).covers(columns)
     invariant if meter.covers(columns) {
       rows[depth..].sum(level => bytes_of(level)) + meter.room()
         <= (old meter).room()
@@ -62,7 +61,6 @@ pub fn Completions.new(plan: Plan, diagram: Diagram, edit meter: Meter) -> Compl
     spec room = meter.room()
     for at, fork in layer.forks {
       invariant level.size == at and is_level_right(plan, diagram, depth, level)
-      invariant meter.covers(columns) == (old meter).covers(columns)
       invariant if meter.covers(columns) {
         bytes_of(level) + meter.room() <= room + first_plane * at
       }

@@ -85,6 +85,7 @@ pub fn Diagram.new(problem: Problem, steps: [Step], edit meter: Meter) -> Diagra
   for depth, step in steps {
     spec stage = Stage { problem, steps, depth }
 
+    // Each fork so far leads to the tallies that follow from its own.
     invariant layers.size == depth and are_linked(problem, steps, layers, levels)
     invariant levels[0] == first
       and levels[depth] == tallies.keys()

@@ -47,6 +47,7 @@ fn spending_at_end(plan: Plan, diagram: Diagram) -> Spending {
   if diagram.start is some(start) { level[start].add(0) }
   proof the_start_is_reached(diagram)
   for depth, layer in diagram.layers {
+    // Each fork has just the amounts that the paths to it spend.
     invariant is_level_right(plan, diagram, depth, level)
 
     below = next_level(layer, level, unreached, diagram.width_at(depth + 1))
@@ -54,7 +55,6 @@ fn spending_at_end(plan: Plan, diagram: Diagram) -> Spending {
     level = below
   }
 
-  prove level == [level[0]]
   level[0]
 }
 
@@ -67,11 +67,9 @@ fn next_level(layer: Layer, level: [Spending], unreached: Spending, width: Size)
   var below = List.filled(width, unreached)
   for at, fork in layer.forks {
     invariant below.size == width and are_sized(below, unreached.within_budget.size)
-    invariant adds_nothing(layer, level, below)
     invariant loses_nothing(layer, level, below, at)
 
     if fork.skip is some(next) { below[next].add_all(level[at], 0) }
-    prove adds_nothing(layer, level, below)
     if fork.add is some(next) { below[next].add_all(level[at], layer.step.cost) }
   }
 
@@ -99,12 +97,6 @@ fn Spending.add_all(edit self, earlier: Spending, cost: i128) {
   claim @is_made_of(old self, earlier, cost)
 
   for amount, is_reached in earlier.within_budget {
-    invariant @within_budget.size == old @within_budget.size
-    invariant @covers_all(old self, 0) and @is_made_of(old self, earlier, cost)
-    invariant every done in 0..amount {
-      if earlier.has(done) { @covers(done + cost) }
-    }
-
     if is_reached { @add(cost + amount) }
   }
 

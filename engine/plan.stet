@@ -54,13 +54,6 @@ pub fn Plan.new(problem: Problem, table_limit: Whole) -> Plan fails Refusal {
   }
 
   problem.check_ranges()
-  prove every quantities: List<Int> {
-    if problem.allows(quantities) {
-      cost_of(problem.items, required_of(problem.items)) <= problem.max_total
-    }
-  } by {
-    more_never_costs_less(problem.items, required_of(problem.items), quantities)
-  }
 
   base = required_cost(problem.items) else fail :total_overflows
   unit = common_unit(problem.items)
@@ -72,7 +65,6 @@ pub fn Plan.new(problem: Problem, table_limit: Whole) -> Plan fails Refusal {
 
     more = steps_for(problem, unit, index)
     proof one_more_item(problem, unit, indexes[..at], steps, index, more)
-    prove indexes[..at + 1] == indexes[..at] + [index]
     steps.append(more)
 
     // An item's steps can be 30 times its own size, so they could fill memory before the table.
@@ -111,11 +103,7 @@ fn steps_for(problem: Problem, unit: Int, index: Size) -> List<Step> {
   digits = binary_digits(useful_copies(problem, item))
   steps =
     digits.map(copies => Step { item: index, copies, cost: i128(copies) * (item.cost / unit) })
-  prove every depth in 0..steps.size + 1 {
-    to_come(steps, depth, index) == digits[depth..].sum()
-  } by {
-    to_come_of_digits(steps, digits, depth, index)
-  }
+  prove every depth in 0..steps.size + 1 { to_come(steps, depth, index) == digits[depth..].sum() }
 
   steps
 }

@@ -110,11 +110,9 @@ pub fn Row.convolve_at(self, other: Row, column: Int) -> Nat {
   // A sum for each limb of the result. The carries between them are left until the end.
   var sums = List.filled(@planes.size + other.planes.size, i128(0))
   for j, first in @planes {
-    invariant sums.size == @planes.size + other.planes.size
     invariant weighted(sums, sums.size) == low_products(@planes, j, other, column, terms)
 
     for k, second in other.planes {
-      invariant sums.size == @planes.size + other.planes.size
       invariant weighted(sums, sums.size)
         == low_products(@planes, j, other, column, terms)
           + big.place_value(2 * j) * plane_products(first, other.planes, k, column, terms)
@@ -124,7 +122,6 @@ pub fn Row.convolve_at(self, other: Row, column: Int) -> Nat {
         invariant low + (1 << 64) * high == limb_products(first, second, column, at)
 
         partner = limb(second, column - at)
-        proof big.word_product_splits(factor, partner)
         low += factor *% partner
         high += factor.mul_high(partner)
       }
@@ -158,9 +155,7 @@ fn carry_through(sums: [i128]) -> Nat {
     carry = (sum + carry) >> 64
   }
 
-  top = u64(carry)
-  proof big.value_after_push(limbs, top)
-  limbs.push(top)
+  limbs.push(u64(carry))
   Nat.from_limbs(limbs)
 }
 

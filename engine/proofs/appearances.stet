@@ -98,7 +98,6 @@ proof fn an_items_steps_are_together(diagram: Diagram, steps: [Step], depth: Int
   decreases depth
 
   if depth == 0 { return }
-  prove depth == 1 or is_digit(steps, depth - 2)
   an_items_steps_are_together(diagram, steps, depth - 1, item)
 }
 
@@ -108,7 +107,6 @@ proof fn an_item_waits_for_its_first_step(diagram: Diagram, steps: [Step], depth
   spec item = steps[depth].item
   claim is_waiting(steps, depth, item) == (depth == 0 or steps[depth - 1].item != item)
 
-  prove is_digit(steps, depth)
   if depth == 0 or steps[depth - 1].item != item {
     an_items_steps_are_together(diagram, steps, depth, item)
   }

@@ -80,7 +80,6 @@ proof fn one_more_pair_of_planes(first: [u64], j: Int, second: [List<u64>], k: I
 
   one_more_second_plane(first, second, k, column, column + 1)
   later_products_are_zero(first, second[k], column, first.size)
-  later_products_are_zero(first, second[k], column, column + 1)
   big.place_value_of_sum(2 * j, 2 * k)
 }
 

@@ -166,7 +166,6 @@ proof fn a_path_goes_on(
     }
   } by {
     a_later_answer_changes_nothing(diagram, path, depth, is_added, depth)
-    prove passes(diagram, path.with_item_at(depth, is_added), depth + 1, next, amount)
   }
 }
 
@@ -197,24 +196,6 @@ proof fn an_amount_with_a_source_is_spent(
   }
 }
 
-proof fn a_path_stays_covered(
-  diagram: Diagram,
-  path: [Bool],
-  depth: Int,
-  level: [Spending],
-  below: [Spending],
-  columns: Int,
-) {
-  require 0 <= depth < diagram.layers.size, are_sized(level, columns), are_sized(below, columns)
-
-  spec layer = diagram.layers[depth]
-
-  require is_covered(diagram, path, depth, level),
-    loses_nothing(layer, level, below, layer.forks.size)
-
-  claim is_covered(diagram, path, depth + 1, below)
-}
-
 proof fn one_more_layer(
   plan: Plan,
   diagram: Diagram,
@@ -238,10 +219,6 @@ proof fn one_more_layer(
     }
   } by {
     an_amount_with_a_source_is_spent(plan, diagram, depth, level, next, amount)
-  }
-
-  prove every path: List<Bool> { is_covered(diagram, path, depth + 1, below) } by {
-    a_path_stays_covered(diagram, path, depth, level, below, max(plan.budget + 1, 0))
   }
 }
 
@@ -348,7 +325,6 @@ proof fn a_selection_is_covered(
   prove paths.held(problem.items, plan.steps, path, path.size) == fewer
   a_whole_path_is_a_selection(problem, plan, diagram, path)
   prove is_covered(diagram, path, path.size, [end])
-  prove end.covers(amount_at(diagram, path, path.size))
 }
 
 proof fn the_end_stands_for_the_selections(
@@ -363,7 +339,6 @@ proof fn the_end_stands_for_the_selections(
   prove every amount: i128 {
     if end.has(amount) { has_selection(problem, plan, amount) }
   } by {
-    prove [end][0].has(amount)
     an_amount_has_a_selection(problem, plan, diagram, amount)
   }
 
@@ -391,9 +366,6 @@ proof fn the_last_amount_within_is_nearest(
   } else {
     problem.has_nearest_below(none)
   }
-
-  amount = last else return
-  prove end.has(amount) and has_selection(problem, plan, amount)
 }
 
 proof fn the_least_amount_over_is_nearest(problem: Problem, plan: Plan, end: Spending) {
@@ -407,7 +379,4 @@ proof fn the_least_amount_over_is_nearest(problem: Problem, plan: Plan, end: Spe
   } else {
     problem.has_nearest_above(none)
   }
-
-  amount = end.least_over else return
-  prove end.has(amount) and has_selection(problem, plan, amount)
 }

@@ -33,7 +33,6 @@ pub proof fn a_finished_item_rules_nothing_out(steps: [Step], walk: Walk, item: 
   decreases walk.diagram.layers.size - walk.depth
 
   if walk.is_over() { return }
-  prove is_digit(steps, walk.depth) and not decides(walk, item)
   a_finished_item_rules_nothing_out(steps, walk.after(false), item)
   a_finished_item_rules_nothing_out(steps, walk.after(true), item)
 }
@@ -98,7 +97,6 @@ proof fn adding_raises_the_quantity(
   decreases steps.size - walk.depth
 
   if walk.is_over() { return }
-  prove is_digit(steps, walk.depth)
   skips = ways_from(walk.after(false))
   if number < skips {
     adding_raises_the_quantity(items, steps, walk.after(false), number, path, item)

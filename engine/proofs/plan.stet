@@ -6,11 +6,6 @@ spec fn is_unit_of(item: Item, unit: Int) -> Bool {
   item.stock <= item.required or divides(unit, item.cost)
 }
 
-proof fn more_never_costs_less(items: [Item], fewer: [Int], more: [Int]) {
-  require fewer.size == more.size, every index in 0..more.size { fewer[index] <= more[index] }
-  claim cost_of(items, fewer) <= cost_of(items, more)
-}
-
 spec fn are_binary(digits: [Whole]) -> Bool {
   every at in 0..digits.size { digits[at] == digits[at + 1..].sum() + 1 }
 }
@@ -59,15 +54,6 @@ proof fn nothing_to_come(steps: [Step], depth: Int, index: Int) {
   claim to_come(steps, depth, index) == 0
 }
 
-proof fn to_come_of_digits(steps: [Step], digits: [Whole], depth: Int, index: Int) {
-  require steps.size == digits.size, 0 <= depth <= steps.size
-  require every at in 0..steps.size { steps[at].item == index and steps[at].copies == digits[at] }
-  claim to_come(steps, depth, index) == digits[depth..].sum()
-  decreases steps.size - depth
-
-  if depth < steps.size { to_come_of_digits(steps, digits, depth + 1, index) }
-}
-
 proof fn one_more_item(
   problem: Problem,
   unit: Int,
@@ -81,7 +67,6 @@ proof fn one_more_item(
   claim are_steps_of(problem, unit, done + [index], a + b)
 
   prove every depth in 0..a.size { is_digit(a + b, depth) } by {
-    prove is_digit(a, depth) and a[depth].item != index
     to_come_of_joined(a, b, depth + 1, a[depth].item)
     nothing_to_come(b, 0, a[depth].item)
   }
@@ -178,7 +163,6 @@ pub proof fn nearest_selections_are_in_reach(problem: Problem, plan: Plan, quant
   claim fewer == quantities
     or problem.max_total < cost_of(items, fewer) <= cost_of(items, quantities)
 
-  prove problem.has_stock_for(fewer)
   prove every index, item in items {
     fewer[index] <= quantities[index]
       and (fewer[index] == quantities[index]
@@ -190,6 +174,5 @@ pub proof fn nearest_selections_are_in_reach(problem: Problem, plan: Plan, quant
     trimming_keeps_a_quota(quota, items, fewer, quantities)
   }
 
-  more_never_costs_less(items, fewer, quantities)
   one_item_costs_no_more_than_all(items, fewer)
 }

@@ -8,11 +8,6 @@ proof fn remainders_take_turns(end: Int, modulus: Int, remainder: Int) {
 
   if end == 0 { return }
   remainders_take_turns(end - 1, modulus, remainder)
-  if (end - 1) % modulus + 1 < modulus {
-    big.division_is_unique(end, modulus, (end - 1) / modulus, (end - 1) % modulus + 1)
-  } else {
-    big.division_is_unique(end, modulus, (end - 1) / modulus + 1, 0)
-  }
 }
 
 // No number is left out, and how many patterns give one doesn't depend on which it is.
