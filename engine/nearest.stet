@@ -104,5 +104,8 @@ fn Spending.add_all(edit self, earlier: Spending, cost: i128) {
 }
 
 fn total(plan: Plan, spent: i128) -> Int fails Refusal {
+  proved require 0 <= spent <= past_int
+  claim never panics
+
   Int.of(spent * plan.unit + plan.base) else fail :total_overflows
 }
