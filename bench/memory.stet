@@ -11,6 +11,7 @@ table Case        | is_too_large: Bool {
   playlist        | false
   long_counts     | false
   awkward_rows    | false
+  narrow_rows     | false
   few_wide_rows   | false
   no_basket       | false
   many_quotas     | false
@@ -25,6 +26,7 @@ fn Case.problem(self) -> Problem {
     :long_counts => up_to(400, priced(300, 1, 2) + endless(16))
     // The allocator rounds planes of this size up by a third.
     :awkward_rows => up_to(192, priced(1000, 60, 2) + endless(16))
+    :narrow_rows => up_to(0, endless(200))
     :few_wide_rows => up_to(2_000_001, priced(2, 1_000_000, 2))
     :no_basket => Problem { ..up_to(2_000_000, priced(2, 1_000_000, 2)), min_total: 2_000_000 }
     :many_quotas => {
