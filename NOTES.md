@@ -5,6 +5,7 @@
 - **Can an item be in several categories?** Taken as yes. It counts in each.
 - **Does a category count copies or different items?** Taken as copies: two of one tea are two drinks.
 - **Can a cost be negative?** Taken as no. It can be 0.
+- **What if a nearest total is more than an Int holds?** Taken as a refusal of its own, `:total_overflows`, which doesn't report the total below either.
 
 ## Rules that must always hold
 1. Every basket that I get meets my total, my stock limits, my required items and my category counts.
@@ -20,4 +21,4 @@
 - A quota for a category that no item has sees a count of 0, and isn't an error, since a filtered list may have none. A misspelled category in an `at_most` quota therefore limits nothing.
 - Several quotas for one category all apply.
 - A problem that's too large is refused as such, even if it has no basket.
-- The table limit doesn't cover the problem itself, or the baskets and chances that are returned. A limit above the machine's memory protects nothing.
+- The table limit doesn't cover the problem itself, the room to put its items in order, or the baskets and chances that are returned. A limit above the machine's memory protects nothing.
