@@ -1,4 +1,5 @@
 import baskets { Item, Problem, Quota, Sampler, default_table_limit }
+import random
 
 fn problem_of(costs: [Int], max_total: Int) -> Problem {
   Problem { items: costs.map(cost => Item { name: "item", cost }), min_total: 0, max_total }
@@ -54,6 +55,18 @@ test "very many items and quotas are refused without comparing each with each" {
   items = List.filled_by(30_000, n => Item { name: "song", cost: 1, categories: ["artist {n}"] })
   quotas = List.filled_by(30_000, n => Quota { category: "artist {n}", at_most: 1 })
   expect Sampler(Problem { items, min_total: 0, max_total: 9, quotas }) fails :too_large(_)
+}
+
+test "very many categories that cross are refused without searching them all for each item" {
+  var rng = random.new(1)
+  items = List.filled_by(100_000, _ => {
+    categories: List<Text> = ["artist {rng.below(30_000)}", "artist {rng.below(30_000)}"]
+    Item { name: "duet", cost: 1, categories }
+  })
+
+  quotas = List.filled_by(30_000, n => Quota { category: "artist {n}", at_most: 1 })
+  problem = Problem { items, min_total: 0, max_total: 9, quotas }
+  expect Sampler(problem, table_limit: 1_000_000) fails :too_large(_)
 }
 
 fn least_limit(problem: Problem) -> Int {
