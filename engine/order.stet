@@ -2,6 +2,7 @@
 // the table's size: a category is *open* from its first item to its last, and the table needs a row
 // for each combination of the open categories' counts.
 
+import sorted { SortedSet }
 import ./problem { Problem }
 
 // A category that has a quota. Its members are popped in the order that they were listed, and
@@ -25,7 +26,10 @@ pub fn indexes(problem: Problem) -> List<Size> {
 // genre, however the items were listed. A tie always goes the same way, so a grid goes row by row.
 // Switching between its rows and its columns would leave twice as many open.
 fn choose_turns(problem: Problem) -> Map<Size, Size> {
-  var categories = limited_categories(problem), turns = Map<Size, Size>(), open = Set<Text>()
+  var categories = limited_categories(problem), turns = Map<Size, Size>()
+
+  // Each open category's size and name. Where categories cross, most of them may be open at once.
+  var open = SortedSet<(Int, Text)>()
   for first in 0..problem.items.size {
     var next: Size? = first
     while next is some(index) {
@@ -34,12 +38,12 @@ fn choose_turns(problem: Problem) -> Map<Size, Size> {
         for name in Set.of(problem.items[index].categories) {
           edit category = categories.get(name) else continue
           category.waiting -= 1
-          if category.waiting > 0 { open.add(name) } else { open.swap_remove(name) }
+          key = (category.size, name)
+          _ = if category.waiting > 0 { open.add(key) } else { open.remove(key) }
         }
       }
 
-      smallest = open.keys().min_by(name => (categories[name].size, name))
-      next = if smallest is some(name) { categories[name].members.pop() } else { none }
+      next = if open.first() is some((_, name)) { categories[name].members.pop() } else { none }
     }
   }
 
