@@ -1,4 +1,4 @@
-import baskets { Item, Problem, Quota, Sampler, default_table_limit }
+import baskets { Item, Problem, Quota, Sampler, Whole, default_table_limit }
 import random
 
 fn problem_of(costs: [Int], max_total: Int) -> Problem {
@@ -55,6 +55,23 @@ test "very many items and quotas are refused without comparing each with each" {
   items = List.filled_by(30_000, n => Item { name: "song", cost: 1, categories: ["artist {n}"] })
   quotas = List.filled_by(30_000, n => Quota { category: "artist {n}", at_most: 1 })
   expect Sampler(Problem { items, min_total: 0, max_total: 9, quotas }) fails :too_large(_)
+}
+
+fn branded(count: Size, stock: Whole) -> Problem {
+  items =
+    List.filled_by(count, n => Item { name: "tea", cost: 1, stock, categories: ["brand {n}"] })
+  quotas = List.filled_by(count, n => Quota { category: "brand {n}", at_most: 2 })
+  Problem { items, min_total: 0, max_total: 3, quotas }
+}
+
+test "items in endless supply aren't each compared with every quota" {
+  expect Sampler(branded(100_000, Int.max_value()), table_limit: 100_000_000) fails :too_large(_)
+}
+
+test "sold-out items aren't each compared with every quota" {
+  var problem = branded(100_000, 0)
+  problem.items[0].stock = 5
+  expect "{Sampler(problem).count}" == "3"
 }
 
 test "very many categories that cross are refused without searching them all for each item" {
