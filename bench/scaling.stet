@@ -1,7 +1,7 @@
 // Checks that the built library's time grows in step with a catalog's size, whether the problem is
 // counted or refused. test/scaling.sh runs it.
 
-import baskets { Item, Problem, Quota, Sampler }
+import baskets { Item, Problem, Quota, Sampler, Whole }
 import random
 import unix
 
@@ -30,12 +30,22 @@ fn Layout.categories(self, index: Size, count: Int, edit rng: random.Rng) -> Lis
   }
 }
 
-fn catalog(layout: Layout, item_count: Size) -> Problem {
+type Supply = one_of_each | endless | mostly_sold_out
+
+fn Supply.stock(self, index: Size) -> Whole {
+  match self {
+    :one_of_each => 1
+    :endless => Int.max_value()
+    :mostly_sold_out => if index < 10 { 1 } else { 0 }
+  }
+}
+
+fn catalog(layout: Layout, supply: Supply, item_count: Size) -> Problem {
   var rng = random.new(1)
   category_count = item_count / 2
   items = List.filled_by(item_count, index => {
     categories = layout.categories(index, category_count, edit rng).map(n => "tag {n}")
-    Item { name: "item", cost: rng.between(1, 3), categories }
+    Item { name: "item", cost: rng.between(1, 3), stock: supply.stock(index), categories }
   })
 
   quotas = List.filled_by(category_count, n => Quota { category: "tag {n}", at_most: 2 })
@@ -63,12 +73,14 @@ fn time_for(problem: Problem) -> Duration {
 fn main() -> u8 {
   var status: u8 = 0
   for layout in Layout.all {
-    short = time_for(catalog(layout, few_items))
-    long = time_for(catalog(layout, few_items * growth))
-    is_too_slow = long > short * most_slowdown + noise
-    verdict = if is_too_slow { "too slow" } else { "ok" }
-    Console.print("{layout.name}: {short}, then {long}: {verdict}")
-    if is_too_slow { status = 1 }
+    for supply in Supply.all {
+      short = time_for(catalog(layout, supply, few_items))
+      long = time_for(catalog(layout, supply, few_items * growth))
+      is_too_slow = long > short * most_slowdown + noise
+      verdict = if is_too_slow { "too slow" } else { "ok" }
+      Console.print("{layout.name}, {supply.name}: {short}, then {long}: {verdict}")
+      if is_too_slow { status = 1 }
+    }
   }
 
   status
