@@ -9,8 +9,9 @@ part proofs/diagram
 
 import ./meter { Meter }
 import ./plan { Step }
-import ./problem { Item, Problem, Quota, Refusal, Whole, copies_in }
+import ./problem { Item, Problem, Quota, Refusal, Whole, copies_in, required_of }
 import ./proofs/paths
+import ./quota_index { QuotaIndex }
 
 // Where each answer leads in the next layer, or none if it breaks a limit.
 pub data Fork { skip: Size?, add: Size? }
@@ -74,12 +75,14 @@ pub fn Diagram.new(problem: Problem, steps: [Step], edit meter: Meter) -> Diagra
   claim if succeeds { result.is_for(problem, steps) } else { fails :too_large(_) }
   claim if succeeds { meter.has_counted(old meter, result.fork_count()) }
 
-  // The supplies take time for each step and quota, so a hopeless problem is refused before them.
+  // Each step has a fork at least, so a hopeless problem is refused before any are made.
   meter.check_room(steps.size)
+  quota_index = QuotaIndex(problem.quotas)
 
   // For each quota, the copies that the steps still to come could add to it.
-  var supplies = all_supplies(problem, steps), tallies = Set<Tally>(), layers = List<Layer>()
-  start = place(edit tallies, first_tally(problem, supplies, proof_only(steps)))
+  var supplies = all_supplies(problem, quota_index, steps)
+  var tallies = Set<Tally>(), layers = List<Layer>()
+  start = place(edit tallies, first_tally(problem, quota_index, supplies, proof_only(steps)))
   spec var levels: List<List<Tally>> = [tallies.keys()]
   spec first = tallies.keys()
   for depth, step in steps {
@@ -92,9 +95,10 @@ pub fn Diagram.new(problem: Problem, steps: [Step], edit meter: Meter) -> Diagra
       and stage.has_supplies(supplies)
     invariant meter.has_counted(old meter, layers.sum(layer => layer.forks.size))
 
-    item = problem.items[step.item]
-    gains = problem.quotas.map(quota => share(quota, item, step.copies))
-    for index, gain in gains { supplies[index] -= gain }
+    touched = quota_index.quotas_of(problem.items[step.item], proof_only(problem.quotas))
+    gains: List<Whole> =
+      List.filled_by(supplies.size, index => if touched.has(index) { step.copies } else { 0 })
+    add_to_each(edit supplies, touched, -step.copies)
 
     change = Change { step, gains, supplies }
     var next = Set<Tally>(), forks = List<Fork>()
@@ -133,29 +137,55 @@ pub fn Diagram.new(problem: Problem, steps: [Step], edit meter: Meter) -> Diagra
 // How many positions there are after this many steps.
 pub fn Diagram.width_at(self, depth: Size) -> Size { @layers.get(depth)?.forks.size else 1 }
 
-// How many of these copies of an item count toward the quota.
-fn share(quota: Quota, item: Item, copies: Whole) -> Whole {
-  if item.categories.has(quota.category) { copies } else { 0 }
-}
+// Adds an amount to the counts at these positions.
+fn add_to_each(edit counts: [i128], positions: Set<Size>, amount: Int) {
+  claim every at in 0..counts.size {
+    counts[at] == (old counts)[at] + if positions.has(at) { amount } else { 0 }
+  }
 
-fn all_supplies(problem: Problem, steps: [Step]) -> List<i128> {
-  claim Stage { problem, steps, depth: 0 }.has_supplies(result)
-
-  items = problem.items
-  var supplies = List<i128>()
-  for quota in problem.quotas {
-    var total: i128 = 0
-    for depth, step in steps {
-      invariant total + supply_from(quota, items, steps, depth)
-        == supply_from(quota, items, steps, 0)
-
-      total += share(quota, items[step.item], step.copies)
+  for position in positions {
+    invariant every at in 0..counts.size {
+      counts[at]
+        == (old counts)[at] + if positions.has(at) and not _rest.has(at) { amount } else { 0 }
     }
 
-    supplies.push(total)
+    counts[position] += amount
+  }
+}
+
+fn all_supplies(problem: Problem, quota_index: QuotaIndex, steps: [Step]) -> List<i128> {
+  proved require quota_index.is_for(problem.quotas)
+  claim Stage { problem, steps, depth: 0 }.has_supplies(result)
+
+  var supplies = List.filled(problem.quotas.size, i128(0))
+  for depth, step in reverse steps {
+    invariant Stage { problem, steps, depth }.has_supplies(supplies)
+
+    touched = quota_index.quotas_of(problem.items[step.item], proof_only(problem.quotas))
+    add_to_each(edit supplies, touched, step.copies)
   }
 
   supplies
+}
+
+// For each quota, the required copies that count toward it.
+fn required_counts(problem: Problem, quota_index: QuotaIndex) -> List<i128> {
+  spec required = required_of(problem.items)
+  proved require quota_index.is_for(problem.quotas)
+  claim result.size == problem.quotas.size and every index, quota in problem.quotas {
+    result[index] == copies_in(quota.category, problem.items, required)
+  }
+
+  var counts = List.filled(problem.quotas.size, i128(0))
+  for at, item in problem.items {
+    invariant counts.size == problem.quotas.size and every index, quota in problem.quotas {
+      counts[index] == copies_in(quota.category, problem.items[..at], required)
+    }
+
+    add_to_each(edit counts, quota_index.quotas_of(item, proof_only(problem.quotas)), item.required)
+  }
+
+  counts
 }
 
 // Returns a tally's position, and adds it if it's new.
@@ -170,21 +200,20 @@ fn place(edit tallies: Set<Tally>, tally: Tally?) -> Size? {
 }
 
 // The tally of the required copies alone.
-fn first_tally(problem: Problem, supplies: [i128], steps: ProofOnly<List<Step>>) -> Tally? {
+fn first_tally(
+  problem: Problem,
+  quota_index: QuotaIndex,
+  supplies: [i128],
+  steps: ProofOnly<List<Step>>,
+) -> Tally? {
   spec stage = Stage { problem, steps, depth: 0 }
-  proved require stage.has_supplies(supplies)
+  proved require stage.has_supplies(supplies), quota_index.is_for(problem.quotas)
   claim stage.starts_at(result)
 
+  required = required_counts(problem, quota_index)
   var counts = List<Int>()
   for index, quota in problem.quotas {
-    var count: i128 = 0
-    for at, item in problem.items {
-      invariant count == copies_in(quota.category, problem.items[..at], stage.held([]))
-
-      count += share(quota, item, item.required)
-    }
-
-    counts.push(try settle(count, supplies[index], quota.at_least, quota.at_most))
+    counts.push(try settle(required[index], supplies[index], quota.at_least, quota.at_most))
   }
 
   Tally { added: 0, counts }
