@@ -51,6 +51,16 @@ test "many categories need only a small table, however their items are mixed" {
   expect "{Sampler(problem, table_limit: 1_000_000).count}" == "1208925819614629174706176"
 }
 
+test "thousands of separate categories need only a small table" {
+  items =
+    List.filled_by(10_000, at => Item { name: "tea", cost: 1, categories: ["brand {at / 2}"] })
+  quotas = List.filled_by(5000, n => Quota { category: "brand {n}", at_most: 1 })
+  problem = Problem { items, min_total: 3, max_total: 3, quotas }
+
+  // This is three of the 5,000 brands, and either tea of each.
+  expect "{Sampler(problem, table_limit: 20_000_000).count}" == "166566680000"
+}
+
 test "very many items and quotas are refused without comparing each with each" {
   items = List.filled_by(30_000, n => Item { name: "song", cost: 1, categories: ["artist {n}"] })
   quotas = List.filled_by(30_000, n => Quota { category: "artist {n}", at_most: 1 })
