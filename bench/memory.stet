@@ -7,6 +7,9 @@ import unix
 // Room for the runtime's own growth, and for the copy of the problem that a Sampler keeps.
 const slack = 4 << 20
 
+// The estimate may be up to this many times the real memory.
+const most_caution = 4
+
 table Case        | is_too_large: Bool {
   playlist        | false
   long_counts     | false
@@ -15,6 +18,8 @@ table Case        | is_too_large: Bool {
   few_wide_rows   | false
   no_basket       | false
   many_quotas     | false
+  separate_quotas | false
+  nested_quotas   | false
   too_many_steps  | true
   too_many_forks  | true
   too_long_counts | true
@@ -34,6 +39,8 @@ fn Case.problem(self) -> Problem {
       item = Item { name: "item", cost: 0, stock: 2000, categories: ["all"] }
       Problem { ..up_to(0, [item, item]), quotas }
     }
+    :separate_quotas => in_groups([5], up_to(40, priced(30_000, 2, 8)))
+    :nested_quotas => in_groups([5, 100], up_to(40, priced(20_000, 2, 8)))
     :too_many_steps => up_to(0, endless(30_000))
     :too_many_forks => {
       quotas = [Quota { category: "all", at_least: 1 << 40, at_most: 1 << 40 }]
@@ -45,6 +52,19 @@ fn Case.problem(self) -> Problem {
 
 fn up_to(max_total: Whole, take items: List<Item>) -> Problem {
   Problem { items, min_total: 0, max_total }
+}
+
+// Splits the items into groups of each of these sizes, and allows one item from each group.
+fn in_groups(sizes: [Int], take problem: Problem) -> Problem {
+  for size in sizes {
+    for at, edit item in problem.items {
+      category = "group {at / size} of {size}"
+      if at % size == 0 { problem.quotas.push(Quota { category, at_most: 1 }) }
+      item.categories.push(category)
+    }
+  }
+
+  problem
 }
 
 fn priced(count: Size, least: Whole, spread: Int) -> List<Item> {
@@ -69,7 +89,7 @@ fn fits(problem: Problem, table_limit: Whole) -> Bool {
   true
 }
 
-// A limit has to refuse any problem that really takes more.
+// A limit has to refuse any problem that really takes more, and allow one that takes far less.
 fn check_the_estimate(problem: Problem) {
   before = peak_memory()
   if not fits(problem, baskets.default_table_limit) { panic("it's refused at the default limit") }
@@ -77,6 +97,7 @@ fn check_the_estimate(problem: Problem) {
   Console.print("it took {taken >> 20} MiB")
   if taken < 10 * slack { panic("that's too little to judge by") }
   if fits(problem, taken - slack) { panic("a lower limit allows it") }
+  if not fits(problem, taken * most_caution) { panic("a far higher limit refuses it") }
 }
 
 // A problem has to be refused before it has taken more than the limit.

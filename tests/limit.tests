@@ -1,5 +1,6 @@
 import baskets { Item, Problem, Quota, Sampler, Whole, default_table_limit }
 import random
+import ./model
 
 fn problem_of(costs: [Int], max_total: Int) -> Problem {
   Problem { items: costs.map(cost => Item { name: "item", cost }), min_total: 0, max_total }
@@ -107,7 +108,7 @@ fn least_limit(problem: Problem) -> Int {
 }
 
 fn fits(problem: Problem, table_limit: Int) -> Bool {
-  _ = Sampler(problem, table_limit) catch :too_large(_) { return false }
+  _ = Sampler(problem, table_limit) catch refusal { return refusal is not :too_large(_) }
   true
 }
 
@@ -124,4 +125,24 @@ test "a column costs exactly a word for each limb of each row" {
   // The chances hold a row above a step, one below it, their sum and its carries.
   for_chances = 3 * limbs[limbs.size - 1] + 1
   expect wide - narrow == 2 * 8 * (limbs.sum() + for_chances)
+}
+
+// A new category of two free items, of which a basket holds one.
+fn with_a_pair(take problem: Problem) -> Problem {
+  category = "pair {problem.quotas.size}"
+  problem.items += List.filled(2, Item { name: "sock", cost: 0, categories: [category] })
+  problem.quotas.push(Quota { category, at_least: 1, at_most: 1 })
+  problem
+}
+
+test "each separate category adds the same to any problem's table, however many it has" (
+  seed: Int,
+) {
+  var problem = with_a_pair(model.small_problem(seed)), limits = List<Int>()
+  for _ in 0..3 {
+    limits.push(least_limit(problem))
+    problem = with_a_pair(problem)
+  }
+
+  expect limits[2] - limits[1] == limits[1] - limits[0]
 }
