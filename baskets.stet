@@ -142,7 +142,7 @@ pub fn Sampler.new(take problem: Problem, table_limit: Whole = default_table_lim
   claim if fails refusal { refusal.is_true_of(old problem) }
 
   plan = Plan(problem, table_limit)
-  var meter = Meter(table_limit, plan.budget, problem.quotas.size)
+  var meter = Meter(table_limit, plan.budget)
   diagram = Diagram(problem, plan.steps, edit meter)
   meter.add_planes(appearances.working_planes(diagram))
   completions = Completions(plan, diagram, edit meter)

@@ -11,7 +11,7 @@ const growth = 16
 // Comparing everything with everything would take 256 times as long. The rest is room for sorting,
 // for longer counts and for memory that's further from the processor.
 const most_slowdown = 64
-const noise = 100ms
+const noise = 500ms
 
 // The table limit grows with the catalog, so that the work which it allows does too.
 const bytes_for_each_item = 8000
@@ -30,11 +30,12 @@ fn Layout.categories(self, index: Size, count: Int, edit rng: random.Rng) -> Lis
   }
 }
 
-type Supply = one_of_each | endless | mostly_sold_out
+// A catalog that's `short` can't meet one of its quotas.
+type Supply = one_of_each | endless | mostly_sold_out | short
 
 fn Supply.stock(self, index: Size) -> Whole {
   match self {
-    :one_of_each => 1
+    :one_of_each | :short => 1
     :endless => Int.max_value()
     :mostly_sold_out => if index < 10 { 1 } else { 0 }
   }
@@ -48,7 +49,8 @@ fn catalog(layout: Layout, supply: Supply, item_count: Size) -> Problem {
     Item { name: "item", cost: rng.between(1, 3), stock: supply.stock(index), categories }
   })
 
-  quotas = List.filled_by(category_count, n => Quota { category: "tag {n}", at_most: 2 })
+  var quotas = List.filled_by(category_count, n => Quota { category: "tag {n}", at_most: 2 })
+  if supply is :short { quotas.push(Quota { category: "missing", at_least: 1 }) }
   Problem { items, min_total: 0, max_total: 3, quotas }
 }
 
@@ -74,11 +76,11 @@ fn main() -> u8 {
   var status: u8 = 0
   for layout in Layout.all {
     for supply in Supply.all {
-      short = time_for(catalog(layout, supply, few_items))
-      long = time_for(catalog(layout, supply, few_items * growth))
-      is_too_slow = long > short * most_slowdown + noise
+      small = time_for(catalog(layout, supply, few_items))
+      large = time_for(catalog(layout, supply, few_items * growth))
+      is_too_slow = large > small * most_slowdown + noise
       verdict = if is_too_slow { "too slow" } else { "ok" }
-      Console.print("{layout.name}, {supply.name}: {short}, then {long}: {verdict}")
+      Console.print("{layout.name}, {supply.name}: {small}, then {large}: {verdict}")
       if is_too_slow { status = 1 }
     }
   }

@@ -7,7 +7,7 @@ test "the working planes cover every two layers, when there are many forks and l
   quotas = [Quota { category: "coin", at_least: 30, at_most: 30 }]
   problem = Problem { items: air + items, min_total: 0, max_total: 30, quotas }
   plan = Plan(problem, 1 << 30)
-  var meter = Meter(1 << 30, plan.budget, quotas.size)
+  var meter = Meter(1 << 30, plan.budget)
   diagram = Diagram(problem, plan.steps, edit meter)
 
   var arrivals: List<Row> = [Row.ones(1)]

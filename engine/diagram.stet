@@ -11,7 +11,7 @@ import ./meter { Meter }
 import ./plan { Step }
 import ./problem { Item, Problem, Quota, Refusal, Whole, copies_in, required_of }
 import ./proofs/paths
-import ./quota_index { QuotaIndex }
+import ./quota_index { QuotaIndex, are_quotas_of }
 
 // Where each answer leads in the next layer, or none if it breaks a limit.
 pub data Fork { skip: Size?, add: Size? }
@@ -47,11 +47,21 @@ pub spec fn Diagram.cost_from(self, depth: Int, path: [Bool]) -> Int {
 }
 
 // What the limits need to know of a partial basket: the copies that were added of the item that's
-// being decided, and a count for each quota.
+// being decided, and a count for each of the last step's counters.
 data Tally { added: Int, counts: List<Int> }
 
-// What a yes to a step adds to each quota, and what the later steps could still add.
-data Change { step: Step, gains: [Whole], supplies: [i128] }
+// A quota has a counter from the first step that adds to it until the last. At any other step it's
+// the same for every partial basket, so it takes no room in a tally.
+data Counter {
+  quota: Size,
+  earlier: Earlier,
+  // What a yes to this step adds, and what the later steps could still add.
+  gain: Whole,
+  supply: i128,
+}
+
+// A count so far is at a position in the tally, or is just the required copies.
+type Earlier = in_tally(Size) | required(i128)
 
 pub spec fn keeps_limits(problem: Problem, steps: [Step], path: [Bool]) -> Bool {
   quantities = paths.held(problem.items, steps, path, steps.size)
@@ -78,46 +88,49 @@ pub fn Diagram.new(problem: Problem, steps: [Step], edit meter: Meter) -> Diagra
   // Each step has a fork at least, so a hopeless problem is refused before any are made.
   meter.check_room(steps.size)
   quota_index = QuotaIndex(problem.quotas)
+  required = required_counts(problem, quota_index)
 
   // For each quota, the copies that the steps still to come could add to it.
   var supplies = all_supplies(problem, quota_index, steps)
-  var tallies = Set<Tally>(), layers = List<Layer>()
-  start = place(edit tallies, first_tally(problem, quota_index, supplies, proof_only(steps)))
-  spec var levels: List<List<Tally>> = [tallies.keys()]
-  spec first = tallies.keys()
+  var tallies = Set<Tally>(), counters = List<Counter>(), layers = List<Layer>()
+  start = place(edit tallies, first_tally(problem, required, supplies, proof_only(steps)))
+  spec first = Level { counters, tallies: tallies.keys() }
+  spec var levels: List<Level> = [first]
   for depth, step in steps {
     spec stage = Stage { problem, steps, depth }
 
     // Each fork so far leads to the tallies that follow from its own.
     invariant layers.size == depth and are_linked(problem, steps, layers, levels)
     invariant levels[0] == first
-      and levels[depth] == tallies.keys()
+      and levels[depth] == Level { counters, tallies: tallies.keys() }
       and stage.has_supplies(supplies)
     invariant meter.has_counted(old meter, layers.sum(layer => layer.forks.size))
 
     touched = quota_index.quotas_of(problem.items[step.item], proof_only(problem.quotas))
-    gains: List<Whole> =
-      List.filled_by(supplies.size, index => if touched.has(index) { step.copies } else { 0 })
-    add_to_each(edit supplies, touched, -step.copies)
 
-    change = Change { step, gains, supplies }
+    // Only forks are metered, so once every path has broken a limit, a step has to be cheap.
+    if not tallies.is_empty() {
+      counters = next_counters(counters, step, touched, required, supplies, proof_only(stage))
+    }
+
+    add_to_each(edit supplies, touched, -step.copies)
     var next = Set<Tally>(), forks = List<Fork>()
     for at in 0..tallies.size {
       invariant forks.size == at
       invariant meter.has_counted(old meter, layers.sum(layer => layer.forks.size) + at)
       invariant every done, fork in forks {
-        stage.is_fork_for(tallies.keys()[done], fork, next.keys())
+        stage.is_fork_for(tallies.keys()[done], fork, Level { counters, tallies: next.keys() })
       }
 
-      meter.add_fork()
+      meter.add_fork(counters.size)
       tally = tallies.key_at(at)
-      skip = place(edit next, tally.after(problem, change, false, proof_only(stage)))
-      add = place(edit next, tally.after(problem, change, true, proof_only(stage)))
+      skip = place(edit next, tally.after(problem, step, counters, false, proof_only(stage)))
+      add = place(edit next, tally.after(problem, step, counters, true, proof_only(stage)))
       forks.push(Fork { skip, add })
     }
 
     layers.push(Layer { step, forks })
-    spec levels = levels + [next.keys()]
+    spec levels = levels + [Level { counters, tallies: next.keys() }]
     tallies = next
   }
 
@@ -127,7 +140,7 @@ pub fn Diagram.new(problem: Problem, steps: [Step], edit meter: Meter) -> Diagra
       diagram.allows_from(0, start, path) == keeps_limits(problem, steps, path)
     }
   } by {
-    the_first_tally_describes_any_path(outset, path, tally_at(first, start))
+    the_first_tally_describes_any_path(outset, path, tally_at(first.tallies, start))
     a_path_ends_if_it_keeps_the_limits(outset, diagram, levels, start, path)
   }
 
@@ -170,22 +183,65 @@ fn all_supplies(problem: Problem, quota_index: QuotaIndex, steps: [Step]) -> Lis
 
 // For each quota, the required copies that count toward it.
 fn required_counts(problem: Problem, quota_index: QuotaIndex) -> List<i128> {
-  spec required = required_of(problem.items)
   proved require quota_index.is_for(problem.quotas)
-  claim result.size == problem.quotas.size and every index, quota in problem.quotas {
-    result[index] == copies_in(quota.category, problem.items, required)
-  }
+  claim are_required_counts(problem, problem.items, result)
 
   var counts = List.filled(problem.quotas.size, i128(0))
   for at, item in problem.items {
-    invariant counts.size == problem.quotas.size and every index, quota in problem.quotas {
-      counts[index] == copies_in(quota.category, problem.items[..at], required)
-    }
+    invariant are_required_counts(problem, problem.items[..at], counts)
 
     add_to_each(edit counts, quota_index.quotas_of(item, proof_only(problem.quotas)), item.required)
   }
 
   counts
+}
+
+// The counters for a step that adds to the `touched` quotas, given those for the step before it.
+fn next_counters(
+  last: [Counter],
+  step: Step,
+  touched: Set<Size>,
+  required: [i128],
+  supplies: [i128],
+  stage: ProofOnly<Stage>,
+) -> List<Counter> {
+  spec problem = stage.problem
+  proved require stage.is_sound(), stage.steps.get(stage.depth) == step
+  proved require are_quotas_of(problem.items[step.item], problem.quotas, touched)
+  proved require are_required_counts(problem, problem.items, required), stage.has_supplies(supplies)
+  claim stage.follows(last, result)
+
+  var counters = List<Counter>(), fresh = copy touched
+  for at, Counter { quota, .. } in last {
+    invariant every counter in counters { stage.is_counter(last, counter) }
+    invariant every done in last[..at] {
+      supplies[done.quota] == 0 or has_counter(counters, done.quota)
+    }
+
+    invariant every index: Size {
+      fresh.has(index) == (touched.has(index) and not has_counter(last[..at], index))
+    }
+
+    fresh.swap_remove(quota)
+    if supplies[quota] == 0 { continue }
+    gain = if touched.has(quota) { step.copies } else { 0 }
+    counters.push(Counter { quota, earlier: :in_tally(at), gain, supply: supplies[quota] - gain })
+  }
+
+  spec carried = counters
+  for quota in fresh {
+    invariant every counter in counters { stage.is_counter(last, counter) }
+    invariant every index: Size {
+      if has_counter(carried, index) or (fresh.has(index) and not _rest.has(index)) {
+        has_counter(counters, index)
+      }
+    }
+
+    (earlier, gain) = (Earlier.required(required[quota]), step.copies)
+    counters.push(Counter { quota, earlier, gain, supply: supplies[quota] - gain })
+  }
+
+  counters
 }
 
 // Returns a tally's position, and adds it if it's new.
@@ -202,44 +258,48 @@ fn place(edit tallies: Set<Tally>, tally: Tally?) -> Size? {
 // The tally of the required copies alone.
 fn first_tally(
   problem: Problem,
-  quota_index: QuotaIndex,
+  required: [i128],
   supplies: [i128],
   steps: ProofOnly<List<Step>>,
 ) -> Tally? {
   spec stage = Stage { problem, steps, depth: 0 }
-  proved require stage.has_supplies(supplies), quota_index.is_for(problem.quotas)
+  proved require are_required_counts(problem, problem.items, required), stage.has_supplies(supplies)
   claim stage.starts_at(result)
 
-  required = required_counts(problem, quota_index)
-  var counts = List<Int>()
   for index, quota in problem.quotas {
-    counts.push(try settle(required[index], supplies[index], quota.at_least, quota.at_most))
+    _ = try settle(required[index], supplies[index], quota.at_least, quota.at_most)
   }
 
-  Tally { added: 0, counts }
+  Tally { added: 0, counts: [] }
 }
 
 // The tally after one answer to a step.
 fn Tally.after(
   self,
   problem: Problem,
-  change: Change,
+  step: Step,
+  counters: [Counter],
   is_added: Bool,
   stage: ProofOnly<Stage>,
 ) -> Tally? {
-  proved require change.is_at(problem, stage)
-  claim stage.leads_to(self, is_added, result)
+  proved require stage.problem == problem, stage.steps.get(stage.depth) == step
+  claim stage.leads_to(self, counters, is_added, result)
 
-  Change { step, gains, supplies } = change
   item = problem.items[step.item]
   copies = i128(@added) + if is_added { step.copies } else { 0 }
 
   // The item's smaller binary digits add up to one less than this one.
   added = try settle(copies, step.copies - 1, 0, item.stock - item.required)
   var counts = List<Int>()
-  for index, quota in problem.quotas {
-    count = i128(@counts[index]) + if is_added { gains[index] } else { 0 }
-    counts.push(try settle(count, supplies[index], quota.at_least, quota.at_most))
+  for counter in counters {
+    so_far = match counter.earlier {
+      :in_tally(at) => i128(@counts[at])
+      :required(count) => count
+    }
+
+    quota = problem.quotas[counter.quota]
+    count = so_far + if is_added { counter.gain } else { 0 }
+    counts.push(try settle(count, counter.supply, quota.at_least, quota.at_most))
   }
 
   Tally { added, counts }

@@ -2,7 +2,7 @@ import ./plan { Plan }
 
 fn diagram_of(items: [Item], quotas: [Quota]) -> Diagram {
   problem = Problem { items, min_total: 0, max_total: 1000, quotas }
-  var meter = Meter(1 << 30, 0, quotas.size)
+  var meter = Meter(1 << 30, 0)
   Diagram(problem, Plan(problem, 1 << 30).steps, edit meter)
 }
 

@@ -11,8 +11,7 @@ const word_size = 8
 // The allocator was measured to round a block of up to this size up by as much as a third.
 const small_block = 2048
 
-pub type Meter { limit: Whole, used: Whole, fork_size: i128, plane_size: i128 } where used <= limit
-  claim @fork_size >= 0
+pub type Meter { limit: Whole, used: Whole, plane_size: i128 } where used <= limit
 
 pub spec fn Meter.room(self) -> Int { @limit - @used }
 
@@ -30,7 +29,7 @@ pub fn check_steps(limit: Whole, steps: Size) fails Refusal {
 }
 
 // Starts with the table's last row, which every problem needs.
-pub fn Meter.new(limit: Whole, budget: Int, quota_count: Size) -> Meter fails Refusal {
+pub fn Meter.new(limit: Whole, budget: Int) -> Meter fails Refusal {
   spec columns = max(budget + 1, 0)
   claim if succeeds {
     result.covers(columns) and result.room() <= limit - 8 * columns
@@ -38,22 +37,28 @@ pub fn Meter.new(limit: Whole, budget: Int, quota_count: Size) -> Meter fails Re
 
   numbers = word_size * max(i128(budget) + 1, 0)
   plane_size = plane_overhead + numbers + if numbers <= small_block { numbers / 3 } else { 0 }
-  tally_size = tally_overhead + word_size * i128(quota_count)
-  var meter = Meter { limit, used: 0, fork_size: fork_overhead + 2 * tally_size, plane_size }
+  var meter = Meter { limit, used: 0, plane_size }
   meter.add_planes(1)
   meter
 }
 
 // Counts a fork, the two tallies that it leads to, and its row's first plane. The row isn't made
 // until later, so most problems that are too large are refused before there are any rows.
-pub fn Meter.add_fork(edit self) fails Refusal { @add(@fork_size + @plane_size) }
+pub fn Meter.add_fork(edit self, counters: Size) fails Refusal { @add(@fork_size(counters)) }
 
 // Fails if there's no room for this many forks, but doesn't count them.
 pub fn Meter.check_room(self, forks: Size) fails Refusal {
-  if (@fork_size + @plane_size) * forks > @limit - @used { fail :too_large(@limit) }
+  if @fork_size(0) * forks > @limit - @used { fail :too_large(@limit) }
 }
 
 pub fn Meter.add_planes(edit self, count: Size) fails Refusal { @add(@plane_size * count) }
+
+// A layer's tallies are dropped once the next is built. They stay counted, so that the limit also
+// bounds the time that they take.
+fn Meter.fork_size(self, counters: Size) -> i128 {
+  tally_size = tally_overhead + word_size * i128(counters)
+  fork_overhead + 2 * tally_size + @plane_size
+}
 
 fn Meter.add(edit self, bytes: i128) fails Refusal {
   if bytes > @limit - @used { fail :too_large(@limit) }

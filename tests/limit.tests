@@ -62,10 +62,14 @@ test "thousands of separate categories need only a small table" {
   expect "{Sampler(problem, table_limit: 20_000_000).count}" == "166566680000"
 }
 
-test "very many items and quotas are refused without comparing each with each" {
+test "very many items and quotas are counted or refused without comparing each with each" {
   items = List.filled_by(30_000, n => Item { name: "song", cost: 1, categories: ["artist {n}"] })
   quotas = List.filled_by(30_000, n => Quota { category: "artist {n}", at_most: 1 })
-  expect Sampler(Problem { items, min_total: 0, max_total: 9, quotas }) fails :too_large(_)
+  problem = Problem { items, min_total: 0, max_total: 9, quotas }
+  expect Sampler(problem, table_limit: 5_000_000) fails :too_large(_)
+
+  // This is the ways to choose up to 9 of 30,000.
+  expect "{Sampler(problem).count}" == "54192276517006665532231329251599751"
 }
 
 fn branded(count: Size, stock: Whole) -> Problem {

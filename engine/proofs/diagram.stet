@@ -40,17 +40,42 @@ spec fn Stage.has_supplies(self, supplies: [i128]) -> Bool {
   }
 }
 
-spec fn Stage.has_gains(self, gains: [Whole]) -> Bool {
-  gains.size == @problem.quotas.size and every index, quota in @problem.quotas {
-    gains[index] == gain_at(quota, @problem.items, @steps, @depth)
+spec fn required_copies(problem: Problem, quota: Quota, items: [Item]) -> Int {
+  copies_in(quota.category, items, required_of(problem.items))
+}
+
+// For each quota, these items' required copies that count toward it.
+spec fn are_required_counts(problem: Problem, items: [Item], counts: [i128]) -> Bool {
+  counts.size == problem.quotas.size and every index, quota in problem.quotas {
+    counts[index] == required_copies(problem, quota, items)
   }
 }
 
-spec fn Change.is_at(self, problem: Problem, stage: Stage) -> Bool {
-  stage.problem == problem
-    and stage.steps.get(stage.depth) == @step
-    and stage.has_gains(@gains)
-    and stage.next().has_supplies(@supplies)
+spec fn has_counter(counters: [Counter], index: Int) -> Bool {
+  any counter in counters { counter.quota == index }
+}
+
+// The counter is right for this stage's step, given the counters of the step before it.
+spec fn Stage.is_counter(self, last: [Counter], counter: Counter) -> Bool {
+  quota = @problem.quotas.get(counter.quota) else return false
+  counter.gain == gain_at(quota, @problem.items, @steps, @depth)
+    and counter.supply == supply_from(quota, @problem.items, @steps, @depth + 1)
+    and match counter.earlier {
+      :in_tally(at) => last.get(at)?.quota == counter.quota
+      :required(count) => count == required_copies(@problem, quota, @problem.items)
+        and counter.gain > 0
+        and not has_counter(last, counter.quota)
+    }
+}
+
+// The counters are right, and any quota that has none is finished or hasn't been started.
+spec fn Stage.follows(self, last: [Counter], counters: [Counter]) -> Bool {
+  (every counter in counters { @is_counter(last, counter) })
+    and every index, quota in @problem.quotas {
+      has_counter(counters, index)
+        or supply_from(quota, @problem.items, @steps, @depth) == 0
+        or (gain_at(quota, @problem.items, @steps, @depth) == 0 and not has_counter(last, index))
+    }
 }
 
 spec fn Stage.held(self, path: [Bool]) -> List<Int> {
@@ -76,12 +101,26 @@ spec fn Stage.added_for(self, path: [Bool]) -> Int? {
 spec fn spare(item: Item) -> Whole { max(item.stock - item.required, 0) }
 
 // The tally is this path's, or it's none and the path goes on to break a limit.
-spec fn Stage.describes(self, path: [Bool], tally: Tally?) -> Bool {
+spec fn Stage.describes(self, path: [Bool], counters: [Counter], tally: Tally?) -> Bool {
   live = tally else return not keeps_limits(@problem, @steps, path)
   @problem.has_stock_for(@held(path))
     and @added_for(path) == live.added
-    and live.counts.size == @problem.quotas.size
-    and every index, quota in @problem.quotas { @count_for(quota, path) == live.counts[index] }
+    and live.counts.size == counters.size
+    and (every at, counter in counters {
+      @problem.quotas.get(counter.quota) is some(quota)
+        and @count_for(quota, path) == live.counts[at]
+    })
+    and every index, quota in @problem.quotas {
+      has_counter(counters, index) or @needs_no_counter(quota, path)
+    }
+}
+
+// The path hasn't broken the quota, and either can't add to it any more or hasn't yet.
+spec fn Stage.needs_no_counter(self, quota: Quota, path: [Bool]) -> Bool {
+  @count_for(quota, path) is not none
+    and (supply_from(quota, @problem.items, @steps, @depth) == 0
+      or copies_in(quota.category, @problem.items, @held(path))
+        == required_copies(@problem, quota, @problem.items))
 }
 
 spec fn Stage.next_added(self, tally: Tally, is_added: Bool) -> Int? {
@@ -90,30 +129,46 @@ spec fn Stage.next_added(self, tally: Tally, is_added: Bool) -> Int? {
   settled(tally.added + if is_added { step.copies } else { 0 }, step.copies - 1, 0, spare(item))
 }
 
-spec fn Stage.next_count(self, tally: Tally, is_added: Bool, index: Int) -> Int? {
-  quota = try @problem.quotas.get(index)
-  gain = if is_added { gain_at(quota, @problem.items, @steps, @depth) } else { 0 }
-  @next().settled_count(quota, (try tally.counts.get(index)) + gain)
+spec fn Stage.next_count(self, tally: Tally, is_added: Bool, counter: Counter) -> Int? {
+  quota = try @problem.quotas.get(counter.quota)
+  so_far: Int = match counter.earlier {
+    :in_tally(at) => try tally.counts.get(at)
+    :required(count) => count
+  }
+
+  settled(
+    so_far + if is_added { counter.gain } else { 0 },
+    counter.supply,
+    quota.at_least,
+    quota.at_most,
+  )
 }
 
-spec fn Stage.leads_to(self, tally: Tally, is_added: Bool, next: Tally?) -> Bool {
+spec fn Stage.leads_to(
+  self,
+  tally: Tally,
+  counters: [Counter],
+  is_added: Bool,
+  next: Tally?,
+) -> Bool {
   live = next
     else return @next_added(tally, is_added) is none
-      or any index in 0..@problem.quotas.size { @next_count(tally, is_added, index) is none }
+      or any counter in counters { @next_count(tally, is_added, counter) is none }
 
   @next_added(tally, is_added) == live.added
-    and live.counts.size == @problem.quotas.size
-    and every index in 0..live.counts.size {
-      @next_count(tally, is_added, index) == live.counts[index]
-    }
+    and live.counts.size == counters.size
+    and every at, counter in counters { @next_count(tally, is_added, counter) == live.counts[at] }
 }
 
 spec fn Stage.starts_at(self, tally: Tally?) -> Bool {
   live = tally else return any quota in @problem.quotas { @count_for(quota, []) is none }
   live.added == 0
-    and live.counts.size == @problem.quotas.size
-    and every index, quota in @problem.quotas { @count_for(quota, []) == live.counts[index] }
+    and live.counts.is_empty()
+    and every quota in @problem.quotas { @count_for(quota, []) is not none }
 }
+
+// The tallies between two layers, and the counters that their counts belong to.
+spec data Level { counters: List<Counter>, tallies: List<Tally> }
 
 spec fn is_inside(tallies: [Tally], position: Size?) -> Bool {
   not (position is some(at) and at >= tallies.size)
@@ -121,26 +176,22 @@ spec fn is_inside(tallies: [Tally], position: Size?) -> Bool {
 
 spec fn tally_at(tallies: [Tally], position: Size?) -> Tally? { tallies.get(try position) }
 
-spec fn Stage.is_fork_for(self, tally: Tally, fork: Fork, next: [Tally]) -> Bool {
-  is_inside(next, fork.skip)
-    and @leads_to(tally, false, tally_at(next, fork.skip))
-    and is_inside(next, fork.add)
-    and @leads_to(tally, true, tally_at(next, fork.add))
+spec fn Stage.is_fork_for(self, tally: Tally, fork: Fork, next: Level) -> Bool {
+  is_inside(next.tallies, fork.skip)
+    and @leads_to(tally, next.counters, false, tally_at(next.tallies, fork.skip))
+    and is_inside(next.tallies, fork.add)
+    and @leads_to(tally, next.counters, true, tally_at(next.tallies, fork.add))
 }
 
-spec fn Stage.is_layer_for(self, tallies: [Tally], layer: Layer, next: [Tally]) -> Bool {
+spec fn Stage.is_layer_for(self, level: Level, layer: Layer, next: Level) -> Bool {
   @steps.get(@depth) == layer.step
-    and layer.forks.size == tallies.size
-    and every at, fork in layer.forks { @is_fork_for(tallies[at], fork, next) }
+    and (level.tallies.is_empty() or @follows(level.counters, next.counters))
+    and layer.forks.size == level.tallies.size
+    and every at, fork in layer.forks { @is_fork_for(level.tallies[at], fork, next) }
 }
 
 // `levels` has the tallies before each of these layers, and after the last.
-spec fn are_linked(
-  problem: Problem,
-  steps: [Step],
-  layers: [Layer],
-  levels: [List<Tally>],
-) -> Bool {
+spec fn are_linked(problem: Problem, steps: [Step], layers: [Layer], levels: [Level]) -> Bool {
   levels.size == layers.size + 1 and every depth, layer in layers {
     Stage { problem, steps, depth }.is_layer_for(levels[depth], layer, levels[depth + 1])
   }
@@ -221,15 +272,46 @@ proof fn the_stock_is_tracked(stage: Stage, path: [Bool], tally: Tally) {
   }
 }
 
-proof fn a_tally_follows_its_path(stage: Stage, path: [Bool], tally: Tally, next: Tally?) {
+proof fn a_counter_follows_its_path(
+  stage: Stage,
+  path: [Bool],
+  last: [Counter],
+  tally: Tally,
+  counter: Counter,
+) {
   require stage.is_sound(), stage.depth < stage.steps.size, path.size == stage.steps.size
-  require stage.describes(path, tally), stage.leads_to(tally, path[stage.depth], next)
-  claim stage.next().describes(path, next)
+  require stage.describes(path, last, tally), stage.is_counter(last, counter)
+
+  spec quota = stage.problem.quotas[counter.quota]
+  claim stage.next_count(tally, path[stage.depth], counter) == stage.next().count_for(quota, path)
+
+  a_step_adds_its_gain(quota, stage.problem.items, stage.steps, path, stage.depth)
+}
+
+proof fn a_tally_follows_its_path(
+  stage: Stage,
+  path: [Bool],
+  last: [Counter],
+  tally: Tally,
+  counters: [Counter],
+  next: Tally?,
+) {
+  require stage.is_sound(), stage.depth < stage.steps.size, path.size == stage.steps.size
+  require stage.describes(path, last, tally), stage.follows(last, counters)
+  require stage.leads_to(tally, counters, path[stage.depth], next)
+  claim stage.next().describes(path, counters, next)
 
   the_stock_is_tracked(stage, path, tally)
   a_lost_quota_stays_lost(stage.next(), path)
+  prove every counter in counters {
+    stage.next_count(tally, path[stage.depth], counter)
+      == stage.next().count_for(stage.problem.quotas[counter.quota], path)
+  } by {
+    a_counter_follows_its_path(stage, path, last, tally, counter)
+  }
+
   prove every index, quota in stage.problem.quotas {
-    stage.next_count(tally, path[stage.depth], index) == stage.next().count_for(quota, path)
+    has_counter(counters, index) or stage.next().needs_no_counter(quota, path)
   } by {
     a_step_adds_its_gain(quota, stage.problem.items, stage.steps, path, stage.depth)
   }
@@ -237,7 +319,7 @@ proof fn a_tally_follows_its_path(stage: Stage, path: [Bool], tally: Tally, next
 
 proof fn the_first_tally_describes_any_path(stage: Stage, path: [Bool], tally: Tally?) {
   require stage.is_sound(), stage.depth == 0, stage.starts_at(tally)
-  claim stage.describes(path, tally)
+  claim stage.describes(path, [], tally)
 
   a_lost_quota_stays_lost(stage, path)
 }
@@ -245,22 +327,35 @@ proof fn the_first_tally_describes_any_path(stage: Stage, path: [Bool], tally: T
 proof fn a_path_ends_if_it_keeps_the_limits(
   stage: Stage,
   diagram: Diagram,
-  levels: [List<Tally>],
+  levels: [Level],
   position: Size?,
   path: [Bool],
 ) {
   require stage.is_sound(), path.size == stage.steps.size, diagram.layers.size == stage.steps.size
   require are_linked(stage.problem, stage.steps, diagram.layers, levels)
-  require is_inside(levels[stage.depth], position)
-  require stage.describes(path, tally_at(levels[stage.depth], position))
+
+  spec level = levels[stage.depth]
+
+  require is_inside(level.tallies, position)
+  require stage.describes(path, level.counters, tally_at(level.tallies, position))
+
   claim diagram.allows_from(stage.depth, position, path)
     == keeps_limits(stage.problem, stage.steps, path)
+
   decreases stage.steps.size - stage.depth
 
   at = position else return
   depth = stage.depth
   layer = diagram.layers.get(depth) else return
   next = layer.next(position, path[depth])
-  a_tally_follows_its_path(stage, path, levels[depth][at], tally_at(levels[depth + 1], next))
+  below = levels[depth + 1]
+  a_tally_follows_its_path(
+    stage,
+    path,
+    level.counters,
+    level.tallies[at],
+    below.counters,
+    tally_at(below.tallies, next),
+  )
   a_path_ends_if_it_keeps_the_limits(stage.next(), diagram, levels, next, path)
 }
