@@ -10,19 +10,22 @@ const slack = 4 << 20
 // The estimate may be up to this many times the real memory.
 const most_caution = 4
 
-table Case        | is_too_large: Bool {
-  playlist        | false
-  long_counts     | false
-  awkward_rows    | false
-  narrow_rows     | false
-  few_wide_rows   | false
-  no_basket       | false
-  many_quotas     | false
-  separate_quotas | false
-  nested_quotas   | false
-  too_many_steps  | true
-  too_many_forks  | true
-  too_long_counts | true
+type Check = estimate | refusal | chances
+
+table Case        | check: Check {
+  playlist        | :estimate
+  long_counts     | :estimate
+  awkward_rows    | :estimate
+  narrow_rows     | :estimate
+  few_wide_rows   | :estimate
+  no_basket       | :estimate
+  many_quotas     | :estimate
+  separate_quotas | :estimate
+  nested_quotas   | :estimate
+  too_many_steps  | :refusal
+  too_many_forks  | :refusal
+  too_long_counts | :refusal
+  many_required   | :chances
 }
 
 fn Case.problem(self) -> Problem {
@@ -47,6 +50,9 @@ fn Case.problem(self) -> Problem {
       Problem { ..up_to(0, endless(2).map(item => Item { ..item, categories: ["all"] })), quotas }
     }
     :too_long_counts => up_to(400, priced(300, 1, 2) + endless(40))
+    :many_required => {
+      up_to(0, List.filled(100_000, Item { name: "fee", cost: 0, required: 1 }) + endless(60))
+    }
   }
 }
 
@@ -110,6 +116,22 @@ fn check_the_refusal(problem: Problem) {
   if taken > table_limit + slack { panic("that's more than the limit") }
 }
 
+// All that `chances` may take beyond the limit is the room for its answer.
+fn check_the_chances(problem: Problem) {
+  table_limit = 16 << 20
+  sampler = Sampler(problem, table_limit)
+  before = peak_memory()
+
+  // This is as large as the answer can be. It's kept, so that its memory isn't used again.
+  pairs = List.filled(problem.items.size, (sampler.count, sampler.count))
+  answer = peak_memory() - before
+  chances = sampler.chances()
+  taken = peak_memory() - before - answer
+  Console.print("it took {taken >> 20} MiB, for an answer of {answer >> 20} MiB")
+  if chances.size != pairs.size { panic("an item has no chance") }
+  if taken > answer + table_limit + slack { panic("that's more than the limit") }
+}
+
 fn main() {
   [name] = Env.args() else {
     for case in Case.all { Console.print(case.name) }
@@ -117,9 +139,9 @@ fn main() {
   }
 
   case = Case.all.first_where(each => name == each.name) else panic("there's no such case")
-  if case.is_too_large {
-    check_the_refusal(case.problem())
-  } else {
-    check_the_estimate(case.problem())
+  match case.check {
+    :estimate => check_the_estimate(case.problem())
+    :refusal => check_the_refusal(case.problem())
+    :chances => check_the_chances(case.problem())
   }
 }
