@@ -225,8 +225,13 @@ pub fn Sampler.chances(self) -> List<Chance> {
     omissions.each_way_with_has_a_number(@problem.items, @plan, @diagram, index)
   }
 
-  holding = appearances.count(@problem.items, @plan, @diagram, @completions)
-  holding.map(baskets => Chance { baskets, out_of: @count })
+  // Each number is moved, since the table limit has no room for a second copy of them all.
+  var chances = List<Chance>()
+  for baskets in take appearances.count(@problem.items, @plan, @diagram, @completions) {
+    chances.push(Chance { baskets, out_of: @count })
+  }
+
+  chances
 }
 
 fn basket_of(items: [Item], take quantities: List<Int>) -> Basket {
