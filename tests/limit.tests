@@ -139,14 +139,21 @@ fn with_a_pair(take problem: Problem) -> Problem {
   problem
 }
 
-test "each separate category adds the same to any problem's table, however many it has" (
+fn cost_of_a_pair(problem: Problem) -> Int {
+  least_limit(with_a_pair(problem)) - least_limit(problem)
+}
+
+test "a separate category adds the same to a problem's table, whatever its other quotas" (
   seed: Int,
 ) {
-  var problem = with_a_pair(model.small_problem(seed)), limits = List<Int>()
-  for _ in 0..3 {
-    limits.push(least_limit(problem))
-    problem = with_a_pair(problem)
-  }
+  problem = model.small_problem(seed)
+  alone = cost_of_a_pair(with_a_pair(Problem { ..problem, quotas: [] }))
+  among_others = cost_of_a_pair(with_a_pair(with_a_pair(problem)))
 
-  expect limits[2] - limits[1] == limits[1] - limits[0]
+  // If the other quotas can't be met, no path reaches the pair, so it may cost less.
+  if model.selections(problem).is_empty() {
+    expect among_others <= alone
+  } else {
+    expect among_others == alone
+  }
 }
