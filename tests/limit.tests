@@ -89,6 +89,17 @@ test "sold-out items aren't each compared with every quota" {
   expect "{Sampler(problem).count}" == "3"
 }
 
+fn with_a_quota_each(stock: Whole) -> Problem {
+  items = List.filled(60_000, Item { name: "tea", cost: 1, stock, categories: ["drink"] })
+  quotas = items.map(_ => Quota { category: "drink", at_least: 100_000 })
+  Problem { items, min_total: 0, max_total: 3, quotas }
+}
+
+test "a quota that's repeated for every item isn't visited for each of them" {
+  expect Sampler(with_a_quota_each(1)) fails :no_basket(_)
+  expect Sampler(with_a_quota_each(5), table_limit: 150_000_000) fails :too_large(_)
+}
+
 test "very many categories that cross are refused without searching them all for each item" {
   var rng = random.new(1)
   items = List.filled_by(100_000, _ => {
