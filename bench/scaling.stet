@@ -16,7 +16,7 @@ const noise = 500ms
 // The table limit grows with the catalog, so that the work which it allows does too.
 const bytes_for_each_item = 8000
 
-type Layout = separate | nested | grid | random_pairs | one_item_in_all
+type Layout = separate | nested | grid | random_pairs | one_item_in_all | repeated_quotas
 
 // An item's categories, as numbers below `count`.
 fn Layout.categories(self, index: Size, count: Int, edit rng: random.Rng) -> List<Int> {
@@ -27,6 +27,7 @@ fn Layout.categories(self, index: Size, count: Int, edit rng: random.Rng) -> Lis
     :grid => [index % half, half + index / half]
     :random_pairs => [rng.below(count), rng.below(count)]
     :one_item_in_all => if index == 0 { List.filled_by(count, n => n) } else { [index % count] }
+    :repeated_quotas => [index % 8]
   }
 }
 
@@ -49,7 +50,11 @@ fn catalog(layout: Layout, supply: Supply, item_count: Size) -> Problem {
     Item { name: "item", cost: rng.between(1, 3), stock: supply.stock(index), categories }
   })
 
-  var quotas = List.filled_by(category_count, n => Quota { category: "tag {n}", at_most: 2 })
+  var quotas = List.filled_by(category_count, n => {
+    tag = if layout is :repeated_quotas { n % 8 } else { n }
+    Quota { category: "tag {tag}", at_most: 2 }
+  })
+
   if supply is :short { quotas.push(Quota { category: "missing", at_least: 1 }) }
   Problem { items, min_total: 0, max_total: 3, quotas }
 }
