@@ -88,10 +88,10 @@ pub fn Diagram.new(problem: Problem, steps: [Step], edit meter: Meter) -> Diagra
   // Each step has a fork at least, so a hopeless problem is refused before any are made.
   meter.check_room(steps.size)
   quota_index = QuotaIndex(problem.quotas)
-  required = required_counts(problem, quota_index)
+  required = required_counts(problem)
 
   // For each quota, the copies that the steps still to come could add to it.
-  var supplies = all_supplies(problem, quota_index, steps)
+  var supplies = all_supplies(problem, steps)
   var tallies = Set<Tally>(), counters = List<Counter>(), layers = List<Layer>()
   start = place(edit tallies, first_tally(problem, required, supplies, proof_only(steps)))
   spec first = Level { counters, tallies: tallies.keys() }
@@ -103,20 +103,19 @@ pub fn Diagram.new(problem: Problem, steps: [Step], edit meter: Meter) -> Diagra
     invariant layers.size == depth and are_linked(problem, steps, layers, levels)
     invariant levels[0] == first
       and levels[depth] == Level { counters, tallies: tallies.keys() }
-      and stage.has_supplies(supplies)
+      and (tallies.is_empty() or stage.has_supplies(supplies))
     invariant meter.has_counted(old meter, layers.sum(layer => layer.forks.size))
-
-    touched = quota_index.quotas_of(problem.items[step.item], proof_only(problem.quotas))
 
     // Only forks are metered, so once every path has broken a limit, a step has to be cheap.
     if not tallies.is_empty() {
+      touched = quota_index.quotas_of(problem.items[step.item], proof_only(problem.quotas))
       counters = next_counters(counters, step, touched, required, supplies, proof_only(stage))
+      use_up(edit supplies, touched, step.copies)
     }
 
-    add_to_each(edit supplies, touched, -step.copies)
     var next = Set<Tally>(), forks = List<Fork>()
     for at in 0..tallies.size {
-      invariant forks.size == at
+      invariant forks.size == at and (at > 0 or next.is_empty())
       invariant meter.has_counted(old meter, layers.sum(layer => layer.forks.size) + at)
       invariant every done, fork in forks {
         stage.is_fork_for(tallies.keys()[done], fork, Level { counters, tallies: next.keys() })
@@ -150,50 +149,74 @@ pub fn Diagram.new(problem: Problem, steps: [Step], edit meter: Meter) -> Diagra
 // How many positions there are after this many steps.
 pub fn Diagram.width_at(self, depth: Size) -> Size { @layers.get(depth)?.forks.size else 1 }
 
-// Adds an amount to the counts at these positions.
-fn add_to_each(edit counts: [i128], positions: Set<Size>, amount: Int) {
-  claim every at in 0..counts.size {
-    counts[at] == (old counts)[at] + if positions.has(at) { amount } else { 0 }
+// Takes some copies from the supplies at these positions.
+fn use_up(edit supplies: [i128], positions: Set<Size>, copies: Whole) {
+  claim every at in 0..supplies.size {
+    supplies[at] == (old supplies)[at] - if positions.has(at) { copies } else { 0 }
   }
 
   for position in positions {
-    invariant every at in 0..counts.size {
-      counts[at]
-        == (old counts)[at] + if positions.has(at) and not _rest.has(at) { amount } else { 0 }
+    invariant every at in 0..supplies.size {
+      supplies[at]
+        == (old supplies)[at] - if positions.has(at) and not _rest.has(at) { copies } else { 0 }
     }
 
-    counts[position] += amount
+    supplies[position] -= copies
   }
 }
 
-fn all_supplies(problem: Problem, quota_index: QuotaIndex, steps: [Step]) -> List<i128> {
-  proved require quota_index.is_for(problem.quotas)
-  claim Stage { problem, steps, depth: 0 }.has_supplies(result)
+// Copies are added up by category and not by quota, since one category may have very many quotas.
+type Totals { by_category: Map<Text, i128> = Map() }
 
-  var supplies = List.filled(problem.quotas.size, i128(0))
-  for depth, step in reverse steps {
-    invariant Stage { problem, steps, depth }.has_supplies(supplies)
+fn Totals.get(self, category: Text) -> i128 { @by_category.get(category) else 0 }
 
-    touched = quota_index.quotas_of(problem.items[step.item], proof_only(problem.quotas))
-    add_to_each(edit supplies, touched, step.copies)
+fn Totals.add(edit self, item: Item, copies: Whole) {
+  claim every category: Text {
+    @get(category)
+      == (old self).get(category) + if item.categories.has(category) { copies } else { 0 }
   }
 
-  supplies
+  names = Set.of(item.categories)
+  for name in names {
+    invariant every category: Text {
+      @get(category)
+        == (old self).get(category)
+          + if item.categories.has(category) and not _rest.has(category) { copies } else { 0 }
+    }
+
+    @by_category.get_or_insert(name, 0) += copies
+  }
+}
+
+fn all_supplies(problem: Problem, steps: [Step]) -> List<i128> {
+  claim Stage { problem, steps, depth: 0 }.has_supplies(result)
+
+  var totals = Totals {}
+  for depth, step in reverse steps {
+    invariant every quota in problem.quotas {
+      totals.get(quota.category) == supply_from(quota, problem.items, steps, depth)
+    }
+
+    totals.add(problem.items[step.item], step.copies)
+  }
+
+  problem.quotas.map(quota => totals.get(quota.category))
 }
 
 // For each quota, the required copies that count toward it.
-fn required_counts(problem: Problem, quota_index: QuotaIndex) -> List<i128> {
-  proved require quota_index.is_for(problem.quotas)
-  claim are_required_counts(problem, problem.items, result)
+fn required_counts(problem: Problem) -> List<i128> {
+  claim are_required_counts(problem, result)
 
-  var counts = List.filled(problem.quotas.size, i128(0))
+  var totals = Totals {}
   for at, item in problem.items {
-    invariant are_required_counts(problem, problem.items[..at], counts)
+    invariant every category: Text {
+      totals.get(category) == copies_in(category, problem.items[..at], required_of(problem.items))
+    }
 
-    add_to_each(edit counts, quota_index.quotas_of(item, proof_only(problem.quotas)), item.required)
+    totals.add(item, item.required)
   }
 
-  counts
+  problem.quotas.map(quota => totals.get(quota.category))
 }
 
 // The counters for a step that adds to the `touched` quotas, given those for the step before it.
@@ -208,7 +231,7 @@ fn next_counters(
   spec problem = stage.problem
   proved require stage.is_sound(), stage.steps.get(stage.depth) == step
   proved require are_quotas_of(problem.items[step.item], problem.quotas, touched)
-  proved require are_required_counts(problem, problem.items, required), stage.has_supplies(supplies)
+  proved require are_required_counts(problem, required), stage.has_supplies(supplies)
   claim stage.follows(last, result)
 
   var counters = List<Counter>(), fresh = copy touched
@@ -263,7 +286,7 @@ fn first_tally(
   steps: ProofOnly<List<Step>>,
 ) -> Tally? {
   spec stage = Stage { problem, steps, depth: 0 }
-  proved require are_required_counts(problem, problem.items, required), stage.has_supplies(supplies)
+  proved require are_required_counts(problem, required), stage.has_supplies(supplies)
   claim stage.starts_at(result)
 
   for index, quota in problem.quotas {

@@ -10,7 +10,6 @@ import ./meter
 import ./order
 import ./problem { Item, Problem, Quota, Refusal, Whole, copies_in, cost_of, required_of }
 import ./proofs/paths { are_digits, held, is_digit, to_come }
-import ./quota_index { QuotaIndex }
 
 // Adds some copies of the item at an index, or doesn't. The cost is of them all, in units.
 pub data Step { item: Size, copies: Whole, cost: i128 } where cost >= 0
@@ -61,11 +60,11 @@ pub fn Plan.new(problem: Problem, table_limit: Whole) -> Plan fails Refusal {
 
   var steps = List<Step>()
   indexes = order.indexes(problem)
-  quota_index = QuotaIndex(problem.quotas)
+  needs = needs_of(problem.quotas)
   for at, index in indexes {
     invariant are_steps_of(problem, unit, indexes[..at], steps)
 
-    more = steps_for(problem, quota_index, unit, index)
+    more = steps_for(problem, needs, unit, index)
     proof one_more_item(problem, unit, indexes[..at], steps, index, more)
     steps.append(more)
 
@@ -96,13 +95,13 @@ pub fn Plan.quantities(self, items: [Item], path: [Bool]) -> List<Int> {
   quantities
 }
 
-fn steps_for(problem: Problem, quota_index: QuotaIndex, unit: Int, index: Size) -> List<Step> {
+fn steps_for(problem: Problem, needs: Map<Text, Int>, unit: Int, index: Size) -> List<Step> {
   require unit >= 1, index < problem.items.size
-  proved require is_unit_of(problem.items[index], unit), quota_index.is_for(problem.quotas)
+  proved require is_unit_of(problem.items[index], unit), are_needs_of(problem.quotas, needs)
   claim are_steps_of(problem, unit, [index], result)
 
   item = problem.items[index]
-  digits = binary_digits(useful_copies(problem, quota_index, item))
+  digits = binary_digits(useful_copies(problem, needs, item))
   steps =
     digits.map(copies => Step { item: index, copies, cost: i128(copies) * (item.cost / unit) })
   prove every depth in 0..steps.size + 1 { to_come(steps, depth, index) == digits[depth..].sum() }
@@ -146,19 +145,31 @@ fn common_unit(items: [Item]) -> Int {
   max(unit, 1)
 }
 
+// For each category, the most copies that any of its quotas asks for.
+fn needs_of(quotas: [Quota]) -> Map<Text, Int> {
+  claim are_needs_of(quotas, result)
+
+  var needs = Map<Text, Int>()
+  for at, quota in quotas {
+    invariant are_needs_of(quotas[..at], needs)
+
+    needs[quota.category] = max(needs.get(quota.category) else 0, quota.at_least)
+  }
+
+  needs
+}
+
 // The most copies worth adding to the required ones: enough to fill any quota and to pass
 // max_total. A basket with more is neither valid nor the nearest one above the range.
-fn useful_copies(problem: Problem, quota_index: QuotaIndex, item: Item) -> Int {
-  proved require quota_index.is_for(problem.quotas)
+fn useful_copies(problem: Problem, needs: Map<Text, Int>, item: Item) -> Int {
+  proved require are_needs_of(problem.quotas, needs)
   claim result <= item.stock - item.required and is_enough(problem, item, result)
 
   spare = item.stock - item.required
   if item.cost == 0 or spare <= problem.max_total / item.cost { return spare }
 
   var enough = problem.max_total / item.cost + 1
-  for at in quota_index.quotas_of(item, proof_only(problem.quotas)) {
-    enough = max(enough, problem.quotas[at].at_least)
-  }
+  for category in item.categories { enough = max(enough, needs.get(category) else 0) }
 
   min(spare, enough)
 }

@@ -25,10 +25,10 @@ test "required copies are paid for first, and the rest is counted in the common 
 test "a huge stock only gets the steps that the total or a quota could use" {
   rat = Item { name: "rat", cost: 2, stock: huge, categories: ["beast"] }
   problem = Problem { items: [rat], min_total: 0, max_total: 7 }
-  expect useful_copies(problem, QuotaIndex(problem.quotas), rat) == 4
+  expect useful_copies(problem, needs_of(problem.quotas), rat) == 4
 
   swarm = Problem { ..problem, quotas: [Quota { category: "beast", at_least: 100 }] }
-  expect useful_copies(swarm, QuotaIndex(swarm.quotas), rat) == 100
+  expect useful_copies(swarm, needs_of(swarm.quotas), rat) == 100
 }
 
 test "the budget is no more than everything costs" {

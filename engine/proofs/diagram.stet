@@ -40,15 +40,13 @@ spec fn Stage.has_supplies(self, supplies: [i128]) -> Bool {
   }
 }
 
-spec fn required_copies(problem: Problem, quota: Quota, items: [Item]) -> Int {
-  copies_in(quota.category, items, required_of(problem.items))
+spec fn required_copies(problem: Problem, quota: Quota) -> Int {
+  copies_in(quota.category, problem.items, required_of(problem.items))
 }
 
-// For each quota, these items' required copies that count toward it.
-spec fn are_required_counts(problem: Problem, items: [Item], counts: [i128]) -> Bool {
-  counts.size == problem.quotas.size and every index, quota in problem.quotas {
-    counts[index] == required_copies(problem, quota, items)
-  }
+spec fn are_required_counts(problem: Problem, counts: [i128]) -> Bool {
+  counts.size == problem.quotas.size
+    and every index, quota in problem.quotas { counts[index] == required_copies(problem, quota) }
 }
 
 spec fn has_counter(counters: [Counter], index: Int) -> Bool {
@@ -62,7 +60,7 @@ spec fn Stage.is_counter(self, last: [Counter], counter: Counter) -> Bool {
     and counter.supply == supply_from(quota, @problem.items, @steps, @depth + 1)
     and match counter.earlier {
       :in_tally(at) => last.get(at)?.quota == counter.quota
-      :required(count) => count == required_copies(@problem, quota, @problem.items)
+      :required(count) => count == required_copies(@problem, quota)
         and counter.gain > 0
         and not has_counter(last, counter.quota)
     }
@@ -119,8 +117,7 @@ spec fn Stage.describes(self, path: [Bool], counters: [Counter], tally: Tally?) 
 spec fn Stage.needs_no_counter(self, quota: Quota, path: [Bool]) -> Bool {
   @count_for(quota, path) is not none
     and (supply_from(quota, @problem.items, @steps, @depth) == 0
-      or copies_in(quota.category, @problem.items, @held(path))
-        == required_copies(@problem, quota, @problem.items))
+      or copies_in(quota.category, @problem.items, @held(path)) == required_copies(@problem, quota))
 }
 
 spec fn Stage.next_added(self, tally: Tally, is_added: Bool) -> Int? {

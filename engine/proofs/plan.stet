@@ -28,6 +28,10 @@ spec fn fills_quotas(problem: Problem, item: Item, copies: Int) -> Bool {
   }
 }
 
+spec fn are_needs_of(quotas: [Quota], needs: Map<Text, Int>) -> Bool {
+  every quota in quotas { quota.at_least <= (needs.get(quota.category) else 0) }
+}
+
 // The steps are those of the items at these indexes.
 spec fn are_steps_of(problem: Problem, unit: Int, indexes: [Size], steps: [Step]) -> Bool {
   are_digits(problem.items, steps)
