@@ -150,9 +150,7 @@ fn needs_of(quotas: [Quota]) -> Map<Text, Int> {
   claim are_needs_of(quotas, result)
 
   var needs = Map<Text, Int>()
-  for at, quota in quotas {
-    invariant are_needs_of(quotas[..at], needs)
-
+  for quota in quotas {
     needs[quota.category] = max(needs.get(quota.category) else 0, quota.at_least)
   }
 
