@@ -8,12 +8,12 @@ import random
 import ./engine/appearances
 import ./engine/completions { Completions, path_count }
 import ./engine/diagram { Diagram }
-import ./engine/meter { Meter }
 import ./engine/nearest
 import ./engine/plan { Plan }
 import ./engine/problem as problems
 import ./engine/proofs/numbering
 import ./engine/proofs/omissions
+import ./engine/tabulation { Tabulation }
 import ./engine/uniform
 
 // An Int that's 0 or more. `Whole.of(n)` checks a number from outside.
@@ -141,18 +141,7 @@ pub fn Sampler.new(take problem: Problem, table_limit: Whole = default_table_lim
   // The totals that it reports are the nearest, and it never gives a false reason in their place.
   claim if fails refusal { refusal.is_true_of(old problem) }
 
-  plan = Plan(problem, table_limit)
-  var meter = Meter(table_limit, plan.budget)
-  diagram = Diagram(problem, plan.steps, edit meter)
-  meter.add_planes(appearances.working_planes(diagram))
-  completions = Completions(plan, diagram, edit meter)
-  count = completions.count(plan, diagram)
-  prove every quantities: List<Int> {
-    if problem.allows(quantities) { count.value() > 0 }
-  } by {
-    numbering.baskets_have_distinct_numbers(problem, plan, diagram, quantities, quantities)
-  }
-
+  Tabulation { count, plan, diagram, completions } = Tabulation(problem, table_limit)
   if count.is_zero() {
     fail :no_basket(nearest.totals(plan, diagram, proof_only(problem)))
   }

@@ -1,0 +1,46 @@
+// Counts one problem's baskets under a table limit, and keeps what's needed to number them.
+
+import big { Nat }
+import ./appearances
+import ./completions { Completions, path_count }
+import ./diagram { Diagram }
+import ./meter { Meter }
+import ./plan { Plan }
+import ./problem { Problem, Refusal, Whole }
+import ./proofs/numbering
+
+pub data Tabulation { count: Nat, plan: Plan, diagram: Diagram, completions: Completions }
+
+pub spec fn Tabulation.is_for(self, problem: Problem) -> Bool {
+  @plan.is_for(problem)
+    and @diagram.is_for(problem, @plan.steps)
+    and @completions.is_for(@plan, @diagram)
+    and @count.value() == path_count(@plan, @diagram)
+}
+
+pub fn Tabulation.new(problem: Problem, table_limit: Whole) -> Tabulation fails Refusal {
+  claim if succeeds {
+    result.is_for(problem) and result.completions.bytes() <= table_limit
+  }
+
+  claim if fails refusal { refusal.is_true_of(problem) }
+  claim every quantities: List<Int> {
+    if problem.allows(quantities) {
+      if succeeds { result.count.value() > 0 } else { fails :too_large(_) }
+    }
+  }
+
+  plan = Plan(problem, table_limit)
+  var meter = Meter(table_limit, plan.budget)
+  diagram = Diagram(problem, plan.steps, edit meter)
+  meter.add_planes(appearances.working_planes(diagram))
+  completions = Completions(plan, diagram, edit meter)
+  count = completions.count(plan, diagram)
+  prove every quantities: List<Int> {
+    if problem.allows(quantities) { count.value() > 0 }
+  } by {
+    numbering.baskets_have_distinct_numbers(problem, plan, diagram, quantities, quantities)
+  }
+
+  Tabulation { count, plan, diagram, completions }
+}
