@@ -13,6 +13,7 @@ import ./engine/plan { Plan }
 import ./engine/problem as problems
 import ./engine/proofs/numbering
 import ./engine/proofs/omissions
+import ./engine/reach
 import ./engine/tabulation { Tabulation }
 import ./engine/uniform
 
@@ -141,6 +142,20 @@ pub fn Sampler.new(take problem: Problem, table_limit: Whole = default_table_lim
   // The totals that it reports are the nearest, and it never gives a false reason in their place.
   claim if fails refusal { refusal.is_true_of(old problem) }
 
+  // Leaving something out mustn't hide a backward range.
+  problem.check_ranges()
+  for simpler in reach.simpler_problems(problem) {
+    Tabulation { count, plan, diagram, completions } = Tabulation(
+      simpler, table_limit,
+    ) catch :too_large(_) {
+      continue
+    }
+
+    if count.is_zero() { break }
+    return Sampler { problem, count, plan, diagram, completions }
+  }
+
+  // The nearest total above may use what's out of reach, so only the problem as given can find it.
   Tabulation { count, plan, diagram, completions } = Tabulation(problem, table_limit)
   if count.is_zero() {
     fail :no_basket(nearest.totals(plan, diagram, proof_only(problem)))

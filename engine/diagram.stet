@@ -204,7 +204,7 @@ fn all_supplies(problem: Problem, steps: [Step]) -> List<i128> {
 }
 
 // For each quota, the required copies that count toward it.
-fn required_counts(problem: Problem) -> List<i128> {
+pub fn required_counts(problem: Problem) -> List<i128> {
   claim are_required_counts(problem, result)
 
   var totals = Totals {}

@@ -110,7 +110,7 @@ fn steps_for(problem: Problem, needs: Map<Text, Int>, unit: Int, index: Size) ->
 }
 
 // Returns none if the cost doesn't fit in an Int.
-fn required_cost(items: [Item]) -> Whole? {
+pub fn required_cost(items: [Item]) -> Whole? {
   spec required = required_of(items)
   claim if result is some(cost) {
     cost == cost_of(items, required)

@@ -1,6 +1,7 @@
 import baskets { Item, Problem, Quota, Sampler, Whole, default_table_limit }
 import random
 import ./model
+import ./sizing { least_limit }
 
 fn problem_of(costs: [Int], max_total: Int) -> Problem {
   Problem { items: costs.map(cost => Item { name: "item", cost }), min_total: 0, max_total }
@@ -110,21 +111,6 @@ test "very many categories that cross are refused without searching them all for
   quotas = List.filled_by(30_000, n => Quota { category: "artist {n}", at_most: 1 })
   problem = Problem { items, min_total: 0, max_total: 9, quotas }
   expect Sampler(problem, table_limit: 1_000_000) fails :too_large(_)
-}
-
-fn least_limit(problem: Problem) -> Int {
-  var refused = 0, allowed = 1 << 24
-  while allowed - refused > 1 {
-    middle = (refused + allowed) / 2
-    if fits(problem, middle) { allowed = middle } else { refused = middle }
-  }
-
-  allowed
-}
-
-fn fits(problem: Problem, table_limit: Int) -> Bool {
-  _ = Sampler(problem, table_limit) catch refusal { return refusal is not :too_large(_) }
-  true
 }
 
 // Comparing two budgets leaves out the overheads, which are only estimates.

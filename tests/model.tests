@@ -29,13 +29,28 @@ pub fn total(problem: Problem, quantities: [Int]) -> i128 {
   sum
 }
 
-pub fn meets(problem: Problem, quota: Quota, quantities: [Int]) -> Bool {
+fn copies(problem: Problem, quota: Quota, quantities: [Int]) -> Int {
   var count = 0
   for index, item in problem.items {
     if item.categories.has(quota.category) { count += quantities[index] }
   }
 
+  count
+}
+
+pub fn meets(problem: Problem, quota: Quota, quantities: [Int]) -> Bool {
+  count = copies(problem, quota, quantities)
   count >= quota.at_least and not (quota.at_most is some(most) and count > most)
+}
+
+// One more copy, on top of all the required ones, would pass max_total or one of its quotas.
+pub fn is_item_out_of_reach(problem: Problem, item: Item) -> Bool {
+  required = problem.items.map(each => Int(each.required))
+  total(problem, required) + item.cost > problem.max_total or problem.quotas.any(quota => {
+    item.categories.has(quota.category)
+      and quota.at_most is some(most)
+      and copies(problem, quota, required) >= most
+  })
 }
 
 // A problem that's small enough to list, with free items, sold-out ones, overlapping categories,

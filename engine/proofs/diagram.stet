@@ -44,7 +44,7 @@ spec fn required_copies(problem: Problem, quota: Quota) -> Int {
   copies_in(quota.category, problem.items, required_of(problem.items))
 }
 
-spec fn are_required_counts(problem: Problem, counts: [i128]) -> Bool {
+pub spec fn are_required_counts(problem: Problem, counts: [i128]) -> Bool {
   counts.size == problem.quotas.size
     and every index, quota in problem.quotas { counts[index] == required_copies(problem, quota) }
 }

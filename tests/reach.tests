@@ -1,0 +1,110 @@
+import baskets { Item, Nearest, Problem, Quota, Sampler }
+import random
+import ./model
+import ./sizing { fits, least_limit }
+
+const mebibyte = 1 << 20
+const tea = Item { name: "tea", cost: 4, stock: 5, categories: ["tea"] }
+const wine = Item { name: "wine", cost: 30, categories: ["wine"] }
+
+fn hamper(extras: [Item], quotas: [Quota]) -> Problem {
+  gifts = List.filled_by(300, k => Item { name: "gift", cost: 100 * (5 + k % 40), stock: 10 })
+  Problem { items: gifts + extras, min_total: 49_000, max_total: 50_000, quotas }
+}
+
+test "a gift that's too dear or isn't allowed doesn't spoil the hamper's common unit" {
+  count = "137931017263626114217957697823997245563273173"
+  expect "{Sampler(hamper([], []), 50 * mebibyte).count}" == count
+
+  dear = hamper([Item { name: "watch", cost: 59_999 }], [])
+  dry = hamper([Item { ..wine, cost: 1999 }], [Quota { category: "wine", at_most: 0 }])
+  for problem in [dear, dry] {
+    sampler = Sampler(problem, 50 * mebibyte)
+    expect "{sampler.count}" == count and sampler.problem == problem
+    expect "{sampler.chances()[300]}" == "0/1"
+
+    var rng = random.new(1)
+    expect sampler.draw(edit rng).quantities.size == 301
+  }
+}
+
+test "twenty thousand gifts that are too dear are free" {
+  costs = List.filled_by(100, k => 100 * (5 + k % 40) - 1) + List.filled_by(20_000, k => 6000 + k)
+  items = costs.map(cost => Item { name: "gift", cost, stock: 10, categories: ["gift"] })
+  quotas = [Quota { category: "gift", at_most: 6 }]
+  problem = Problem { items, min_total: 4500, max_total: 5000, quotas }
+  expect "{Sampler(problem, 100 * mebibyte).count}" == "627927"
+}
+
+test "the required copies count toward what's out of reach" {
+  items = [
+    Item { name: "box", cost: 6, required: 1 },
+    Item { name: "tea", cost: 2, stock: 5, categories: ["tea"] },
+    Item { name: "mug", cost: 5 },
+  ]
+  quotas = [Quota { category: "tea", at_most: 2 }]
+  sampler = Sampler(Problem { items, min_total: 0, max_total: 10, quotas })
+  expect "{sampler.count}" == "3"
+  expect sampler.chances().map(chance => "{chance}") == ["1/1", "2/3", "0/1"]
+}
+
+test "the nearest total above obeys every quota, and may use an item that's too dear" {
+  items = [tea, Item { name: "hamper", cost: 30 }]
+  quotas = [Quota { category: "tea", at_most: 2 }]
+  expect Sampler(Problem { items, min_total: 9, max_total: 11, quotas }) fails :no_basket(nearest)
+    and nearest == Nearest { below: 8, above: 30 }
+}
+
+test "an item that's too dear may be the only way to meet a quota" {
+  quotas = [Quota { category: "wine", at_least: 1 }]
+  problem = Problem { items: [tea, wine], min_total: 0, max_total: 11, quotas }
+  expect Sampler(problem) fails :no_basket(nearest)
+    and nearest == Nearest { below: none, above: 30 }
+}
+
+test "a backward range is refused even if it's out of reach" {
+  short = Item { ..wine, cost: 8, required: 1, stock: 0 }
+  expect Sampler(Problem {
+    items: [tea, short],
+    min_total: 0,
+    max_total: 11,
+  }) fails :required_over_stock("wine")
+
+  quotas = [Quota { category: "tea", at_least: 9, at_most: 8 }]
+  expect Sampler(Problem {
+    items: [tea, wine],
+    min_total: 0,
+    max_total: 11,
+    quotas,
+  }) fails :backward_quota("tea")
+}
+
+// The problem with each thing that's out of reach left out, or not, as `is_chosen` says.
+fn leaving_out(problem: Problem, is_chosen: fn() -> Bool) -> Problem {
+  var less = copy problem
+  for edit item in less.items {
+    if model.is_item_out_of_reach(problem, item) and is_chosen() { item.stock = item.required }
+  }
+
+  less
+}
+
+fn check_that_it_is_free(seed: Int) {
+  problem = model.small_problem(seed)
+  if model.valid_baskets(problem).is_empty() { return }
+  too_little = least_limit(problem) - 1
+  expect not fits(leaving_out(problem, () => true), too_little)
+
+  var rng = random.stream(seed, 1)
+  for _ in 0..4 {
+    expect not fits(leaving_out(problem, () => rng.chance(0.5)), too_little)
+  }
+}
+
+test "leaving out what's out of reach never makes a problem fit" (seed: Int) {
+  check_that_it_is_free(seed)
+}
+
+test "it doesn't for a thousand fixed problems" {
+  for seed in 0..1000 { check_that_it_is_free(seed) }
+}
