@@ -46,11 +46,30 @@ pub fn meets(problem: Problem, quota: Quota, quantities: [Int]) -> Bool {
 // One more copy, on top of all the required ones, would pass max_total or one of its quotas.
 pub fn is_item_out_of_reach(problem: Problem, item: Item) -> Bool {
   required = problem.items.map(each => Int(each.required))
-  total(problem, required) + item.cost > problem.max_total or problem.quotas.any(quota => {
-    item.categories.has(quota.category)
-      and quota.at_most is some(most)
-      and copies(problem, quota, required) >= most
-  })
+  total(problem, required) + item.cost > problem.max_total
+    or problem.quotas.any(quota => item.categories.has(quota.category) and is_full(problem, quota))
+}
+
+pub fn is_full(problem: Problem, quota: Quota) -> Bool {
+  required = problem.items.map(item => Int(item.required))
+  quota.at_most is some(most) and copies(problem, quota, required) >= most
+}
+
+// It adds the category's cheapest copies one by one, and runs out of them or passes max_total
+// before it passes the quota.
+pub fn is_limit_out_of_reach(problem: Problem, quota: Quota) -> Bool {
+  most = quota.at_most else return false
+  var quantities = problem.items.map(item => Int(item.required))
+  by_cost = List.filled_by(problem.items.size, at => at).sorted_by(at => problem.items[at].cost)
+  for at in by_cost {
+    item = problem.items[at]
+    if is_item_out_of_reach(problem, item) or not item.categories.has(quota.category) { continue }
+    while quantities[at] < item.stock and copies(problem, quota, quantities) <= most {
+      quantities[at] += 1
+    }
+  }
+
+  copies(problem, quota, quantities) <= most or total(problem, quantities) > problem.max_total
 }
 
 // A problem that's small enough to list, with free items, sold-out ones, overlapping categories,

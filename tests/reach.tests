@@ -7,6 +7,45 @@ const mebibyte = 1 << 20
 const tea = Item { name: "tea", cost: 4, stock: 5, categories: ["tea"] }
 const wine = Item { name: "wine", cost: 30, categories: ["wine"] }
 
+fn hour(quotas: [Quota]) -> Problem {
+  items =
+    List.filled_by(1000, k => Item { name: "song", cost: 120 + 37 * k % 241, categories: ["song"] })
+  Problem { items, min_total: 3570, max_total: 3630, quotas }
+}
+
+const playlist_count = "46889550315872525594826588557893581015"
+
+test "a limit on songs that can't fit in the hour is free" {
+  expect "{Sampler(hour([]), 100 * mebibyte).count}" == playlist_count
+  for at_most in [50, 29] {
+    problem = hour([Quota { category: "song", at_most }])
+    sampler = Sampler(problem, 100 * mebibyte)
+    expect "{sampler.count}" == playlist_count and sampler.problem == problem
+  }
+}
+
+test "a quota whose upper limit is out of reach only pays for its lower one" {
+  problem = hour([Quota { category: "song", at_least: 5, at_most: 50 }])
+  expect "{Sampler(problem, 400 * mebibyte).count}" == playlist_count
+}
+
+test "a limit that's just within reach still applies" {
+  quotas = [Quota { category: "tea", at_most: 2 }]
+  items = [2, 3, 5].map(cost => Item { ..tea, cost, stock: 1 })
+  expect "{Sampler(Problem { items, min_total: 0, max_total: 10, quotas }).count}" == "7"
+
+  samples = Problem { items: [Item { ..tea, cost: 0 }], min_total: 0, max_total: 0, quotas }
+  expect "{Sampler(samples).count}" == "3"
+}
+
+test "a limit is judged without overflow, for the largest stocks and totals" {
+  huge = Int.max_value()
+  air = Item { ..tea, cost: 0, stock: huge }
+  items = [air, air, air, Item { ..tea, cost: huge, stock: huge }]
+  quotas = [Quota { category: "tea", at_most: 1 }]
+  expect "{Sampler(Problem { items, min_total: 0, max_total: huge, quotas }).count}" == "5"
+}
+
 fn hamper(extras: [Item], quotas: [Quota]) -> Problem {
   gifts = List.filled_by(300, k => Item { name: "gift", cost: 100 * (5 + k % 40), stock: 10 })
   Problem { items: gifts + extras, min_total: 49_000, max_total: 50_000, quotas }
@@ -84,6 +123,19 @@ fn leaving_out(problem: Problem, is_chosen: fn() -> Bool) -> Problem {
   var less = copy problem
   for edit item in less.items {
     if model.is_item_out_of_reach(problem, item) and is_chosen() { item.stock = item.required }
+  }
+
+  for edit quota in less.quotas {
+    // A limit that puts an item out of reach can only go if that item has gone.
+    is_needed = less.items.any(item => {
+      item.categories.has(quota.category)
+        and item.stock > item.required
+        and model.is_full(problem, quota)
+    })
+
+    if model.is_limit_out_of_reach(problem, quota) and not is_needed and is_chosen() {
+      quota.at_most = none
+    }
   }
 
   less
