@@ -145,18 +145,15 @@ pub fn Sampler.new(take problem: Problem, table_limit: Whole = default_table_lim
   // Leaving something out mustn't hide a backward range.
   problem.check_ranges()
   for simpler in reach.simpler_problems(problem) {
-    Tabulation { count, plan, diagram, completions } = Tabulation(
-      simpler, table_limit,
-    ) catch :too_large(_) {
-      continue
-    }
-
+    // A limit that's been left out may have kept crossing categories small, so now the budget must.
+    counted = Tabulation(simpler, table_limit, :within_budget) catch :too_large(_) { continue }
+    Tabulation { count, plan, diagram, completions } = take counted
     if count.is_zero() { break }
     return Sampler { problem, count, plan, diagram, completions }
   }
 
   // The nearest total above may use what's out of reach, so only the problem as given can find it.
-  Tabulation { count, plan, diagram, completions } = Tabulation(problem, table_limit)
+  Tabulation { count, plan, diagram, completions } = Tabulation(problem, table_limit, :all_totals)
   if count.is_zero() {
     fail :no_basket(nearest.totals(plan, diagram, proof_only(problem)))
   }

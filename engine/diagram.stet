@@ -1,5 +1,4 @@
-// A decision diagram of the choices that keep to the stock limits and the quotas, whatever they
-// cost.
+// A decision diagram of the choices that keep to the stock limits and the quotas.
 //
 // There's a layer for each step. Partial baskets that have the same tally can be finished in the
 // same ways, so they share a fork. After the last layer, every path that's left meets at
@@ -79,7 +78,13 @@ pub spec fn Diagram.is_for(self, problem: Problem, steps: [Step]) -> Bool {
     }
 }
 
-pub fn Diagram.new(problem: Problem, steps: [Step], edit meter: Meter) -> Diagram fails Refusal {
+// Given a budget, it leaves out the forks that no path can afford to reach.
+pub fn Diagram.new(
+  problem: Problem,
+  steps: [Step],
+  edit meter: Meter,
+  budget: Int? = none,
+) -> Diagram fails Refusal {
   spec outset = Stage { problem, steps, depth: 0 }
   proved require outset.is_sound()
   claim if succeeds { result.is_for(problem, steps) } else { fails :too_large(_) }
@@ -94,6 +99,9 @@ pub fn Diagram.new(problem: Problem, steps: [Step], edit meter: Meter) -> Diagra
   var supplies = all_supplies(problem, steps)
   var tallies = Set<Tally>(), counters = List<Counter>(), layers = List<Layer>()
   start = place(edit tallies, first_tally(problem, required, supplies, proof_only(steps)))
+
+  // For each tally, the least that's spent on the way to it.
+  var spent = List.filled(tallies.size, 0)
   spec first = Level { counters, tallies: tallies.keys() }
   spec var levels: List<Level> = [first]
   for depth, step in steps {
@@ -113,7 +121,7 @@ pub fn Diagram.new(problem: Problem, steps: [Step], edit meter: Meter) -> Diagra
       use_up(edit supplies, touched, step.copies)
     }
 
-    var next = Set<Tally>(), forks = List<Fork>()
+    var next = Set<Tally>(), next_spent = List<Int>(), forks = List<Fork>()
     for at in 0..tallies.size {
       invariant forks.size == at and (at > 0 or next.is_empty())
       invariant meter.has_counted(old meter, layers.sum(layer => layer.forks.size) + at)
@@ -124,13 +132,20 @@ pub fn Diagram.new(problem: Problem, steps: [Step], edit meter: Meter) -> Diagra
       meter.add_fork(counters.size)
       tally = tallies.key_at(at)
       skip = place(edit next, tally.after(problem, step, counters, false, proof_only(stage)))
-      add = place(edit next, tally.after(problem, step, counters, true, proof_only(stage)))
+      keep_least(edit next_spent, skip, spent[at])
+
+      var add: Size? = none
+      if spent_after(spent[at], step, budget) is some(amount) {
+        add = place(edit next, tally.after(problem, step, counters, true, proof_only(stage)))
+        keep_least(edit next_spent, add, amount)
+      }
+
       forks.push(Fork { skip, add })
     }
 
     layers.push(Layer { step, forks })
     spec levels = levels + [Level { counters, tallies: next.keys() }]
-    tallies = next
+    (tallies, spent) = (next, next_spent)
   }
 
   diagram = Diagram { start, layers }
@@ -276,6 +291,19 @@ fn place(edit tallies: Set<Tally>, tally: Tally?) -> Size? {
   if tallies.position(live) is some(known) { return known }
   tallies.add(live)
   tallies.size - 1
+}
+
+// What's been spent after a yes to the step, or none if that's over the budget. With no budget,
+// nothing is counted as spent.
+fn spent_after(spent: Int, step: Step, budget: Int?) -> Int? {
+  most = budget else return spent
+  if step.cost > most - spent { none } else { spent + Int(step.cost) }
+}
+
+// Records an amount that's spent on the way to a position, which may be the next new one.
+fn keep_least(edit spent: List<Int>, position: Size?, amount: Int) {
+  at = position else return
+  if at == spent.size { spent.push(amount) } else { spent[at] = min(spent[at], amount) }
 }
 
 // The tally of the required copies alone.

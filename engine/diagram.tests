@@ -40,3 +40,12 @@ test "a quota with no upper limit stops counting once it's met" {
 test "a quota that the stock can't fill leaves no start" {
   expect diagram_of(songs(2, "jazz"), [Quota { category: "jazz", at_least: 3 }]).start is none
 }
+
+test "a budget leaves out the forks that cost too much to reach" {
+  quotas = [Quota { category: "jazz", at_least: 8 }]
+  problem = Problem { items: songs(20, "jazz"), min_total: 0, max_total: 1000, quotas }
+  steps = Plan(problem, 1 << 30).steps
+  var meter = Meter(1 << 30, 0)
+  expect Diagram(problem, steps, edit meter).width() == 9
+  expect Diagram(problem, steps, edit meter, budget: 3).width() == 4
+}

@@ -9,6 +9,9 @@ import ./plan { Plan }
 import ./problem { Problem, Refusal, Whole }
 import ./proofs/numbering
 
+// The totals that the diagram covers. The nearest total above the range needs them all.
+pub type Extent = within_budget | all_totals
+
 pub data Tabulation { count: Nat, plan: Plan, diagram: Diagram, completions: Completions }
 
 pub spec fn Tabulation.is_for(self, problem: Problem) -> Bool {
@@ -18,7 +21,8 @@ pub spec fn Tabulation.is_for(self, problem: Problem) -> Bool {
     and @count.value() == path_count(@plan, @diagram)
 }
 
-pub fn Tabulation.new(problem: Problem, table_limit: Whole) -> Tabulation fails Refusal {
+pub fn Tabulation.new(problem: Problem, table_limit: Whole, extent: Extent) -> Tabulation
+    fails Refusal {
   claim if succeeds {
     result.is_for(problem) and result.completions.bytes() <= table_limit
   }
@@ -32,7 +36,8 @@ pub fn Tabulation.new(problem: Problem, table_limit: Whole) -> Tabulation fails 
 
   plan = Plan(problem, table_limit)
   var meter = Meter(table_limit, plan.budget)
-  diagram = Diagram(problem, plan.steps, edit meter)
+  budget: Int? = if extent is :within_budget { plan.budget } else { none }
+  diagram = Diagram(problem, plan.steps, edit meter, budget)
   meter.add_planes(appearances.working_planes(diagram))
   completions = Completions(plan, diagram, edit meter)
   count = completions.count(plan, diagram)

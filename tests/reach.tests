@@ -160,3 +160,27 @@ test "leaving out what's out of reach never makes a problem fit" (seed: Int) {
 test "it doesn't for a thousand fixed problems" {
   for seed in 0..1000 { check_that_it_is_free(seed) }
 }
+
+// Up to two rooks that don't attack each other. The budget alone rules out a third.
+fn two_rooks(side: Size) -> Problem {
+  items = List.filled_by(side * side, at => {
+    Item { name: "rook", cost: 1000, categories: ["rook", "row {at / side}", "column {at % side}"] }
+  })
+
+  lines = List.filled_by(side, n => "row {n}") + List.filled_by(side, n => "column {n}")
+  quotas = lines.map(category => Quota { category, at_most: 1 })
+  Problem { items, min_total: 0, max_total: 2000, quotas }
+}
+
+test "a limit that's out of reach still keeps crossing categories small" {
+  var problem = two_rooks(16)
+  problem.quotas.push(Quota { category: "rook", at_most: 2 })
+
+  // This is 1 + 256 + 256 * 225 / 2.
+  expect "{Sampler(problem, 50 * mebibyte).count}" == "29057"
+
+  // Now it's too large both as it's given and with nothing to stop at two rooks.
+  problem.items.push(Item { name: "queen", cost: 2001 })
+  problem.quotas.push(Quota { category: "rook", at_most: 3 })
+  expect "{Sampler(problem, 50 * mebibyte).count}" == "29057"
+}
