@@ -13,7 +13,7 @@ import ./engine/plan { Plan }
 import ./engine/problem as problems
 import ./engine/proofs/numbering
 import ./engine/proofs/omissions
-import ./engine/reach
+import ./engine/reach { Shortcut }
 import ./engine/tabulation { Tabulation }
 import ./engine/uniform
 
@@ -144,15 +144,15 @@ pub fn Sampler.new(take problem: Problem, table_limit: Whole = default_table_lim
 
   // Leaving something out mustn't hide a backward range.
   problem.check_ranges()
-  for simpler in reach.simpler_problems(problem) {
-    // A limit that's been left out may have kept crossing categories small, so now the budget must.
-    counted = Tabulation(simpler, table_limit, :within_budget) catch :too_large(_) { continue }
+  for Shortcut { problem: simpler, extent } in reach.shortcuts(problem) {
+    counted = Tabulation(simpler, table_limit, extent) catch :too_large(_) { continue }
     Tabulation { count, plan, diagram, completions } = take counted
     if count.is_zero() { break }
     return Sampler { problem, count, plan, diagram, completions }
   }
 
-  // The nearest total above may use what's out of reach, so only the problem as given can find it.
+  // Only the problem as it was given has the right nearest totals. It may also fit where no
+  // shortcut does, since the estimate depends on the order of the items and on rounding.
   Tabulation { count, plan, diagram, completions } = Tabulation(problem, table_limit, :all_totals)
   if count.is_zero() {
     fail :no_basket(nearest.totals(plan, diagram, proof_only(problem)))

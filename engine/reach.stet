@@ -4,19 +4,28 @@ import ./diagram { required_counts }
 import ./plan { required_cost }
 import ./problem { Item, Problem, Whole }
 import ./supply
+import ./tabulation { Extent }
 
 // Whether each item is out of reach, and whether each quota's at_most is.
 data OutOfReach { items: List<Bool>, limits: List<Bool> }
 
-// Problems that have the same baskets as this one, but leave out what's out of reach. There are
-// none if there's nothing to leave out. Their nearest totals may differ.
-pub fn simpler_problems(problem: Problem) -> List<Problem> {
-  out = find(problem) else return []
-  if not out.items.has(true) and not out.limits.has(true) { return [] }
+// A problem that has the same baskets as the one that was given, and how much of it to count. Its
+// nearest totals may differ.
+pub data Shortcut { problem: Problem, extent: Extent }
 
-  var simpler: List<Problem> = [out.trimmed(problem)]
-  simpler.retain(each => each != problem)
-  simpler
+// Ways to count the problem without what's out of reach, with the best first. There are none if
+// there's nothing to leave out.
+pub fn shortcuts(problem: Problem) -> List<Shortcut> {
+  out = find(problem) else return []
+  if not out.changes(problem) { return [] }
+
+  // A limit that's gone may have kept crossing categories small, so now the budget has to.
+  trimmed = out.trimmed(problem)
+  best = Shortcut { problem: out.unlisted(trimmed), extent: :within_budget }
+  if best.problem == trimmed { return [best] }
+
+  // This is what a caller would get by trimming it themselves. Its order of items may be cheaper.
+  [best, Shortcut { problem: trimmed, extent: :all_totals }]
 }
 
 // Returns none if the required copies alone pass max_total, since then there's no basket.
@@ -46,6 +55,11 @@ fn full_categories(problem: Problem, required: [i128]) -> Set<Text> {
   full
 }
 
+// An item that has no further copies in stock has nothing to leave out.
+fn OutOfReach.changes(self, problem: Problem) -> Bool {
+  @limits.has(true) or any at, item in problem.items { @items[at] and item.stock > item.required }
+}
+
 // The problem without the further copies and the upper limits that are out of reach.
 fn OutOfReach.trimmed(self, take problem: Problem) -> Problem {
   for at, edit item in problem.items {
@@ -57,4 +71,15 @@ fn OutOfReach.trimmed(self, take problem: Problem) -> Problem {
   }
 
   problem
+}
+
+// Takes away what a trimmed problem no longer needs, but would still put its items in order by. It
+// then costs what it would if nothing that's out of reach had been listed.
+fn OutOfReach.unlisted(self, take trimmed: Problem) -> Problem {
+  for at, edit item in trimmed.items {
+    if @items[at] and item.stock == 0 { item.categories = [] }
+  }
+
+  trimmed.quotas.retain(quota => quota.at_least > 0 or quota.at_most is not none)
+  trimmed
 }

@@ -113,3 +113,27 @@ pub fn costly_problem(seed: Int) -> Problem {
   problem.max_total = fee + factor * problem.max_total + rng.below(factor)
   problem
 }
+
+// A problem with six categories that cross, and several items and limits that are out of reach. It
+// has too many selections to list.
+pub fn tangled_problem(seed: Int) -> Problem {
+  var rng = random.new(seed)
+  names: List<Text> = ["a", "b", "c", "d", "e", "f"]
+  items = List.filled_by(14, index => {
+    required = Int(rng.chance(0.05))
+    Item {
+      name: "item {index}",
+      cost: rng.between(1, 14),
+      stock: required + rng.between(0, 3),
+      required,
+      categories: names.filter(_ => rng.chance(0.25)),
+    }
+  })
+
+  quotas = names.map(category => {
+    at_least = Int(rng.chance(0.15))
+    Quota { category, at_least, at_most: rng.between(at_least, 4) }
+  })
+
+  Problem { items, min_total: 0, max_total: rng.between(8, 16), quotas }
+}

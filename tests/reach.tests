@@ -1,5 +1,6 @@
 import baskets { Item, Nearest, Problem, Quota, Sampler }
 import random
+import ../engine/tabulation { Tabulation }
 import ./model
 import ./sizing { fits, least_limit }
 
@@ -118,47 +119,92 @@ test "a backward range is refused even if it's out of reach" {
   }) fails :backward_quota("tea")
 }
 
-// The problem with each thing that's out of reach left out, or not, as `is_chosen` says.
-fn leaving_out(problem: Problem, is_chosen: fn() -> Bool) -> Problem {
+// The problem without the further copies and the upper limits that are out of reach.
+fn trimmed(problem: Problem) -> Problem {
   var less = copy problem
   for edit item in less.items {
-    if model.is_item_out_of_reach(problem, item) and is_chosen() { item.stock = item.required }
+    if model.is_item_out_of_reach(problem, item) { item.stock = item.required }
   }
 
   for edit quota in less.quotas {
-    // A limit that puts an item out of reach can only go if that item has gone.
-    is_needed = less.items.any(item => {
-      item.categories.has(quota.category)
-        and item.stock > item.required
-        and model.is_full(problem, quota)
-    })
-
-    if model.is_limit_out_of_reach(problem, quota) and not is_needed and is_chosen() {
-      quota.at_most = none
-    }
+    if model.is_limit_out_of_reach(problem, quota) { quota.at_most = none }
   }
 
   less
 }
 
-fn check_that_it_is_free(seed: Int) {
-  problem = model.small_problem(seed)
-  if model.valid_baskets(problem).is_empty() { return }
-  too_little = least_limit(problem) - 1
-  expect not fits(leaving_out(problem, () => true), too_little)
+// The problem as it would be if nothing that's out of reach had been listed.
+fn never_listed(problem: Problem) -> Problem {
+  var less = trimmed(problem)
+  less.items.retain(item => item.required > 0 or not model.is_item_out_of_reach(problem, item))
+  less.quotas.retain(quota => quota.at_least > 0 or quota.at_most is not none)
+  less
+}
 
-  var rng = random.stream(seed, 1)
-  for _ in 0..4 {
-    expect not fits(leaving_out(problem, () => rng.chance(0.5)), too_little)
+// Each way to leave out just one thing that's out of reach.
+fn with_one_left_out(problem: Problem) -> List<Problem> {
+  var ways = List<Problem>()
+  for at, item in problem.items {
+    if not model.is_item_out_of_reach(problem, item) { continue }
+    var less = copy problem
+    less.items[at].stock = item.required
+    ways.push(less)
+    if item.required == 0 {
+      _ = less.items.remove(at)
+      ways.push(less)
+    }
+  }
+
+  for at, quota in problem.quotas {
+    // Leaving out a full quota alone would bring its items back within reach.
+    if not model.is_limit_out_of_reach(problem, quota) or model.is_full(problem, quota) { continue }
+    var less = copy problem
+    less.quotas[at].at_most = none
+    ways.push(less)
+    if quota.at_least == 0 {
+      _ = less.quotas.remove(at)
+      ways.push(less)
+    }
+  }
+
+  ways
+}
+
+fn fits_with_everything_counted(problem: Problem, table_limit: Int) -> Bool {
+  _ = Tabulation(problem, table_limit, :all_totals) catch refusal {
+    return refusal is not :too_large(_)
+  }
+
+  true
+}
+
+fn check_that_it_is_free(problem: Problem) {
+  too_little = least_limit(problem) - 1
+  expect not fits_with_everything_counted(problem, too_little)
+
+  _ = Sampler(problem) catch :no_basket(_) { return }
+  if trimmed(problem) == problem { return }
+  expect not fits(trimmed(problem), too_little) and not fits(never_listed(problem), too_little)
+
+  // What's left may happen to give a cheaper order. NOTES.md says why that one has to be allowed.
+  for less in with_one_left_out(problem) {
+    expect not fits(less, too_little)
+      or fits_with_everything_counted(less, too_little)
+      or fits_with_everything_counted(trimmed(less), too_little)
   }
 }
 
-test "leaving out what's out of reach never makes a problem fit" (seed: Int) {
-  check_that_it_is_free(seed)
+test "leaving out what's out of reach doesn't make a problem fit" (seed: Int) {
+  check_that_it_is_free(model.small_problem(seed))
+  check_that_it_is_free(model.tangled_problem(seed))
 }
 
 test "it doesn't for a thousand fixed problems" {
-  for seed in 0..1000 { check_that_it_is_free(seed) }
+  for seed in 0..1000 { check_that_it_is_free(model.small_problem(seed)) }
+}
+
+test "nor where the order of the items matters" {
+  for seed in 0..300 { check_that_it_is_free(model.tangled_problem(seed)) }
 }
 
 // Up to two rooks that don't attack each other. The budget alone rules out a third.
@@ -183,4 +229,17 @@ test "a limit that's out of reach still keeps crossing categories small" {
   problem.items.push(Item { name: "queen", cost: 2001 })
   problem.quotas.push(Quota { category: "rook", at_most: 3 })
   expect "{Sampler(problem, 50 * mebibyte).count}" == "29057"
+}
+
+test "limits that are out of reach don't spoil the order of the items" {
+  items = List.filled_by(96, at => {
+    Item { name: "song", cost: 1, categories: ["genre {at % 12}", "album {at / 4}"] }
+  })
+
+  genres = List.filled_by(12, n => Quota { category: "genre {n}", at_most: 2 })
+  problem = Problem { items, min_total: 0, max_total: 10, quotas: genres }
+
+  // Keeping each album together would leave all the genres open at once.
+  albums = List.filled_by(24, n => Quota { category: "album {n}", at_most: 4 })
+  expect fits(Problem { ..problem, quotas: genres + albums }, least_limit(problem))
 }
