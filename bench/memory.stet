@@ -22,6 +22,8 @@ table Case        | check: Check {
   many_quotas     | :estimate
   separate_quotas | :estimate
   nested_quotas   | :estimate
+  out_of_reach    | :estimate
+  three_attempts  | :refusal
   too_many_steps  | :refusal
   too_many_forks  | :refusal
   too_long_counts | :refusal
@@ -44,6 +46,8 @@ fn Case.problem(self) -> Problem {
     }
     :separate_quotas => in_groups([5], up_to(40, priced(30_000, 2, 8)))
     :nested_quotas => in_groups([5, 100], up_to(40, priced(20_000, 2, 8)))
+    :out_of_reach => with_idle_extras(up_to(3600, priced(1000, 120, 300)))
+    :three_attempts => with_idle_extras(up_to(400, priced(300, 1, 2) + endless(40)))
     :too_many_steps => up_to(0, endless(30_000))
     :too_many_forks => {
       quotas = [Quota { category: "all", at_least: 1 << 40, at_most: 1 << 40 }]
@@ -70,6 +74,17 @@ fn in_groups(sizes: [Int], take problem: Problem) -> Problem {
     }
   }
 
+  problem
+}
+
+// Adds an item and a limit that are out of reach.
+fn with_idle_extras(take problem: Problem) -> Problem {
+  problem.items.push(Item { name: "moon", cost: problem.max_total + 1 })
+  for edit item in problem.items {
+    if item.cost > 0 { item.categories.push("priced") }
+  }
+
+  problem.quotas.push(Quota { category: "priced", at_most: problem.max_total })
   problem
 }
 

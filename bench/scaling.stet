@@ -31,12 +31,14 @@ fn Layout.categories(self, index: Size, count: Int, edit rng: random.Rng) -> Lis
   }
 }
 
-// A catalog that's `short` can't meet one of its quotas.
-type Supply = one_of_each | endless | mostly_sold_out | short
+// A catalog that's `short` can't meet one of its quotas. With one of each, many limits are out of
+// reach for want of stock.
+type Supply = one_of_each | three_of_each | endless | mostly_sold_out | mostly_too_dear | short
 
 fn Supply.stock(self, index: Size) -> Whole {
   match self {
     :one_of_each | :short => 1
+    :three_of_each | :mostly_too_dear => 3
     :endless => Int.max_value()
     :mostly_sold_out => if index < 10 { 1 } else { 0 }
   }
@@ -47,7 +49,8 @@ fn catalog(layout: Layout, supply: Supply, item_count: Size) -> Problem {
   category_count = item_count / 2
   items = List.filled_by(item_count, index => {
     categories = layout.categories(index, category_count, edit rng).map(n => "tag {n}")
-    Item { name: "item", cost: rng.between(1, 3), stock: supply.stock(index), categories }
+    markup = if supply is :mostly_too_dear and index >= 10 { index } else { 0 }
+    Item { name: "item", cost: rng.between(1, 3) + markup, stock: supply.stock(index), categories }
   })
 
   var quotas = List.filled_by(category_count, n => {

@@ -64,7 +64,10 @@ test "thousands of separate categories need only a small table" {
 }
 
 test "very many items and quotas are counted or refused without comparing each with each" {
-  items = List.filled_by(30_000, n => Item { name: "song", cost: 1, categories: ["artist {n}"] })
+  // With a stock of 1 the quotas are out of reach, and with 2 they have to be counted.
+  stock = each(1, 2)
+  items =
+    List.filled_by(30_000, n => Item { name: "song", cost: 1, stock, categories: ["artist {n}"] })
   quotas = List.filled_by(30_000, n => Quota { category: "artist {n}", at_most: 1 })
   problem = Problem { items, min_total: 0, max_total: 9, quotas }
   expect Sampler(problem, table_limit: 5_000_000) fails :too_large(_)
