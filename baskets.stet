@@ -13,6 +13,7 @@ import ./engine/plan { Plan }
 import ./engine/problem as problems
 import ./engine/proofs/numbering
 import ./engine/proofs/omissions
+import ./engine/proofs/paths
 import ./engine/reach { Shortcut }
 import ./engine/tabulation { Tabulation }
 import ./engine/uniform
@@ -64,11 +65,14 @@ pub type Sampler {
   pub readonly problem: Problem,
   // The number of valid baskets, which is at least 1.
   pub readonly count: Nat,
+  // The problem that the table was built for, which may leave out what's out of reach.
+  counted: ProofOnly<Problem>,
   plan: Plan,
   diagram: Diagram,
   completions: Completions,
 }
-  claim @plan.is_for(@problem) and @diagram.is_for(@problem, @plan.steps)
+  claim @counted.has_baskets_of(@problem)
+  claim @plan.is_for(@counted) and @diagram.is_for_budget(@counted, @plan.steps, @plan.budget)
   claim @completions.is_for(@plan, @diagram)
   claim 0 < @count.value() and @count.value() == path_count(@plan, @diagram)
 
@@ -88,7 +92,7 @@ spec fn are_picks_of(picks: [Pick], items: [Item], quantities: [Int]) -> Bool {
 }
 
 pub spec fn Sampler.number_of(self, quantities: [Int]) -> Int {
-  numbering.number_of(@problem, @plan, @diagram, quantities)
+  numbering.number_of(@counted, @plan, @diagram, quantities)
 }
 
 // What `basket_at` gives for this number.
@@ -104,7 +108,7 @@ pub proof fn every_basket_has_its_own_number(sampler: Sampler, a: [Int], b: [Int
   claim 0 <= sampler.number_of(a) < sampler.count.value()
   claim if sampler.number_of(a) == sampler.number_of(b) { a == b }
 
-  numbering.baskets_have_distinct_numbers(sampler.problem, sampler.plan, sampler.diagram, a, b)
+  numbering.baskets_have_distinct_numbers(sampler.counted, sampler.plan, sampler.diagram, a, b)
 }
 
 // A draw makes tries, each with fresh words, and stops at the first that gives a basket's number.
@@ -145,20 +149,20 @@ pub fn Sampler.new(take problem: Problem, table_limit: Whole = default_table_lim
   // Leaving something out mustn't hide a backward range.
   problem.check_ranges()
   for Shortcut { problem: simpler, extent } in reach.shortcuts(problem) {
-    counted = Tabulation(simpler, table_limit, extent) catch :too_large(_) { continue }
-    Tabulation { count, plan, diagram, completions } = take counted
+    found = Tabulation(simpler, table_limit, extent) catch _ { continue }
+    Tabulation { count, plan, diagram, completions } = take found
     if count.is_zero() { break }
-    return Sampler { problem, count, plan, diagram, completions }
+    return Sampler { problem, count, counted: proof_only(simpler), plan, diagram, completions }
   }
 
-  // Only the problem as it was given has the right nearest totals. It may also fit where no
-  // shortcut does, since the estimate depends on the order of the items and on rounding.
+  // Every refusal comes from the problem as it was given, since a shortcut's nearest totals differ.
+  // It may even fit where no shortcut does, as the estimate depends on order and on rounding.
   Tabulation { count, plan, diagram, completions } = Tabulation(problem, table_limit, :all_totals)
   if count.is_zero() {
     fail :no_basket(nearest.totals(plan, diagram, proof_only(problem)))
   }
 
-  Sampler { problem, count, plan, diagram, completions }
+  Sampler { counted: proof_only(problem), problem, count, plan, diagram, completions }
 }
 
 // Each valid basket has one number from 0 to `count - 1`. Returns none for any other number.
@@ -172,7 +176,10 @@ pub fn Sampler.basket_at(self, number: Nat) -> Basket? {
 
   if number.compare(@count) >= 0 { return none }
   path = @completions.path_at(@plan, @diagram, number)
-  proof numbering.a_path_gives_its_basket(@problem, @plan, @diagram, path)
+  proof numbering.a_path_gives_its_basket(@counted, @plan, @diagram, path)
+  proof paths.only_the_required_copies_matter(
+    @counted.items, @problem.items, @plan.steps, path, path.size,
+  )
   basket_of(@problem.items, @plan.quantities(@problem.items, path))
 }
 

@@ -78,6 +78,17 @@ pub spec fn Diagram.is_for(self, problem: Problem, steps: [Step]) -> Bool {
     }
 }
 
+// The same, but just for the paths that cost no more than the budget.
+pub spec fn Diagram.is_for_budget(self, problem: Problem, steps: [Step], budget: Int) -> Bool {
+  @layers.size == steps.size
+    and (every depth, layer in @layers { layer.step == steps[depth] })
+    and every path: List<Bool> {
+      if path.size == steps.size and @cost_from(0, path) <= budget {
+        @allows_from(0, @start, path) == keeps_limits(problem, steps, path)
+      }
+    }
+}
+
 // Given a budget, it leaves out the forks that no path can afford to reach.
 pub fn Diagram.new(
   problem: Problem,
@@ -87,7 +98,15 @@ pub fn Diagram.new(
 ) -> Diagram fails Refusal {
   spec outset = Stage { problem, steps, depth: 0 }
   proved require outset.is_sound()
-  claim if succeeds { result.is_for(problem, steps) } else { fails :too_large(_) }
+  claim succeeds or fails :too_large(_)
+  claim if succeeds {
+    if budget is some(most) {
+      result.is_for_budget(problem, steps, most)
+    } else {
+      result.is_for(problem, steps)
+    }
+  }
+
   claim if succeeds { meter.has_counted(old meter, result.fork_count()) }
 
   // Each step has a fork at least, so a hopeless problem is refused before any are made.
@@ -102,15 +121,15 @@ pub fn Diagram.new(
 
   // For each tally, the least that's spent on the way to it.
   var spent = List.filled(tallies.size, 0)
-  spec first = Level { counters, tallies: tallies.keys() }
+  spec first = Level { counters, tallies: tallies.keys(), spent }
   spec var levels: List<Level> = [first]
   for depth, step in steps {
     spec stage = Stage { problem, steps, depth }
 
     // Each fork so far leads to the tallies that follow from its own.
-    invariant layers.size == depth and are_linked(problem, steps, layers, levels)
+    invariant layers.size == depth and are_linked(problem, steps, budget, layers, levels)
     invariant levels[0] == first
-      and levels[depth] == Level { counters, tallies: tallies.keys() }
+      and levels[depth] == Level { counters, tallies: tallies.keys(), spent }
       and (tallies.is_empty() or stage.has_supplies(supplies))
     invariant meter.has_counted(old meter, layers.sum(layer => layer.forks.size))
 
@@ -126,7 +145,11 @@ pub fn Diagram.new(
       invariant forks.size == at and (at > 0 or next.is_empty())
       invariant meter.has_counted(old meter, layers.sum(layer => layer.forks.size) + at)
       invariant every done, fork in forks {
-        stage.is_fork_for(tallies.keys()[done], fork, Level { counters, tallies: next.keys() })
+        stage.is_fork_for(budget, levels[depth], done, fork, Level {
+          counters,
+          tallies: next.keys(),
+          spent: next_spent,
+        })
       }
 
       meter.add_fork(counters.size)
@@ -144,18 +167,18 @@ pub fn Diagram.new(
     }
 
     layers.push(Layer { step, forks })
-    spec levels = levels + [Level { counters, tallies: next.keys() }]
+    spec levels = levels + [Level { counters, tallies: next.keys(), spent: next_spent }]
     (tallies, spent) = (next, next_spent)
   }
 
   diagram = Diagram { start, layers }
   prove every path: List<Bool> {
-    if path.size == steps.size {
+    if path.size == steps.size and not is_over(budget, diagram.cost_from(0, path)) {
       diagram.allows_from(0, start, path) == keeps_limits(problem, steps, path)
     }
   } by {
     the_first_tally_describes_any_path(outset, path, tally_at(first.tallies, start))
-    a_path_ends_if_it_keeps_the_limits(outset, diagram, levels, start, path)
+    a_path_ends_if_it_keeps_the_limits(outset, budget, diagram, levels, start, 0, path)
   }
 
   diagram
@@ -302,6 +325,9 @@ fn spent_after(spent: Int, step: Step, budget: Int?) -> Int? {
 
 // Records an amount that's spent on the way to a position, which may be the next new one.
 fn keep_least(edit spent: List<Int>, position: Size?, amount: Int) {
+  claim is_noted(spent, position, amount)
+  claim every at, earlier in old spent { at < spent.size and spent[at] <= earlier }
+
   at = position else return
   if at == spent.size { spent.push(amount) } else { spent[at] = min(spent[at], amount) }
 }

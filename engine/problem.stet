@@ -24,6 +24,12 @@ pub spec fn Problem.allows(self, quantities: [Int]) -> Bool {
     and @min_total <= cost_of(@items, quantities) <= @max_total
 }
 
+// The two have the same valid baskets, and start from the same required copies.
+pub spec fn Problem.has_baskets_of(self, other: Problem) -> Bool {
+  required_of(@items) == required_of(other.items)
+    and every quantities: List<Int> { @allows(quantities) == other.allows(quantities) }
+}
+
 // A *selection* meets every limit but the range of totals.
 pub spec fn Problem.is_selection(self, quantities: [Int]) -> Bool {
   @has_stock_for(quantities) and @has_quotas_met_by(quantities)

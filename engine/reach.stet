@@ -1,8 +1,10 @@
 // Finds what no valid basket can get to, so that the table needn't pay for it.
 
-import ./diagram { required_counts }
+part proofs/reach
+
+import ./diagram { are_required_counts, required_counts }
 import ./plan { required_cost }
-import ./problem { Item, Problem, Whole }
+import ./problem { Item, Problem, Quota, Whole, copies_in, cost_of, required_of }
 import ./supply
 import ./tabulation { Extent }
 
@@ -16,6 +18,9 @@ pub data Shortcut { problem: Problem, extent: Extent }
 // Ways to count the problem without what's out of reach, with the best first. There are none if
 // there's nothing to leave out.
 pub fn shortcuts(problem: Problem) -> List<Shortcut> {
+  proved require every item in problem.items { item.required <= item.stock }
+  claim every shortcut in result { shortcut.problem.has_baskets_of(problem) }
+
   out = find(problem) else return []
   if not out.changes(problem) { return [] }
 
@@ -30,6 +35,8 @@ pub fn shortcuts(problem: Problem) -> List<Shortcut> {
 
 // Returns none if the required copies alone pass max_total, since then there's no basket.
 fn find(problem: Problem) -> OutOfReach? {
+  claim if result is some(out) { out.is_for(problem) }
+
   slack = try Whole.of(problem.max_total - try required_cost(problem.items))
   required = required_counts(problem)
   full = full_categories(problem, required)
@@ -39,14 +46,31 @@ fn find(problem: Problem) -> OutOfReach? {
   further = supply.most_by_category(problem, items, slack)
   var limits = List<Bool>()
   for at, quota in problem.quotas {
+    invariant limits.size == at and every done, earlier in problem.quotas[..at] {
+      not limits[done]
+        or (earlier.at_most is some(most)
+          and supply.is_ceiling(
+            earlier.category,
+            problem.items,
+            items,
+            slack,
+            most - required[done],
+          ))
+    }
+
     limits.push(quota.at_most is some(most) and required[at] + further[quota.category] <= most)
   }
 
-  OutOfReach { items, limits }
+  out = OutOfReach { items, limits }
+  proof no_basket_adds_any(problem, out)
+  out
 }
 
 // The categories whose required copies leave no room for more.
 fn full_categories(problem: Problem, required: [i128]) -> Set<Text> {
+  proved require are_required_counts(problem, required)
+  claim every category in result { is_full(problem, category) }
+
   var full = Set<Text>()
   for at, quota in problem.quotas {
     if quota.at_most is some(most) and required[at] >= most { full.add(quota.category) }
@@ -62,6 +86,9 @@ fn OutOfReach.changes(self, problem: Problem) -> Bool {
 
 // The problem without the further copies and the upper limits that are out of reach.
 fn OutOfReach.trimmed(self, take problem: Problem) -> Problem {
+  proved require @is_for(problem), every item in problem.items { item.required <= item.stock }
+  claim result.has_baskets_of(old problem)
+
   for at, edit item in problem.items {
     if @items[at] { item.stock = item.required }
   }
@@ -70,16 +97,32 @@ fn OutOfReach.trimmed(self, take problem: Problem) -> Problem {
     if @limits[at] { quota.at_most = none }
   }
 
+  prove @is_trimmed_from(problem, old problem)
+  prove every quantities: List<Int> {
+    problem.allows(quantities) == (old problem).allows(quantities)
+  } by {
+    trimming_keeps_a_basket(self, problem, old problem, quantities)
+  }
+
   problem
 }
 
 // Takes away what a trimmed problem no longer needs, but would still put its items in order by. It
 // then costs what it would if nothing that's out of reach had been listed.
 fn OutOfReach.unlisted(self, take trimmed: Problem) -> Problem {
+  claim result.has_baskets_of(old trimmed)
+
   for at, edit item in trimmed.items {
     if @items[at] and item.stock == 0 { item.categories = [] }
   }
 
   trimmed.quotas.retain(quota => quota.at_least > 0 or quota.at_most is not none)
+  prove is_unlisted_from(trimmed, old trimmed)
+  prove every quantities: List<Int> {
+    trimmed.allows(quantities) == (old trimmed).allows(quantities)
+  } by {
+    unlisting_keeps_a_basket(trimmed, old trimmed, quantities)
+  }
+
   trimmed
 }

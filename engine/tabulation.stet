@@ -16,7 +16,7 @@ pub data Tabulation { count: Nat, plan: Plan, diagram: Diagram, completions: Com
 
 pub spec fn Tabulation.is_for(self, problem: Problem) -> Bool {
   @plan.is_for(problem)
-    and @diagram.is_for(problem, @plan.steps)
+    and @diagram.is_for_budget(problem, @plan.steps, @plan.budget)
     and @completions.is_for(@plan, @diagram)
     and @count.value() == path_count(@plan, @diagram)
 }
@@ -27,6 +27,7 @@ pub fn Tabulation.new(problem: Problem, table_limit: Whole, extent: Extent) -> T
     result.is_for(problem) and result.completions.bytes() <= table_limit
   }
 
+  claim if succeeds and extent is :all_totals { result.diagram.is_for(problem, result.plan.steps) }
   claim if fails refusal { refusal.is_true_of(problem) }
   claim every quantities: List<Int> {
     if problem.allows(quantities) {

@@ -164,8 +164,9 @@ spec fn Stage.starts_at(self, tally: Tally?) -> Bool {
     and every quota in @problem.quotas { @count_for(quota, []) is not none }
 }
 
-// The tallies between two layers, and the counters that their counts belong to.
-spec data Level { counters: List<Counter>, tallies: List<Tally> }
+// The tallies between two layers, the counters that their counts belong to, and the least that's
+// spent on the way to each.
+spec data Level { counters: List<Counter>, tallies: List<Tally>, spent: List<Int> }
 
 spec fn is_inside(tallies: [Tally], position: Size?) -> Bool {
   not (position is some(at) and at >= tallies.size)
@@ -173,24 +174,51 @@ spec fn is_inside(tallies: [Tally], position: Size?) -> Bool {
 
 spec fn tally_at(tallies: [Tally], position: Size?) -> Tally? { tallies.get(try position) }
 
-spec fn Stage.is_fork_for(self, tally: Tally, fork: Fork, next: Level) -> Bool {
-  is_inside(next.tallies, fork.skip)
-    and @leads_to(tally, next.counters, false, tally_at(next.tallies, fork.skip))
-    and is_inside(next.tallies, fork.add)
-    and @leads_to(tally, next.counters, true, tally_at(next.tallies, fork.add))
+spec fn is_over(budget: Int?, amount: Int) -> Bool { budget is some(most) and amount > most }
+
+// The least that's spent on the way to the position is no more than this amount.
+spec fn is_noted(spent: [Int], position: Size?, amount: Int) -> Bool {
+  at = position else return true
+  at < spent.size and spent[at] <= amount
 }
 
-spec fn Stage.is_layer_for(self, level: Level, layer: Layer, next: Level) -> Bool {
+// Each answer leads to the tally that follows from the one at `at`, unless no path can afford it.
+spec fn Stage.is_fork_for(
+  self,
+  budget: Int?,
+  level: Level,
+  at: Int,
+  fork: Fork,
+  next: Level,
+) -> Bool {
+  (some(step), some(tally), some(spent)) =
+    (@steps.get(@depth), level.tallies.get(at), level.spent.get(at)) else return false
+  is_inside(next.tallies, fork.skip)
+    and @leads_to(tally, next.counters, false, tally_at(next.tallies, fork.skip))
+    and is_noted(next.spent, fork.skip, spent)
+    and (is_over(budget, spent + step.cost)
+      or (is_inside(next.tallies, fork.add)
+        and @leads_to(tally, next.counters, true, tally_at(next.tallies, fork.add))
+        and is_noted(next.spent, fork.add, spent + step.cost)))
+}
+
+spec fn Stage.is_layer_for(self, budget: Int?, level: Level, layer: Layer, next: Level) -> Bool {
   @steps.get(@depth) == layer.step
     and (level.tallies.is_empty() or @follows(level.counters, next.counters))
     and layer.forks.size == level.tallies.size
-    and every at, fork in layer.forks { @is_fork_for(level.tallies[at], fork, next) }
+    and every at, fork in layer.forks { @is_fork_for(budget, level, at, fork, next) }
 }
 
 // `levels` has the tallies before each of these layers, and after the last.
-spec fn are_linked(problem: Problem, steps: [Step], layers: [Layer], levels: [Level]) -> Bool {
+spec fn are_linked(
+  problem: Problem,
+  steps: [Step],
+  budget: Int?,
+  layers: [Layer],
+  levels: [Level],
+) -> Bool {
   levels.size == layers.size + 1 and every depth, layer in layers {
-    Stage { problem, steps, depth }.is_layer_for(levels[depth], layer, levels[depth + 1])
+    Stage { problem, steps, depth }.is_layer_for(budget, levels[depth], layer, levels[depth + 1])
   }
 }
 
@@ -323,17 +351,20 @@ proof fn the_first_tally_describes_any_path(stage: Stage, path: [Bool], tally: T
 
 proof fn a_path_ends_if_it_keeps_the_limits(
   stage: Stage,
+  budget: Int?,
   diagram: Diagram,
   levels: [Level],
   position: Size?,
+  spent: Int,
   path: [Bool],
 ) {
   require stage.is_sound(), path.size == stage.steps.size, diagram.layers.size == stage.steps.size
-  require are_linked(stage.problem, stage.steps, diagram.layers, levels)
+  require are_linked(stage.problem, stage.steps, budget, diagram.layers, levels)
 
   spec level = levels[stage.depth]
 
-  require is_inside(level.tallies, position)
+  require is_inside(level.tallies, position), is_noted(level.spent, position, spent)
+  require not is_over(budget, spent + diagram.cost_from(stage.depth, path))
   require stage.describes(path, level.counters, tally_at(level.tallies, position))
 
   claim diagram.allows_from(stage.depth, position, path)
@@ -354,5 +385,14 @@ proof fn a_path_ends_if_it_keeps_the_limits(
     below.counters,
     tally_at(below.tallies, next),
   )
-  a_path_ends_if_it_keeps_the_limits(stage.next(), diagram, levels, next, path)
+  price = if path[depth] { layer.step.cost } else { 0 }
+  a_path_ends_if_it_keeps_the_limits(
+    stage.next(),
+    budget,
+    diagram,
+    levels,
+    next,
+    spent + price,
+    path,
+  )
 }

@@ -22,12 +22,14 @@ proof fn both_count_the_same_cost(
   path: [Bool],
   depth: Int,
 ) {
-  require diagram.is_for(problem, plan.steps), 0 <= depth <= plan.steps.size
+  require diagram.is_for_budget(problem, plan.steps, plan.budget), 0 <= depth <= plan.steps.size
   claim plan.spent(path, depth) + diagram.cost_from(depth, path) == diagram.cost_from(0, path)
 }
 
 proof fn accepted_means_valid(problem: Problem, plan: Plan, diagram: Diagram, path: [Bool]) {
-  require plan.is_for(problem), diagram.is_for(problem, plan.steps), path.size == plan.steps.size
+  require plan.is_for(problem),
+    diagram.is_for_budget(problem, plan.steps, plan.budget),
+    path.size == plan.steps.size
   claim accepts(plan, diagram, path)
     == problem.allows(held(problem.items, plan.steps, path, path.size))
 
@@ -36,7 +38,9 @@ proof fn accepted_means_valid(problem: Problem, plan: Plan, diagram: Diagram, pa
 }
 
 pub proof fn a_path_gives_its_basket(problem: Problem, plan: Plan, diagram: Diagram, path: [Bool]) {
-  require plan.is_for(problem), diagram.is_for(problem, plan.steps), accepts(plan, diagram, path)
+  require plan.is_for(problem),
+    diagram.is_for_budget(problem, plan.steps, plan.budget),
+    accepts(plan, diagram, path)
 
   spec quantities = held(problem.items, plan.steps, path, plan.steps.size)
   claim problem.allows(quantities)
@@ -52,7 +56,9 @@ proof fn a_basket_gives_its_path(
   diagram: Diagram,
   quantities: [Int],
 ) {
-  require plan.is_for(problem), diagram.is_for(problem, plan.steps), problem.allows(quantities)
+  require plan.is_for(problem),
+    diagram.is_for_budget(problem, plan.steps, plan.budget),
+    problem.allows(quantities)
 
   spec path = path_to(problem.items, plan.steps, quantities, plan.steps.size)
   claim held(problem.items, plan.steps, path, plan.steps.size) == quantities
@@ -70,7 +76,7 @@ pub proof fn baskets_have_distinct_numbers(
   a: [Int],
   b: [Int],
 ) {
-  require plan.is_for(problem), diagram.is_for(problem, plan.steps)
+  require plan.is_for(problem), diagram.is_for_budget(problem, plan.steps, plan.budget)
   require problem.allows(a), problem.allows(b)
   claim 0 <= number_of(problem, plan, diagram, a) < path_count(plan, diagram)
   claim if number_of(problem, plan, diagram, a) == number_of(problem, plan, diagram, b) { a == b }

@@ -1,7 +1,7 @@
 // How a path, which answers yes or no to each step, stands for a basket. Only proofs use this.
 
 import ../plan { Step }
-import ../problem { Item, cost_of }
+import ../problem { Item, cost_of, required_of }
 
 // The quantities once the first `depth` steps have been answered.
 pub spec fn held(items: [Item], steps: [Step], path: [Bool], depth: Int) -> List<Int> {
@@ -61,6 +61,22 @@ pub spec fn can_reach(steps: [Step], depth: Int, so_far: [Int], quantities: [Int
 proof fn later_answers_dont_matter(items: [Item], steps: [Step], a: [Bool], b: [Bool], depth: Int) {
   require depth <= a.size, depth <= b.size, every at in 0..depth { a[at] == b[at] }
   claim held(items, steps, a, depth) == held(items, steps, b, depth)
+}
+
+pub proof fn only_the_required_copies_matter(
+  a: [Item],
+  b: [Item],
+  steps: [Step],
+  path: [Bool],
+  depth: Int,
+) {
+  require required_of(a) == required_of(b)
+  claim held(a, steps, path, depth) == held(b, steps, path, depth)
+  decreases depth
+
+  if depth > 0 {
+    only_the_required_copies_matter(a, b, steps, path, depth - 1)
+  }
 }
 
 pub proof fn the_end_is_in_reach(items: [Item], steps: [Step], path: [Bool], depth: Int) {
