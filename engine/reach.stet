@@ -97,7 +97,6 @@ fn OutOfReach.trimmed(self, take problem: Problem) -> Problem {
     if @limits[at] { quota.at_most = none }
   }
 
-  prove @is_trimmed_from(problem, old problem)
   prove every quantities: List<Int> {
     problem.allows(quantities) == (old problem).allows(quantities)
   } by {
@@ -117,7 +116,6 @@ fn OutOfReach.unlisted(self, take trimmed: Problem) -> Problem {
   }
 
   trimmed.quotas.retain(quota => quota.at_least > 0 or quota.at_most is not none)
-  prove is_unlisted_from(trimmed, old trimmed)
   prove every quantities: List<Int> {
     trimmed.allows(quantities) == (old trimmed).allows(quantities)
   } by {

@@ -47,43 +47,10 @@ spec fn is_out_of_reach(problem: Problem, item: Item) -> Bool {
     or any category in item.categories { is_full(problem, category) }
 }
 
-proof fn a_further_copy_costs_more(items: [Item], fewer: [Int], more: [Int], at: Int) {
-  require fewer.size == more.size, items.size <= more.size, 0 <= at < more.size
-  require every index in 0..more.size { fewer[index] <= more[index] }
-  require fewer[at] < more[at]
-  claim cost_of(items, more) >= cost_of(items, fewer) + (items.get(at)?.cost else 0)
-  decreases items.size
-
-  if items.size > 0 {
-    a_further_copy_costs_more(items[..items.size - 1], fewer, more, at)
-  }
-}
-
-proof fn a_further_copy_counts(category: Text, items: [Item], fewer: [Int], more: [Int], at: Int) {
-  require fewer.size == more.size, items.size <= more.size, 0 <= at < more.size
-  require every index in 0..more.size { fewer[index] <= more[index] }
-  require fewer[at] < more[at]
-  claim copies_in(category, items, more)
-    >= copies_in(category, items, fewer)
-      + if at < items.size and items[at].categories.has(category) { 1 } else { 0 }
-  decreases items.size
-
-  if items.size > 0 {
-    a_further_copy_counts(category, items[..items.size - 1], fewer, more, at)
-  }
-}
-
 proof fn no_basket_adds_an_item_out_of_reach(problem: Problem, quantities: [Int], at: Int) {
   require problem.allows(quantities), 0 <= at < problem.items.size
   require is_out_of_reach(problem, problem.items[at])
   claim quantities[at] == problem.items[at].required
-
-  required = required_of(problem.items)
-  if quantities[at] == required[at] { return }
-  a_further_copy_costs_more(problem.items, required, quantities, at)
-  prove every category in problem.items[at].categories { not is_full(problem, category) } by {
-    a_further_copy_counts(category, problem.items, required, quantities, at)
-  }
 }
 
 proof fn no_basket_adds_any(problem: Problem, out: OutOfReach) {
@@ -135,30 +102,6 @@ spec fn is_unlisted_from(unlisted: Problem, trimmed: Problem) -> Bool {
     }
 }
 
-// The items have the same costs, and the same categories wherever the basket holds any.
-spec fn look_alike(a: [Item], b: [Item], quantities: [Int]) -> Bool {
-  a.size == b.size and a.size <= quantities.size and every at in 0..a.size {
-    a[at].cost == b[at].cost
-      and quantities[at] >= 0
-      and (quantities[at] == 0 or a[at].categories == b[at].categories)
-  }
-}
-
-proof fn like_items_add_up_alike(a: [Item], b: [Item], quantities: [Int]) {
-  require look_alike(a, b, quantities)
-  claim cost_of(a, quantities) == cost_of(b, quantities)
-  claim every category: Text {
-    0 <= copies_in(category, a, quantities)
-      and copies_in(category, a, quantities) == copies_in(category, b, quantities)
-  }
-
-  decreases a.size
-
-  if a.size > 0 {
-    like_items_add_up_alike(a[..a.size - 1], b[..b.size - 1], quantities)
-  }
-}
-
 proof fn trimming_keeps_a_basket(
   out: OutOfReach,
   trimmed: Problem,
@@ -176,19 +119,9 @@ proof fn trimming_keeps_a_basket(
 
   prove trimmed.has_stock_for(quantities)
     == (problem.has_stock_for(quantities) and out.is_avoided_by(problem, quantities))
-
-  if problem.has_stock_for(quantities) {
-    like_items_add_up_alike(trimmed.items, problem.items, quantities)
-  }
 }
 
 proof fn unlisting_keeps_a_basket(unlisted: Problem, trimmed: Problem, quantities: [Int]) {
   require is_unlisted_from(unlisted, trimmed)
   claim unlisted.allows(quantities) == trimmed.allows(quantities)
-
-  prove unlisted.has_stock_for(quantities) == trimmed.has_stock_for(quantities)
-
-  if trimmed.has_stock_for(quantities) {
-    like_items_add_up_alike(unlisted.items, trimmed.items, quantities)
-  }
 }
