@@ -183,8 +183,8 @@ pub fn Sampler.basket_at(self, number: Nat) -> Basket? {
   basket_of(@problem.items, @plan.quantities(@problem.items, path))
 }
 
-// Draws a basket. The same problem and seed give the same baskets. There are only 2^64 seeds, so
-// use `draw_with` if each of more baskets than that has to be possible.
+// Draws a basket. The same problem, table limit and seed give the same baskets. There are only 2^64
+// seeds, so use `draw_with` if each of more baskets than that has to be possible.
 pub fn Sampler.draw(self, edit rng: random.Rng) -> Basket {
   claim result.is_valid_for(@problem)
   claim @is_drawn_by(uniform.words_read(), result)
