@@ -1,7 +1,7 @@
 import baskets { Item, Problem, Quota, Sampler, Whole, default_table_limit }
 import random
 import ./model
-import ./sizing { least_limit }
+import ./sizing { least_limit, least_limit_with_everything_counted }
 
 fn problem_of(costs: [Int], max_total: Int) -> Problem {
   Problem { items: costs.map(cost => Item { name: "item", cost }), min_total: 0, max_total }
@@ -139,8 +139,11 @@ fn with_a_pair(take problem: Problem) -> Problem {
   problem
 }
 
+// Quotas affect what's out of reach, and so the table's width. Counting everything keeps that
+// fixed.
 fn cost_of_a_pair(problem: Problem) -> Int {
-  least_limit(with_a_pair(problem)) - least_limit(problem)
+  least_limit_with_everything_counted(with_a_pair(problem))
+    - least_limit_with_everything_counted(problem)
 }
 
 test "a separate category adds the same to a problem's table, whatever its other quotas" (

@@ -1,8 +1,7 @@
 import baskets { Item, Nearest, Problem, Quota, Sampler }
 import random
-import ../engine/tabulation { Tabulation }
 import ./model
-import ./sizing { fits, least_limit }
+import ./sizing { fits, fits_with_everything_counted, least_limit }
 
 const mebibyte = 1 << 20
 const tea = Item { name: "tea", cost: 4, stock: 5, categories: ["tea"] }
@@ -168,14 +167,6 @@ fn with_one_left_out(problem: Problem) -> List<Problem> {
   }
 
   ways
-}
-
-fn fits_with_everything_counted(problem: Problem, table_limit: Int) -> Bool {
-  _ = Tabulation(problem, table_limit, :all_totals) catch refusal {
-    return refusal is not :too_large(_)
-  }
-
-  true
 }
 
 fn check_that_it_is_free(problem: Problem) {
