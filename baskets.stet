@@ -138,9 +138,11 @@ pub fn Sampler.new(take problem: Problem, table_limit: Whole = default_table_lim
   claim if succeeds { result.problem == old problem }
   claim if succeeds { result.completions.bytes() <= table_limit }
 
-  // A problem that has a basket is only ever refused for its size.
+  // A problem that has a basket is only ever refused for its size, or for a divisor of 0.
   claim every quantities: List<Int> {
-    if (old problem).allows(quantities) { succeeds or fails :too_large(_) }
+    if (old problem).allows(quantities) and old problem.weight_divisor > 0 {
+      succeeds or fails :too_large(_)
+    }
   }
 
   // The totals that it reports are the nearest, and it never gives a false reason in their place.
@@ -148,6 +150,7 @@ pub fn Sampler.new(take problem: Problem, table_limit: Whole = default_table_lim
 
   // Leaving something out mustn't hide a backward range.
   problem.check_ranges()
+  if problem.weight_divisor == 0 { fail :zero_divisor }
   for Shortcut { problem: simpler, extent } in reach.shortcuts(problem) {
     found = Tabulation(simpler, table_limit, extent) catch _ { continue }
     Tabulation { count, plan, diagram, completions } = take found

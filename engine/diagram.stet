@@ -366,7 +366,7 @@ fn Tally.after(
   copies = i128(@added) + if is_added { step.copies } else { 0 }
 
   // The item's smaller binary digits add up to one less than this one.
-  added = try settle(copies, step.copies - 1, 0, item.stock - item.required)
+  added = try settle(copies, step.copies - 1, 0, item.spare())
   var counts = List<Int>()
   for counter in counters {
     so_far = match counter.earlier {

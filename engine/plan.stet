@@ -136,7 +136,7 @@ fn common_unit(items: [Item]) -> Int {
   for at, item in items {
     invariant unit >= 0 and every earlier in items[..at] { is_unit_of(earlier, unit) }
 
-    if item.stock <= item.required { continue }
+    if item.spare() <= 0 { continue }
     smaller = unit.gcd(item.cost)
 
     unit = smaller
@@ -161,9 +161,9 @@ fn needs_of(quotas: [Quota]) -> Map<Text, Int> {
 // max_total. A basket with more is neither valid nor the nearest one above the range.
 fn useful_copies(problem: Problem, needs: Map<Text, Int>, item: Item) -> Int {
   proved require are_needs_of(problem.quotas, needs)
-  claim result <= item.stock - item.required and is_enough(problem, item, result)
+  claim result <= item.spare() and is_enough(problem, item, result)
 
-  spare = item.stock - item.required
+  spare = item.spare()
   if item.cost == 0 or spare <= problem.max_total / item.cost { return spare }
 
   var enough = problem.max_total / item.cost + 1

@@ -9,13 +9,27 @@ pub data Item {
   stock: Whole = 1,
   required: Whole = 0,
   categories: List<Text> = [],
+  // Each copy beyond the required ones multiplies a basket's odds by this, over the problem's
+  // `weight_divisor`. With 0, there are no such copies.
+  weight: Whole = 1,
+}
+
+// The copies that a basket may add to the required ones.
+internal fn Item.spare(self) -> Int {
+  if @weight == 0 { 0 } else { @stock - @required }
 }
 
 // How many copies a basket holds of all the items in one category.
 pub data Quota { category: Text, at_least: Whole = 0, at_most: Whole? = none }
 
 // Both ends of the range of totals are allowed.
-pub data Problem { items: List<Item>, min_total: Whole, max_total: Whole, quotas: List<Quota> = [] }
+pub data Problem {
+  items: List<Item>,
+  min_total: Whole,
+  max_total: Whole,
+  quotas: List<Quota> = [],
+  weight_divisor: Whole = 1,
+}
 
 // What makes a basket valid, given its quantity of each item. Only claims use this.
 pub spec fn Problem.allows(self, quantities: [Int]) -> Bool {
@@ -36,8 +50,11 @@ pub spec fn Problem.is_selection(self, quantities: [Int]) -> Bool {
 }
 
 pub spec fn Problem.has_stock_for(self, quantities: [Int]) -> Bool {
-  quantities.size == @items.size
-    and every index, item in @items { item.required <= quantities[index] <= item.stock }
+  quantities.size == @items.size and every index, item in @items { item.allows(quantities[index]) }
+}
+
+pub spec fn Item.allows(self, quantity: Int) -> Bool {
+  @required <= quantity <= @stock and (@weight > 0 or quantity == @required)
 }
 
 pub spec fn Problem.has_quotas_met_by(self, quantities: [Int]) -> Bool {
@@ -118,6 +135,7 @@ pub type Refusal =
   | required_over_stock(Text)
   // There's no basket, and the total to report is more than an Int holds.
   | total_overflows
+  | zero_divisor
 
 // The table's size is an estimate, so this says nothing of `:too_large`.
 pub spec fn Refusal.is_true_of(self, problem: Problem) -> Bool {
@@ -135,6 +153,7 @@ pub spec fn Refusal.is_true_of(self, problem: Problem) -> Bool {
     }
     :total_overflows =>
       cost_of(items, required_of(items)) > Int.max_value() or problem.overflows_above()
+    :zero_divisor => problem.weight_divisor == 0
   }
 }
 
@@ -147,6 +166,7 @@ pub Refusal is Shown {
       :backward_quota(category) => "at_least is more than at_most for the category {category}"
       :required_over_stock(name) => "more of {name} is required than is in stock"
       :total_overflows => "no basket fits, and any larger total is more than an Int holds"
+      :zero_divisor => "weight_divisor is 0, and has to be at least 1"
     }
   }
 }

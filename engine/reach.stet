@@ -81,7 +81,7 @@ fn full_categories(problem: Problem, required: [i128]) -> Set<Text> {
 
 // An item that has no further copies in stock has nothing to leave out.
 fn OutOfReach.changes(self, problem: Problem) -> Bool {
-  @limits.has(true) or any at, item in problem.items { @items[at] and item.stock > item.required }
+  @limits.has(true) or any at, item in problem.items { @items[at] and item.spare() > 0 }
 }
 
 // The problem without the further copies and the upper limits that are out of reach.

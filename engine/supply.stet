@@ -12,8 +12,7 @@ data Offer { cost: Whole, copies: Whole }
 pub spec fn is_affordable(items: [Item], is_out: [Bool], slack: Int, quantities: [Int]) -> Bool {
   quantities.size == items.size
     and (every at, item in items {
-      item.required <= quantities[at] <= item.stock
-        and (is_out.get(at) != true or quantities[at] == item.required)
+      item.allows(quantities[at]) and (is_out.get(at) != true or quantities[at] == item.required)
     })
     and cost_of(items, quantities) - cost_of(items, required_of(items)) <= slack
 }
@@ -62,7 +61,7 @@ fn offers_by_category(problem: Problem, is_out: [Bool]) -> Map<Text, List<Offer>
     }
 
     if is_out[at] { continue }
-    offer = Offer { cost: item.cost, copies: item.stock - item.required }
+    offer = Offer { cost: item.cost, copies: item.spare() }
     names = Set.of(item.categories)
     for name in names {
       invariant every category, listed in offers {

@@ -28,6 +28,12 @@ test "they do so for a thousand fixed problems" {
   for seed in 0..1000 { check_numbering(model.small_problem(seed)) }
 }
 
+test "they do so whatever the weights" {
+  for seed in 0..500 {
+    check_numbering(model.with_weights(model.small_problem(seed), seed))
+  }
+}
+
 test "with no items, the empty basket is the only one" {
   sampler = Sampler(Problem { items: [], min_total: 0, max_total: 5 })
   expect "{sampler.count}" == "1"

@@ -10,7 +10,8 @@ pub fn selections(problem: Problem) -> List<List<Int>> {
   for item in problem.items {
     var longer = List<List<Int>>()
     for start in partial {
-      for quantity in item.required..=item.stock { longer.push(start + [quantity]) }
+      most = if item.weight == 0 { item.required } else { item.stock }
+      for quantity in item.required..=most { longer.push(start + [quantity]) }
     }
 
     partial = longer
@@ -98,6 +99,24 @@ pub fn small_problem(seed: Int) -> Problem {
 
   min_total = rng.between(0, 7 * scale * items.size + 1)
   Problem { items, min_total, max_total: min_total + rng.between(0, 8), quotas }
+}
+
+// The problem with a divisor, and with weights that are 0, equal to it, multiples of it or unlike
+// it.
+pub fn with_weights(take problem: Problem, seed: Int) -> Problem {
+  var rng = random.stream(seed, 2)
+  common = rng.between(1, 3)
+  problem.weight_divisor = common * rng.between(1, 6)
+  for edit item in problem.items {
+    item.weight = match rng.below(10) {
+      0 => 0
+      1 => problem.weight_divisor * rng.between(1, 2)
+      2 => rng.between(1, 1 << 62)
+      else => common * rng.between(1, 7)
+    }
+  }
+
+  problem
 }
 
 // A small problem whose costs are multiplied by up to 2^55. A required item moves its range to just

@@ -33,6 +33,12 @@ test "they are for a thousand fixed problems, and for exact totals" {
   }
 }
 
+test "they are whatever the weights" {
+  for seed in 0..1000 {
+    check_against_model(model.with_weights(model.small_problem(seed), seed))
+  }
+}
+
 test "they are when the totals are near the largest Int" {
   for seed in 0..500 {
     problem = model.costly_problem(seed)

@@ -96,7 +96,7 @@ spec fn Stage.added_for(self, path: [Bool]) -> Int? {
   settled(@held(path)[step.item] - item.required, 2 * step.copies - 1, 0, spare(item))
 }
 
-spec fn spare(item: Item) -> Whole { max(item.stock - item.required, 0) }
+spec fn spare(item: Item) -> Whole { max(item.spare(), 0) }
 
 // The tally is this path's, or it's none and the path goes on to break a limit.
 spec fn Stage.describes(self, path: [Bool], counters: [Counter], tally: Tally?) -> Bool {

@@ -2,9 +2,7 @@ part of plan
 
 spec fn divides(factor: Int, n: Int) -> Bool { n == 0 or (factor > 0 and n % factor == 0) }
 
-spec fn is_unit_of(item: Item, unit: Int) -> Bool {
-  item.stock <= item.required or divides(unit, item.cost)
-}
+spec fn is_unit_of(item: Item, unit: Int) -> Bool { item.spare() <= 0 or divides(unit, item.cost) }
 
 spec fn are_binary(digits: [Whole]) -> Bool {
   every at in 0..digits.size { digits[at] == digits[at + 1..].sum() + 1 }
@@ -16,7 +14,7 @@ spec fn is_priced(items: [Item], unit: Int, step: Step) -> Bool {
 
 // No valid basket adds more than this many copies of the item, and no quota needs more.
 spec fn is_enough(problem: Problem, item: Item, copies: Int) -> Bool {
-  copies >= item.stock - item.required
+  copies >= item.spare()
     or (item.cost > 0
       and copies > problem.max_total / item.cost
       and fills_quotas(problem, item, copies))

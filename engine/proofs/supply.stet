@@ -4,7 +4,7 @@ spec fn offers_in(category: Text, items: [Item], is_out: [Bool]) -> [Offer] {
   item = items.last() else return []
   earlier = offers_in(category, items[..items.size - 1], is_out)
   if is_out.get(items.size - 1) == true or not item.categories.has(category) { return earlier }
-  earlier + [Offer { cost: item.cost, copies: max(item.stock - item.required, 0) }]
+  earlier + [Offer { cost: item.cost, copies: max(item.spare(), 0) }]
 }
 
 // How much less the copies that are cheaper than this price cost than they would at it.
@@ -26,7 +26,7 @@ proof fn no_basket_saves_more(
   require price >= 1, items.size <= required.size, items.size <= quantities.size
   require every at, item in items {
     required[at] == item.required
-      and item.required <= quantities[at] <= item.stock
+      and item.allows(quantities[at])
       and (is_out.get(at) != true or quantities[at] == item.required)
   }
 
@@ -40,8 +40,7 @@ proof fn no_basket_saves_more(
   item = items.last() else return
   no_basket_saves_more(category, items[..items.size - 1], is_out, required, quantities, price)
   further = quantities[items.size - 1] - item.required
-  prove price * further
-    <= item.cost * further + max(price - item.cost, 0) * (item.stock - item.required)
+  prove price * further <= item.cost * further + max(price - item.cost, 0) * item.spare()
 }
 
 proof fn one_more_copy_costs_too_much(
