@@ -20,6 +20,9 @@ pub data Layer { step: Step, forks: List<Fork> }
 // `start` is a position in the first layer, or none if some quota plainly can't be met.
 pub data Diagram { start: Size?, layers: List<Layer> }
 
+// One answer at the fork that's at `from`, and what it costs.
+pub data Branch { depth: Size, from: Size, to: Size?, is_added: Bool, cost: i128 } where cost >= 0
+
 pub spec fn Diagram.fork_count(self) -> Int { @layers.sum(layer => layer.forks.size) }
 
 pub spec fn Layer.next(self, position: Size?, is_added: Bool) -> Size? {
@@ -182,6 +185,13 @@ pub fn Diagram.new(
   }
 
   diagram
+}
+
+pub fn Diagram.branch(self, depth: Size, from: Size, is_added: Bool) -> Branch {
+  layer = @layers[depth]
+  fork = layer.forks[from]
+  (to, cost) = if is_added { (fork.add, layer.step.cost) } else { (fork.skip, i128(0)) }
+  Branch { depth, from, to, is_added, cost }
 }
 
 // How many positions there are after this many steps.

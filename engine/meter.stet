@@ -48,10 +48,17 @@ pub fn Meter.add_fork(edit self, counters: Size) fails Refusal { @add(@fork_size
 
 // Fails if there's no room for this many forks, but doesn't count them.
 pub fn Meter.check_room(self, forks: Size) fails Refusal {
-  if @fork_size(0) * forks > @limit - @used { fail :too_large(@limit) }
+  if @fork_size(0) * forks > @limit - @used { fail @refusal() }
 }
 
 pub fn Meter.add_planes(edit self, count: Size) fails Refusal { @add(@plane_size * count) }
+
+// Counts some rows of a weighted table, each with its first plane and a plane of exponents.
+pub fn Meter.add_weighted_rows(edit self, count: Size) fails Refusal {
+  @add((fork_overhead + 2 * @plane_size) * count)
+}
+
+pub fn Meter.refusal(self) -> Refusal { :too_large(@limit) }
 
 // A layer's tallies are dropped once the next is built. They stay counted, so that the limit also
 // bounds the time that they take.
@@ -61,6 +68,6 @@ fn Meter.fork_size(self, counters: Size) -> i128 {
 }
 
 fn Meter.add(edit self, bytes: i128) fails Refusal {
-  if bytes > @limit - @used { fail :too_large(@limit) }
+  if bytes > @limit - @used { fail @refusal() }
   @used += Int(bytes)
 }

@@ -48,6 +48,14 @@ pub fn Row.cell(self, column: Int) -> Nat {
   Nat.from_limbs(limbs)
 }
 
+// Fills in a cell that's still 0. Any plane that it needs is made with this many columns.
+pub fn Row.put(edit self, column: Size, number: Nat, columns: Size) {
+  for k, word in number.limbs {
+    if k == @planes.size { @planes.push(List.filled(columns, u64(0))) }
+    @planes[k][column] = word
+  }
+}
+
 // The first `columns` columns of this row plus another, which is moved `shift` columns to the
 // right.
 pub fn Row.plus_shifted(self, other: Row, shift: i128, columns: Size) -> Row {

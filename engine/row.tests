@@ -38,3 +38,10 @@ test "a convolution of the largest cells keeps its last carry" {
   full = Row { planes: List.filled(3, List.filled(5, u64.max_value())) }
   check_convolution(full, full, 4)
 }
+
+test "the cells that are put in a row are read back" (cells: List<Nat>) {
+  var row = Row.zero()
+  for column, cell in cells { row.put(column, cell, cells.size) }
+  expect List.filled_by(cells.size, column => row.cell(column)) == cells
+  expect row.plane_count() == (cells.map(cell => cell.limbs.size).max() else 0)
+}
