@@ -1,5 +1,5 @@
-// Draws uniformly among all the baskets of items whose costs land in a range, with stock limits,
-// required items and counts for each category.
+// Draws among all the baskets of items whose costs land in a range, with stock limits, required
+// items and counts for each category. The draw is uniform, unless weights steer it.
 
 pub module
 
@@ -70,6 +70,7 @@ pub type Sampler {
   plan: Plan,
   diagram: Diagram,
   completions: Completions,
+  weighted: Completions?,
 }
   claim @counted.has_baskets_of(@problem)
   claim @plan.is_for(@counted) and @diagram.is_for_budget(@counted, @plan.steps, @plan.budget)
@@ -153,19 +154,28 @@ pub fn Sampler.new(take problem: Problem, table_limit: Whole = default_table_lim
   if problem.weight_divisor == 0 { fail :zero_divisor }
   for Shortcut { problem: simpler, extent } in reach.shortcuts(problem) {
     found = Tabulation(simpler, table_limit, extent) catch _ { continue }
-    Tabulation { count, plan, diagram, completions } = take found
+    Tabulation { count, plan, diagram, completions, weighted } = take found
     if count.is_zero() { break }
-    return Sampler { problem, count, counted: proof_only(simpler), plan, diagram, completions }
+    return Sampler {
+      problem,
+      count,
+      counted: proof_only(simpler),
+      plan,
+      diagram,
+      completions,
+      weighted,
+    }
   }
 
   // Every refusal comes from the problem as it was given, since a shortcut's nearest totals differ.
   // It may even fit where no shortcut does, as the estimate depends on order and on rounding.
-  Tabulation { count, plan, diagram, completions } = Tabulation(problem, table_limit, :all_totals)
+  Tabulation { count, plan, diagram, completions, weighted } =
+    Tabulation(problem, table_limit, :all_totals)
   if count.is_zero() {
     fail :no_basket(nearest.totals(plan, diagram, proof_only(problem)))
   }
 
-  Sampler { counted: proof_only(problem), problem, count, plan, diagram, completions }
+  Sampler { counted: proof_only(problem), problem, count, plan, diagram, completions, weighted }
 }
 
 // Each valid basket has one number from 0 to `count - 1`. Returns none for any other number.
@@ -178,7 +188,11 @@ pub fn Sampler.basket_at(self, number: Nat) -> Basket? {
   claim if result is some(basket) { basket.quantities == @quantities_at(number.value()) }
 
   if number.compare(@count) >= 0 { return none }
-  path = @completions.path_at(@plan, @diagram, number)
+  @basket_in(@completions, number)
+}
+
+fn Sampler.basket_in(self, table: Completions, number: Nat) -> Basket {
+  path = table.path_at(@plan, @diagram, number)
   proof numbering.a_path_gives_its_basket(@counted, @plan, @diagram, path)
   proof paths.only_the_required_copies_matter(
     @counted.items, @problem.items, @plan.steps, path, path.size,
@@ -199,9 +213,9 @@ pub fn Sampler.draw(self, edit rng: random.Rng) -> Basket {
   @draw_with(() => rng.next())
 }
 
-// Draws a basket with your own source of 64 random bits. If they're fair, every valid basket is
-// equally likely. It keeps asking until it gets a number that it can use, so a source that only
-// repeats one word may never finish.
+// Draws a basket with your own source of 64 random bits. If they're fair, each valid basket comes
+// in proportion to its weight. It keeps asking until it gets a number that it can use, so a source
+// that only repeats one word may never finish.
 pub fn Sampler.draw_with<E>(self, next_word: fn() -> u64 fails E) -> Basket fails E {
   claim if succeeds { result.is_valid_for(@problem) }
   claim if succeeds { @is_drawn_by(uniform.words_read(), result) }
@@ -214,8 +228,11 @@ pub fn Sampler.draw_with<E>(self, next_word: fn() -> u64 fails E) -> Basket fail
     }
   }
 
-  @basket_at(uniform.below(@count, next_word)) else panic("the number is below the count")
+  @basket_in(@tickets(), uniform.below(@tickets().count(@plan, @diagram), next_word))
 }
+
+// The table that draws are made from.
+fn Sampler.tickets(self) -> read Completions { @weighted else @completions }
 
 // How many valid baskets hold the item at this index. Each has one number, so it counts those.
 pub spec fn Sampler.baskets_holding(self, index: Int) -> Int {

@@ -1,5 +1,8 @@
 // The table: how many ways there are to finish a basket from each fork, with each amount of the
 // budget left. It numbers the valid baskets, with those that skip a step before those that take it.
+//
+// Given a weighting, each way counts as many times as the product of its multipliers. A basket then
+// has a run of numbers, whose length is in proportion to its weight.
 
 part proofs/completions
 
@@ -9,9 +12,10 @@ import ./meter { Meter }
 import ./plan { Plan }
 import ./problem { Refusal }
 import ./row { Row }
+import ./weighting { Weighting }
 
 // A row for each fork of each layer, and then one for the end.
-pub type Completions { rows: List<List<Row>> }
+pub type Completions { pub readonly weighting: Weighting, rows: List<List<Row>> }
 
 // A path has an answer for each step. It's accepted if it reaches the end and spends a valid
 // amount.
@@ -34,8 +38,12 @@ pub spec fn Completions.bytes(self) -> Int { @rows.sum(level => bytes_of(level))
 
 pub spec fn bytes_of(rows: [Row]) -> Int { rows.sum(row => row.bytes()) }
 
-pub fn Completions.new(plan: Plan, diagram: Diagram, edit meter: Meter) -> Completions
-    fails Refusal {
+pub fn Completions.new(
+  plan: Plan,
+  diagram: Diagram,
+  take weighting: Weighting,
+  edit meter: Meter,
+) -> Completions fails Refusal {
   claim if succeeds { result.is_for(plan, diagram) } else { fails :too_large(_) }
 
   // It counts every plane but the first of each row, which the meter already has.
@@ -67,7 +75,14 @@ pub fn Completions.new(plan: Plan, diagram: Diagram, edit meter: Meter) -> Compl
 
       skipped = if fork.skip is some(next) { below[next] } else { nowhere }
       added = if fork.add is some(next) { below[next] } else { nowhere }
-      row = skipped.plus_shifted(added, layer.step.cost, columns)
+      row = if weighting.is_even() {
+        skipped.plus_shifted(added, layer.step.cost, columns)
+      } else {
+        by_skip = weighting.scaled(skipped, diagram.branch(depth, at, false), :left_after, plan)
+        by_add = weighting.scaled(added, diagram.branch(depth, at, true), :left_after, plan)
+        by_skip.plus_shifted(by_add, layer.step.cost, columns)
+      }
+
       prove is_row_right(plan, diagram, depth + 1, fork.skip, skipped)
 
       // Its first plane was counted with the fork.
@@ -78,7 +93,7 @@ pub fn Completions.new(plan: Plan, diagram: Diagram, edit meter: Meter) -> Compl
     rows[depth] = level
   }
 
-  Completions { rows }
+  Completions { weighting, rows }
 }
 
 // The number of valid paths through the whole diagram.
@@ -95,21 +110,23 @@ pub fn Completions.path_at(self, plan: Plan, diagram: Diagram, number: Nat) -> L
   claim result == path_from(outset(plan, diagram), number.value())
 
   var path = List<Bool>(), position = diagram.start, left = plan.budget, rest = copy number
-  for depth, layer in diagram.layers {
+  for depth in 0..diagram.layers.size {
     spec walk = Walk { diagram, leeway: plan.leeway, depth, position, left }
 
     invariant path.size == depth and left <= plan.budget and rest.value() < ways_from(walk)
     invariant path + path_from(walk, rest.value())
       == path_from(outset(plan, diagram), number.value())
 
-    fork = layer.forks[position else panic("a path with completions has a next fork")]
-    past_skips = rest.checked_sub(@ways(depth + 1, fork.skip, left))
-    path.push(past_skips is not none)
-    if take past_skips is some(smaller) {
-      (position, left, rest) = (fork.add, Int(left - layer.step.cost), smaller)
-    } else {
-      position = fork.skip
+    at = position else panic("a path with completions has a next fork")
+    var branch = diagram.branch(depth, at, false)
+    skips = @weighting.multiply(@ways(depth + 1, branch.to, left), branch, left)
+    if take rest.checked_sub(skips) is some(smaller) {
+      (branch, rest) = (diagram.branch(depth, at, true), smaller)
     }
+
+    path.push(branch.is_added)
+    rest = @weighting.divide(rest, branch, left)
+    (position, left) = (branch.to, Int(left - branch.cost))
   }
 
   proof a_number_has_a_path(outset(plan, diagram), number.value(), path)

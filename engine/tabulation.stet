@@ -4,15 +4,24 @@ import big { Nat }
 import ./appearances
 import ./completions { Completions, path_count }
 import ./diagram { Diagram }
+import ./factors { Factors }
 import ./meter { Meter }
 import ./plan { Plan }
 import ./problem { Problem, Refusal, Whole }
 import ./proofs/numbering
+import ./weighting { Weighting }
 
 // The totals that the diagram covers. The nearest total above the range needs them all.
 pub type Extent = within_budget | all_totals
 
-pub data Tabulation { count: Nat, plan: Plan, diagram: Diagram, completions: Completions }
+pub data Tabulation {
+  count: Nat,
+  plan: Plan,
+  diagram: Diagram,
+  completions: Completions,
+  // A second table, for the draws and the chances. It's none if the weights are even.
+  weighted: Completions?,
+}
 
 pub spec fn Tabulation.is_for(self, problem: Problem) -> Bool {
   @plan.is_for(problem)
@@ -40,7 +49,7 @@ pub fn Tabulation.new(problem: Problem, table_limit: Whole, extent: Extent) -> T
   budget: Int? = if extent is :within_budget { plan.budget } else { none }
   diagram = Diagram(problem, plan.steps, edit meter, budget)
   meter.add_planes(appearances.working_planes(diagram))
-  completions = Completions(plan, diagram, edit meter)
+  completions = Completions(plan, diagram, weighting.even, edit meter)
   count = completions.count(plan, diagram)
   prove every quantities: List<Int> {
     if problem.allows(quantities) { count.value() > 0 }
@@ -48,5 +57,14 @@ pub fn Tabulation.new(problem: Problem, table_limit: Whole, extent: Extent) -> T
     numbering.baskets_have_distinct_numbers(problem, plan, diagram, quantities, quantities)
   }
 
-  Tabulation { count, plan, diagram, completions }
+  // A problem that has no basket isn't weighed, so that weights can't change its refusal.
+  weighted = if count.is_zero() { none } else { weigh(problem, plan, diagram, edit meter) }
+  Tabulation { count, plan, diagram, completions, weighted }
+}
+
+fn weigh(problem: Problem, plan: Plan, diagram: Diagram, edit meter: Meter) -> Completions?
+    fails Refusal {
+  if factors.are_even(problem, diagram, plan.budget) { return none }
+  scales = Weighting(Factors(problem, diagram, plan.budget), plan, diagram, edit meter)
+  Completions(plan, diagram, scales, edit meter)
 }

@@ -57,10 +57,20 @@ pub fn Weighting.new(
 
 pub fn Weighting.is_even(self) -> Bool { @exponents.is_empty() }
 
-// It's 0 if the branch has no valid way to finish, with this much left before it.
-pub fn Weighting.multiplier(self, branch: Branch, left: Int) -> Nat {
-  if @is_even() { return Nat.from_u64(1) }
-  @multiplier_for(branch, @gap(branch, left) else return Nat.zero())
+// The number times the branch's multiplier, with this much left before the branch. That's 0 if it
+// has no valid way to finish.
+pub fn Weighting.multiply(self, take number: Nat, branch: Branch, left: Int) -> Nat {
+  if @is_even() { return number }
+  gap = @gap(branch, left) else return Nat.zero()
+  number.mul(@multiplier_for(branch, gap))
+}
+
+// The number over the multiplier of a branch that can be finished, rounded down.
+pub fn Weighting.divide(self, take number: Nat, branch: Branch, left: Int) -> Nat {
+  if @is_even() { return number }
+  division = number.div_rem(@multiply(Nat.from_u64(1), branch, left))
+    else panic("a branch that can be finished has a multiplier")
+  take division.quotient
 }
 
 // The row, with each cell times the branch's multiplier there.

@@ -16,7 +16,7 @@ fn product_for(path: [Bool], rat: Whole, wolf: Whole, weight_divisor: Whole) -> 
   var product = Nat.from_u64(1), position = diagram.start, left = plan.budget
   for depth, is_added in path {
     branch = diagram.branch(depth, position else break, is_added)
-    product = product.mul(weighting.multiplier(branch, left))
+    product = weighting.multiply(product, branch, left)
     (position, left) = (branch.to, left - Int(branch.cost))
   }
 

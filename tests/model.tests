@@ -2,6 +2,7 @@
 // engine.
 
 import baskets { Item, Problem, Quota }
+import big { Nat }
 import random
 
 // Every selection that keeps to the stock, the required items and the quotas, whatever its total.
@@ -28,6 +29,19 @@ pub fn total(problem: Problem, quantities: [Int]) -> i128 {
   var sum: i128 = 0
   for index, item in problem.items { sum += i128(item.cost) * quantities[index] }
   sum
+}
+
+// A basket's weight, times the divisor to the power of all the stock, which makes it whole.
+pub fn weight(problem: Problem, quantities: [Int]) -> Nat {
+  var product = Nat.from_u64(1)
+  for index, item in problem.items {
+    for copy_number in item.required..item.stock {
+      factor = if copy_number < quantities[index] { item.weight } else { problem.weight_divisor }
+      product = product.mul(Nat.from_u64(u64(factor)))
+    }
+  }
+
+  product
 }
 
 fn copies(problem: Problem, quota: Quota, quantities: [Int]) -> Int {
