@@ -40,7 +40,8 @@ pub data Basket {
 // `index` is the item's position in the problem, since names may repeat.
 pub data Pick { index: Size, name: Text, quantity: Int }
 
-// An item is in `baskets` of the `out_of` valid baskets. It prints in lowest terms, as in "2/3".
+// A draw holds an item `baskets` times in `out_of`. If the weights are even, both count valid
+// baskets. It prints in lowest terms, as in "2/3".
 pub type Chance { pub readonly baskets: Nat, pub readonly out_of: Nat }
 
 pub Chance is Shown {
@@ -253,10 +254,16 @@ pub fn Sampler.chances(self) -> List<Chance> {
     omissions.each_way_with_has_a_number(@problem.items, @plan, @diagram, index)
   }
 
-  // Each number is moved, since the table limit has no room for a second copy of them all.
+  all = @tickets().count(@plan, @diagram)
   var chances = List<Chance>()
-  for baskets in take appearances.count(@problem.items, @plan, @diagram, @completions) {
-    chances.push(Chance { baskets, out_of: @count })
+
+  // Each number is moved, since the table limit has no room for a second copy of them all.
+  for index, baskets in take appearances.count(@problem.items, @plan, @diagram, @tickets()) {
+    // Weighted numbers may be long, and the limit has no room for those of an item with no choice.
+    is_required = @problem.items[index].required > 0
+    is_settled = is_required or baskets.is_zero()
+    out_of = if @weighted is not none and is_settled { Nat.from_u64(1) } else { all }
+    chances.push(Chance { baskets: if is_required { out_of } else { baskets }, out_of })
   }
 
   chances

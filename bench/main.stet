@@ -15,6 +15,13 @@ fn playlist(song_count: Size, take quotas: List<Quota>) -> Problem {
   Problem { items, min_total: 3570, max_total: 3630, quotas }
 }
 
+// Favors some songs, and leans toward long ones.
+fn weighted(take problem: Problem) -> Problem {
+  for at, edit item in problem.items { item.weight = 1 + at % 5 }
+  problem.weight_divisor = 200
+  problem
+}
+
 // A $500 order in cents, from a shop that has ten of everything.
 fn order() -> Problem {
   var rng = random.new(1)
@@ -64,6 +71,7 @@ fn measure(problem: Problem) -> Text {
 fn main() {
   cases = [
     ("songs", playlist(5000, [])),
+    ("weighted", weighted(playlist(1000, []))),
     ("genres", playlist(2000, limits("genre", 8, 1, 3))),
     ("artists", playlist(1000, limits("genre", 8, 1, 3) + limits("artist", 100, 0, 1))),
     ("no-basket", playlist(2000, limits("genre", 8, 4, 4))),

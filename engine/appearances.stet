@@ -1,26 +1,29 @@
 // Counts the valid baskets that hold each item, in one pass down the diagram.
 //
 // The baskets that leave an item out are the ways to arrive at its first step, times the ways to
-// finish once all its steps have been skipped.
+// finish once all its steps have been skipped. In a weighted table, a basket counts once for each
+// of its numbers.
 
 part proofs/appearances
 
 import big { Nat }
 import ./completions { Completions, Walk, outset, path_count, ways_from }
-import ./diagram { Diagram }
+import ./diagram { Branch, Diagram }
 import ./plan { Plan, Step }
 import ./problem { Item }
 import ./proofs/omissions { decides, has_digits, ways_with, ways_without }
 import ./proofs/paths { is_digit, to_come }
 import ./row { Row }
+import ./weighting { Weighting }
 
+// An item that's required is in every basket, so it's left at 0.
 pub fn count(items: [Item], plan: Plan, diagram: Diagram, completions: Completions) -> List<Nat> {
   proved require has_digits(diagram, plan.steps), completions.is_for(plan, diagram)
   claim result.size == items.size
   claim every index, baskets in result { baskets.value() == ways_with(items, plan, diagram, index) }
 
   all = completions.count(plan, diagram)
-  var holding = items.map(item => if item.required > 0 { all } else { Nat.zero() })
+  var holding = List.filled(items.size, Nat.zero())
 
   // For each fork of a layer, the ways to arrive there with each amount spent.
   var arrivals = List.filled(diagram.width_at(0), Row.zero())
@@ -55,7 +58,7 @@ pub fn count(items: [Item], plan: Plan, diagram: Diagram, completions: Completio
       holding[item] = all.checked_sub(without) else panic("some baskets outnumber all of them")
     }
 
-    arrivals = next_arrivals(plan, diagram, depth, arrivals)
+    arrivals = next_arrivals(plan, diagram, completions.weighting, depth, arrivals)
   }
 
   prove every index in 0..items.size {
@@ -96,18 +99,27 @@ fn count_without(
   claim result.value() == through_level(level, arrivals, plan.steps[depth].item, arrivals.size)
 
   item = diagram.layers[depth].step.item
+  weighting = completions.weighting
   var total = Nat.zero()
   for start, ways_in in arrivals {
     invariant total.value() == through_level(level, arrivals, item, start)
 
     spec first = walk_at(level, start)
     var position: Size? = start, end = depth
+
+    // The ways to arrive at `position`, once multipliers have changed them.
+    var scaled: Row? = none
     while position is some(at)
         and diagram.layers.get(end) is some(layer)
         and layer.step.item == item {
       invariant skipped(Walk { ..first, depth: end, position }, item) == skipped(first, item)
 
-      position = layer.forks[at].skip
+      skip = diagram.branch(end, at, false)
+      if not weighting.is_even() {
+        scaled = weighting.scaled(scaled else ways_in, skip, :spent_before, plan)
+      }
+
+      position = skip.to
       end += 1
     }
 
@@ -116,33 +128,38 @@ fn count_without(
     if position is some(at) {
       ways_out = completions.row(end, at)
       proof the_table_counts_the_rest(plan.steps, ways_in, ways_out, last, item, plan.budget + 1)
-      total = total.add(ways_in.convolve_at(ways_out, plan.budget))
+      total = total.add((scaled else ways_in).convolve_at(ways_out, plan.budget))
     }
   }
 
   total
 }
 
-fn next_arrivals(plan: Plan, diagram: Diagram, depth: Size, arrivals: [Row]) -> List<Row> {
+fn next_arrivals(
+  plan: Plan,
+  diagram: Diagram,
+  weighting: Weighting,
+  depth: Size,
+  arrivals: [Row],
+) -> List<Row> {
   spec level = Level { plan, diagram, depth }
   proved require depth < diagram.layers.size, arrivals.size == diagram.width_at(depth)
   claim result.size == diagram.width_at(depth + 1)
   claim are_passed_on(level, arrivals, result, arrivals.size)
 
-  layer = diagram.layers[depth]
   var below = List.filled(diagram.width_at(depth + 1), Row.zero())
   prove every item: Size { through_level(level.next(), below, item, below.size) == 0 } by {
     only_one_fork_counts(level.next(), below, none, item, below.size)
   }
 
-  for at, fork in layer.forks {
+  for at, ways in arrivals {
     // Each path through a fork that's done has been counted once in the layer below.
     invariant are_passed_on(level, arrivals, below, at)
 
     spec before = below
-    send(edit below, fork.skip, arrivals[at], 0, plan.columns())
+    send(edit below, diagram.branch(depth, at, false), ways, weighting, plan)
     spec between = below
-    send(edit below, fork.add, arrivals[at], layer.step.cost, plan.columns())
+    send(edit below, diagram.branch(depth, at, true), ways, weighting, plan)
     proof one_more_fork(level, arrivals, at, before, between, below)
   }
 
@@ -150,8 +167,14 @@ fn next_arrivals(plan: Plan, diagram: Diagram, depth: Size, arrivals: [Row]) -> 
 }
 
 // Adds the ways that an answer brings to the position that it leads to.
-fn send(edit below: List<Row>, position: Size?, ways: Row, cost: i128, columns: Size) {
-  claim is_sent(old below, below, position, ways, cost, columns)
+fn send(edit below: List<Row>, branch: Branch, ways: Row, weighting: Weighting, plan: Plan) {
+  claim is_sent(old below, below, branch.to, ways, branch.cost, plan.columns())
 
-  if position is some(next) { below[next] = below[next].plus_shifted(ways, cost, columns) }
+  next = branch.to else return
+  below[next] = if weighting.is_even() {
+    below[next].plus_shifted(ways, branch.cost, plan.columns())
+  } else {
+    scaled = weighting.scaled(ways, branch, :spent_before, plan)
+    below[next].plus_shifted(scaled, branch.cost, plan.columns())
+  }
 }

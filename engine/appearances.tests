@@ -12,7 +12,7 @@ test "the working planes cover every two layers, when there are many forks and l
 
   var arrivals: List<Row> = [Row.ones(1)]
   for depth in 0..diagram.layers.size {
-    below = next_arrivals(plan, diagram, depth, arrivals)
+    below = next_arrivals(plan, diagram, weighting.even, depth, arrivals)
     expect (arrivals + below).sum(row => row.plane_count()) < working_planes(diagram)
     arrivals = below
   }

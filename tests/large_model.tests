@@ -9,15 +9,20 @@ data Group { total: Int, counts: List<Int> }
 
 // For each total up to `ceiling`, the number of selections that meet every other limit.
 pub fn ways_by_total(problem: Problem, ceiling: Int) -> Map<Int, Nat> {
+  sums_by_total(problem, ceiling, (_, _) => Nat.from_u64(1))
+}
+
+// The same, but each selection counts as the product of what its quantities are worth.
+fn sums_by_total(problem: Problem, ceiling: Int, worth: fn(Size, Int) -> Nat) -> Map<Int, Nat> {
   var groups = Map<Group, Nat>()
   groups[Group { total: 0, counts: problem.quotas.map(_ => 0) }] = Nat.from_u64(1)
-  for item in problem.items {
+  for index, item in problem.items {
     var next = Map<Group, Nat>()
     for group, ways in groups {
       for quantity in item.required..=item.stock {
         larger = group.plus(problem.quotas, item, quantity) else break
         if larger.total > ceiling { break }
-        next[larger] = ways.add(next.get(larger) else Nat.zero())
+        next[larger] = ways.mul(worth(index, quantity)).add(next.get(larger) else Nat.zero())
       }
     }
 
@@ -52,6 +57,25 @@ pub fn basket_count(problem: Problem) -> Nat {
   }
 
   count
+}
+
+// The weight of the valid baskets, or of those that leave one item out. It's on the scale that
+// `model.weight` uses.
+pub fn total_weight(problem: Problem, left_out: Int? = none) -> Nat {
+  sums = sums_by_total(problem, problem.max_total, (index, quantity) => {
+    if left_out == index and quantity > 0 { return Nat.zero() }
+    item = problem.items[index]
+    Nat.from_u64(u64(item.weight))
+      .pow(quantity - item.required)
+      .mul(Nat.from_u64(u64(problem.weight_divisor)).pow(item.stock - quantity))
+  })
+
+  var sum = Nat.zero()
+  for total, weight in sums {
+    if total >= problem.min_total { sum = sum.add(weight) }
+  }
+
+  sum
 }
 
 // Items at these costs, with two categories that cross, and a range of one total.

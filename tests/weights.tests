@@ -1,6 +1,7 @@
 import baskets { Item, Problem, Quota, Sampler, Whole }
 import big { Nat }
 import random
+import ./large_model
 import ./model
 
 const gift_box = Problem {
@@ -46,7 +47,8 @@ fn first_try(sampler: Sampler, word: u64) -> List<Int>? {
 // Tries every pattern of ten bits. Returns false if a try reads more bits than that.
 fn check_every_pattern(problem: Problem) -> Bool {
   sampler = Sampler(problem) catch :no_basket(_) { return false }
-  if not reads_ten_bits(sampler) { return false }
+  longest = sampler.chances().map(chance => chance.out_of.bit_length()).max() else 0
+  if not (2 <= longest <= 10) { return false }
 
   var hits = Map<List<Int>, Int>()
   for word in 0..1024 {
@@ -63,13 +65,6 @@ fn check_every_pattern(problem: Problem) -> Bool {
   true
 }
 
-// A try keeps the low bits of its word, so a long one misses or differs when a higher bit is set.
-fn reads_ten_bits(sampler: Sampler) -> Bool {
-  List.filled_by(1024, word => u64(word)).all(word => {
-    first_try(sampler, word) == first_try(sampler, word | ~u64(1023))
-  }) and first_try(sampler, 0) is not none
-}
-
 test "the patterns of bits are shared out in exact proportion to the weights" {
   var checked = 0
   for seed in 0..400 {
@@ -83,4 +78,108 @@ test "both ways of drawing give the same baskets, and a seed repeats them" (seed
   var rng = random.new(seed), twin = random.new(seed)
   expect Sampler(gift_box).draw(edit rng) == Sampler(gift_box).draw_with(() => twin.next())
   expect rng.next() == twin.next()
+}
+
+fn chances_of(problem: Problem) -> List<Text> {
+  Sampler(problem).chances().map(chance => "{chance}")
+}
+
+expect chances_of(gift_box) == ["1/1", "78/83", "38/83", "1/1", "80/83"]
+
+fn rats_or_wolf(rat: Whole, wolf: Whole, weight_divisor: Whole) -> List<Text> {
+  items = [
+    Item { name: "rat", cost: 1, stock: 2, weight: rat },
+    Item { name: "wolf", cost: 2, weight: wolf },
+  ]
+  problem = Problem { items, min_total: 2, max_total: 2, weight_divisor }
+  expect "{Sampler(problem).count}" == "2"
+  chances_of(problem)
+}
+
+test "each copy multiplies the odds by its weight over the divisor" {
+  expect rats_or_wolf(3, 1, 1) == ["9/10", "1/10"]
+  expect rats_or_wolf(3, 1, 3) == ["3/4", "1/4"]
+  expect rats_or_wolf(6, 2, 6) == ["3/4", "1/4"]
+  expect rats_or_wolf(1, 1, 4) == ["1/5", "4/5"]
+}
+
+test "a divisor brings out the dragon" {
+  endless = Int.max_value()
+  monsters = [(30, 1), (18, 2), (14, 2), (10, 4)] + [6, 4, 3, 2, 1, 1].map(cost => (cost, endless))
+  items = monsters.map(((cost, stock)) => Item { name: "monster", cost, stock })
+  problem = Problem { items, min_total: 40, max_total: 40 }
+  expect chances_of(problem)[0] == "107/26181"
+
+  leaning = Problem { ..problem, weight_divisor: 2 }
+  expect "{Sampler(leaning).count}" == "26181"
+  expect chances_of(leaning)[0] == "1748588560384/9094012048403"
+}
+
+fn expect_fraction(chance: baskets.Chance, top: Nat, bottom: Nat) {
+  expect not chance.out_of.is_zero() and chance.baskets.mul(bottom) == chance.out_of.mul(top)
+}
+
+fn check_chances(problem: Problem) {
+  valid = model.valid_baskets(problem)
+  if valid.is_empty() { return }
+  var all = Nat.zero(), holding = List.filled(problem.items.size, Nat.zero())
+  for quantities in valid {
+    weight = model.weight(problem, quantities)
+    all = all.add(weight)
+    for index, quantity in quantities {
+      if quantity > 0 { holding[index] = holding[index].add(weight) }
+    }
+  }
+
+  chances = Sampler(problem).chances()
+  expect chances.size == problem.items.size
+  for index, chance in chances { expect_fraction(chance, holding[index], all) }
+}
+
+test "each item's chance is its share of the model's weights" (seed: Int) {
+  check_chances(model.with_weights(model.small_problem(seed), seed))
+}
+
+test "it is for a thousand fixed problems" {
+  for seed in 0..1000 {
+    check_chances(model.with_weights(model.small_problem(seed), seed))
+  }
+}
+
+test "it is when the totals are near the largest Int" {
+  for seed in 0..300 {
+    check_chances(model.with_weights(model.costly_problem(seed), seed))
+  }
+}
+
+test "it is for forty unlike items, whose weights take many words" {
+  seed = each(0..2)
+  problem = model.with_weights(large_model.large_problem(seed, 40, [0, 1, 2, 0, 3, 5], 20), seed)
+  chances = Sampler(problem).chances()
+  all = large_model.total_weight(problem)
+
+  // The model is slow, so this takes one item of each cost.
+  for index in 0..40 by 7 {
+    item = problem.items[index]
+    without = if item.required > 0 { Nat.zero() } else { large_model.total_weight(problem, index) }
+    expect_fraction(chances[index], all.checked_sub(without) else panic("it's a part"), all)
+  }
+}
+
+test "a playlist's songs are drawn as often as their weighted chances say" {
+  items = List.filled_by(100, k => Item { name: "song", cost: 1 + k % 7, weight: 1 + k % 5 })
+  sampler = Sampler(Problem { items, min_total: 118, max_total: 120, weight_divisor: 7 })
+
+  draws = 1000
+  var rng = random.new(1), hits = List.filled(items.size, 0)
+  for _ in 0..draws {
+    for pick in sampler.draw(edit rng).picks { hits[pick.index] += 1 }
+  }
+
+  for index, chance in sampler.chances() {
+    expect chance.out_of.bit_length() > 128
+    mean = F64(draws) * chance.to_float()
+    deviation = (mean * (1.0 - chance.to_float())).sqrt()
+    expect (F64(hits[index]) - mean).abs() <= 4.0 * deviation
+  }
 }
