@@ -85,6 +85,18 @@ pub fn working_planes(diagram: Diagram) -> Size {
   most
 }
 
+// The same for a weighted table, in rows that are as deep as its total. No cell is more than that,
+// since arrivals with no way to finish are dropped. Beside two layers, there's a scaled row, a sum,
+// and room for the carries and for multiplying.
+pub fn weighted_working_rows(diagram: Diagram) -> Size {
+  var most: Size = 0
+  for depth, layer in diagram.layers {
+    most = max(most, layer.forks.size + diagram.width_at(depth + 1) + 3)
+  }
+
+  most
+}
+
 // The number of baskets that skip every step of the item that starts at this depth.
 fn count_without(
   plan: Plan,

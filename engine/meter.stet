@@ -53,6 +53,21 @@ pub fn Meter.check_room(self, forks: Size) fails Refusal {
 
 pub fn Meter.add_planes(edit self, count: Size) fails Refusal { @add(@plane_size * count) }
 
+// Fails if there's no room for this many planes, but doesn't count them.
+pub fn Meter.check_planes(self, count: Size) fails Refusal {
+  if @plane_size * count > @limit - @used { fail @refusal() }
+}
+
+// Counts some rows that are each this many planes deep.
+pub fn Meter.add_rows(edit self, count: Size, planes: Size) fails Refusal {
+  @add_planes(Size.of(i128(count) * planes) else fail @refusal())
+}
+
+// Counts some large integers that each have this many limbs.
+pub fn Meter.add_numbers(edit self, count: Size, limbs: Size) fails Refusal {
+  @add(i128(word_size) * count * limbs)
+}
+
 // Counts some rows of a weighted table, each with its first plane and a plane of exponents.
 pub fn Meter.add_weighted_rows(edit self, count: Size) fails Refusal {
   @add((fork_overhead + 2 * @plane_size) * count)

@@ -5,6 +5,7 @@ import ./appearances
 import ./completions { Completions, path_count }
 import ./diagram { Diagram }
 import ./factors { Factors }
+import ./forecast { Forecast }
 import ./meter { Meter }
 import ./plan { Plan }
 import ./problem { Problem, Refusal, Whole }
@@ -66,5 +67,11 @@ fn weigh(problem: Problem, plan: Plan, diagram: Diagram, edit meter: Meter) -> C
     fails Refusal {
   if factors.are_even(problem, diagram, plan.budget) { return none }
   scales = Weighting(Factors(problem, diagram, plan.budget), plan, diagram, edit meter)
+  Forecast { planes, limbs } = Forecast(scales, plan, diagram, meter)
+  meter.add_rows(appearances.weighted_working_rows(diagram), limbs)
+
+  // An item that has steps ends with a step of one copy, and its chance has two long numbers.
+  meter.add_numbers(2 * plan.steps.count(step => step.copies == 1), limbs)
+  meter.check_planes(planes)
   Completions(plan, diagram, scales, edit meter)
 }

@@ -41,7 +41,8 @@ pub fn Weighting.new(
     below = exponents[depth + 1]
     var level = List<List<Int>>()
     for fork in layer.forks {
-      var row = if fork.skip is some(next) { copy below[next] } else { List.filled(columns, dead) }
+      var row = List.filled(columns, dead)
+      if fork.skip is some(next) { raise(edit row, below[next], 0, 0, meter) }
       if fork.add is some(next) {
         raise(edit row, below[next], layer.step.cost, factors.by_step[depth].divisions, meter)
       }
@@ -92,11 +93,17 @@ pub fn Weighting.scaled(self, row: Row, branch: Branch, axis: Axis, plan: Plan) 
 
 // The powers of the denominator that bring the cell after the branch to the scale of the one before
 // it. Returns none if there's no valid way to finish.
-fn Weighting.gap(self, branch: Branch, left: Int) -> Whole? {
+pub fn Weighting.gap(self, branch: Branch, left: Int) -> Whole? {
   if left < branch.cost { return none }
   after = @exponents[branch.depth + 1][try branch.to][left - Int(branch.cost)]
   if after == dead { return none }
   @exponents[branch.depth][branch.from][left] - after - @factor(branch).divisions
+}
+
+// The logarithms in base 2 of a multiplier's two parts: the step's own, and each unit of its gap.
+pub fn Weighting.logarithms(self, branch: Branch) -> (F64, F64) {
+  factor = @factor(branch)
+  (F64(factor.copies) * F64(factor.base).log2(), F64(@factors.denominator).log2())
 }
 
 fn Weighting.multiplier_for(self, branch: Branch, gap: Whole) -> Nat {
@@ -112,11 +119,11 @@ fn Weighting.factor(self, branch: Branch) -> Factor {
   }
 }
 
-// Raises a fork's exponents to cover the ways to finish that take its step.
-fn raise(edit row: [Int], added: [Int], cost: i128, divisions: Whole, meter: Meter) fails Refusal {
+// Raises a fork's exponents to cover the ways to finish that start with one answer.
+fn raise(edit row: [Int], below: [Int], cost: i128, divisions: Whole, meter: Meter) fails Refusal {
   offset = Size(min(cost, row.size))
   for left in offset..row.size {
-    after = added[left - offset]
+    after = below[left - offset]
     if after == dead { continue }
 
     // No table could hold a power whose exponent is more than an Int does.

@@ -102,9 +102,10 @@ test "any problem is refused or gives a basket and chances" (
   items: List<Item>,
   quotas: List<Quota>,
   ends: (baskets.Whole, baskets.Whole),
+  weight_divisor: baskets.Whole,
   is_ordered: Bool,
 ) {
-  var problem = Problem { items, min_total: ends.0, max_total: ends.1, quotas }
+  var problem = Problem { items, min_total: ends.0, max_total: ends.1, quotas, weight_divisor }
   if is_ordered { put_ranges_in_order(edit problem) }
   sampler = Sampler(problem, table_limit: 500_000) catch _ { return }
   var rng = random.new(1)

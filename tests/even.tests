@@ -100,3 +100,37 @@ test "an even problem is just as it would be without weights" {
     }
   }
 }
+
+test "the weight of an item that's sold out or out of reach changes nothing" {
+  for seed in 0..100 {
+    for plain in [model.small_problem(seed), model.tangled_problem(seed)] {
+      problem = model.with_weights(plain, seed)
+      var other = copy problem
+      for edit item in other.items {
+        if item.weight > 0 and not can_matter(plain, item) { item.weight = 1_000_000_007 }
+      }
+
+      expect_alike(problem, other)
+    }
+  }
+}
+
+test "a hamper's idle weights are free" {
+  gifts =
+    List.filled_by(300, k => Item { name: "gift", cost: 100 * (5 + k % 40), stock: 10, weight: 2 })
+  many = 1_000_000_000_000_000_000
+  extras = [
+    Item { name: "watch", cost: 59_999, weight: many },
+    Item { name: "ribbon", cost: 0, stock: many, required: many, weight: 3 },
+  ]
+  problem = Problem {
+    items: gifts + extras,
+    min_total: 49_000,
+    max_total: 50_000,
+    weight_divisor: 2,
+  }
+
+  sampler = Sampler(problem, 20 << 20)
+  expect "{sampler.count}" == "137931017263626114217957697823997245563273173"
+  expect_same_answers(sampler, Sampler(unweighted(problem), 20 << 20))
+}

@@ -198,6 +198,17 @@ test "nor where the order of the items matters" {
   for seed in 0..300 { check_that_it_is_free(model.tangled_problem(seed)) }
 }
 
+test "nor where there are weights" {
+  for seed in 0..150 {
+    for plain in [model.small_problem(seed), model.tangled_problem(seed)] {
+      // The model of what's out of reach doesn't know that a weight of 0 sells an item out.
+      var problem = model.with_weights(plain, seed)
+      for edit item in problem.items { item.weight = max(item.weight, 1) }
+      check_that_it_is_free(problem)
+    }
+  }
+}
+
 // Up to two rooks that don't attack each other. The budget alone rules out a third.
 fn two_rooks(side: Size) -> Problem {
   items = List.filled_by(side * side, at => {
