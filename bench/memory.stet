@@ -23,7 +23,15 @@ table Case        | check: Check {
   separate_quotas | :estimate
   nested_quotas   | :estimate
   out_of_reach    | :estimate
+  weighted_songs  | :estimate
+  weighted_wide   | :estimate
+  weighted_narrow | :estimate
+  weighted_stock  | :estimate
+  weighted_tokens | :estimate
+  long_chances    | :estimate
   three_attempts  | :refusal
+  too_heavy       | :refusal
+  too_many_tokens | :refusal
   too_many_steps  | :refusal
   too_many_forks  | :refusal
   too_long_counts | :refusal
@@ -47,6 +55,14 @@ fn Case.problem(self) -> Problem {
     :separate_quotas => in_groups([5], up_to(40, priced(30_000, 2, 8)))
     :nested_quotas => in_groups([5, 100], up_to(40, priced(20_000, 2, 8)))
     :out_of_reach => with_idle_extras(up_to(3600, priced(1000, 120, 300)))
+    :weighted_songs => weighted(200, up_to(3600, priced(1000, 120, 300)))
+    :weighted_wide => weighted(1 << 62, up_to(1_000_001, priced(3, 300_000, 3)))
+    :weighted_narrow => weighted(7, in_groups([5], up_to(3, priced(60_000, 1, 3))))
+    :weighted_stock => weighted(7, up_to(3000, stocked(Int.max_value(), priced(3, 1, 3))))
+    :weighted_tokens => weighted(7, up_to(0, stocked(200_000, priced(3, 0, 1))))
+    :long_chances => weighted(7, up_to(0, stocked(100_000, priced(1, 0, 1)) + priced(1000, 0, 1)))
+    :too_heavy => weighted(1 << 62, up_to(3600, priced(100, 120, 300)))
+    :too_many_tokens => weighted(7, up_to(0, stocked(1 << 30, priced(1, 0, 1))))
     :three_attempts => with_idle_extras(up_to(400, priced(300, 1, 2) + endless(40)))
     :too_many_steps => up_to(0, endless(30_000))
     :too_many_forks => {
@@ -87,6 +103,13 @@ fn with_idle_extras(take problem: Problem) -> Problem {
   problem.quotas.push(Quota { category: "priced", at_most: problem.max_total })
   problem
 }
+
+fn weighted(weight_divisor: Whole, take problem: Problem) -> Problem {
+  for at, edit item in problem.items { item.weight = 1 + at % 5 }
+  Problem { ..problem, weight_divisor }
+}
+
+fn stocked(stock: Whole, items: [Item]) -> List<Item> { items.map(item => Item { ..item, stock }) }
 
 fn priced(count: Size, least: Whole, spread: Int) -> List<Item> {
   List.filled_by(count, at => Item { name: "item", cost: least + at % spread })
