@@ -7,6 +7,9 @@ part proofs/row, proofs/convolution
 
 import big { Nat }
 
+// Weights can make cells so long that `Nat.mul` is far faster than taking every pair of planes.
+const many_planes = 64
+
 // Any limb that isn't stored is 0, so `Row {}` is 0 in every column.
 pub type Row { planes: List<List<u64>> = [] }
 
@@ -115,6 +118,8 @@ pub fn Row.convolve_at(self, other: Row, column: Int) -> Nat {
   spec terms = column + 1
   claim result.value() == @products(other, column, terms)
 
+  if min(@planes.size, other.planes.size) > many_planes { return @convolve_cells(other, column) }
+
   // A sum for each limb of the result. The carries between them are left until the end.
   var sums = List.filled(@planes.size + other.planes.size, i128(0))
   for j, first in @planes {
@@ -147,6 +152,20 @@ pub fn Row.convolve_at(self, other: Row, column: Int) -> Nat {
   proof all_planes_give_the_products(self, other, column, terms)
 
   carry_through(sums)
+}
+
+fn Row.convolve_cells(self, other: Row, column: Int) -> Nat {
+  spec terms = column + 1
+  claim result.value() == @products(other, column, terms)
+
+  var total = Nat.zero()
+  for at in 0..column + 1 {
+    invariant total.value() == @products(other, column, at)
+
+    total = total.add(@cell(at).mul(other.cell(column - at)))
+  }
+
+  total
 }
 
 fn carry_through(sums: [i128]) -> Nat {

@@ -35,7 +35,10 @@ test "a convolution is the sum of the products of the cells" (first: Row, second
 }
 
 test "a convolution of the largest cells keeps its last carry" {
-  full = Row { planes: List.filled(3, List.filled(5, u64.max_value())) }
+  full = Row {
+    planes: List.filled(each(3, many_planes, many_planes + 1), List.filled(5, u64.max_value())),
+  }
+
   check_convolution(full, full, 4)
 }
 
