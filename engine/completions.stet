@@ -109,8 +109,9 @@ pub fn Completions.path_at(self, plan: Plan, diagram: Diagram, number: Nat) -> L
   claim accepts(plan, diagram, result) and path_number(plan, diagram, result) == number.value()
   claim result == path_from(outset(plan, diagram), number.value())
 
+  is_weighted = not @weighting.is_even()
   var path = List<Bool>(), position = diagram.start, left = plan.budget, rest = copy number
-  for depth in 0..diagram.layers.size {
+  for depth, layer in diagram.layers {
     spec walk = Walk { diagram, leeway: plan.leeway, depth, position, left }
 
     invariant path.size == depth and left <= plan.budget and rest.value() < ways_from(walk)
@@ -118,15 +119,25 @@ pub fn Completions.path_at(self, plan: Plan, diagram: Diagram, number: Nat) -> L
       == path_from(outset(plan, diagram), number.value())
 
     at = position else panic("a path with completions has a next fork")
-    var branch = diagram.branch(depth, at, false)
-    skips = @weighting.multiply(@ways(depth + 1, branch.to, left), branch, left)
-    if take rest.checked_sub(skips) is some(smaller) {
-      (branch, rest) = (diagram.branch(depth, at, true), smaller)
+    fork = layer.forks[at]
+    var skips = @ways(depth + 1, fork.skip, left)
+    if is_weighted {
+      skips = @weighting.multiply(skips, diagram.branch(depth, at, false), left)
     }
 
-    path.push(branch.is_added)
-    rest = @weighting.divide(rest, branch, left)
-    (position, left) = (branch.to, Int(left - branch.cost))
+    past_skips = rest.checked_sub(skips)
+    is_added = past_skips is not none
+    path.push(is_added)
+    if take past_skips is some(smaller) { rest = smaller }
+    if is_weighted {
+      rest = @weighting.divide(rest, diagram.branch(depth, at, is_added), left)
+    }
+
+    (position, left) = if is_added {
+      (fork.add, Int(left - layer.step.cost))
+    } else {
+      (fork.skip, left)
+    }
   }
 
   proof a_number_has_a_path(outset(plan, diagram), number.value(), path)

@@ -60,15 +60,17 @@ pub fn Weighting.is_even(self) -> Bool { @exponents.is_empty() }
 
 // The number times the branch's multiplier, with this much left before the branch. That's 0 if it
 // has no valid way to finish.
-pub fn Weighting.multiply(self, take number: Nat, branch: Branch, left: Int) -> Nat {
-  if @is_even() { return number }
+pub fn Weighting.multiply(self, number: Nat, branch: Branch, left: Int) -> Nat {
+  require not @is_even()
+
   gap = @gap(branch, left) else return Nat.zero()
   number.mul(@multiplier_for(branch, gap))
 }
 
 // The number over the multiplier of a branch that can be finished, rounded down.
-pub fn Weighting.divide(self, take number: Nat, branch: Branch, left: Int) -> Nat {
-  if @is_even() { return number }
+pub fn Weighting.divide(self, number: Nat, branch: Branch, left: Int) -> Nat {
+  require not @is_even()
+
   division = number.div_rem(@multiply(Nat.from_u64(1), branch, left))
     else panic("a branch that can be finished has a multiplier")
   take division.quotient
