@@ -14,9 +14,11 @@ import ./engine/problem as problems
 import ./engine/proofs/numbering
 import ./engine/proofs/omissions
 import ./engine/proofs/paths
+import ./engine/proofs/proportion
 import ./engine/reach { Shortcut }
 import ./engine/tabulation { Tabulation }
 import ./engine/uniform
+import ./engine/weighting { Weighting, even }
 
 // An Int that's 0 or more. `Whole.of(n)` checks a number from outside.
 pub type Whole = problems.Whole
@@ -72,11 +74,17 @@ pub type Sampler {
   diagram: Diagram,
   completions: Completions,
   weighted: Completions?,
+  // A draw picks one of this many tickets. With even weights, they're the baskets' numbers.
+  ticket_count: Nat,
 }
   claim @counted.has_baskets_of(@problem)
   claim @plan.is_for(@counted) and @diagram.is_for_budget(@counted, @plan.steps, @plan.budget)
-  claim @completions.is_for(@plan, @diagram)
-  claim 0 < @count.value() and @count.value() == path_count(@plan, @diagram)
+  claim @completions.is_for(@plan, @diagram) and @completions.weighting == even
+  claim 0 < @count.value() and @count.value() == path_count(@plan, @diagram, even)
+  claim tabulation.is_weighed(@weighted, problems.weights_of(@problem), @plan, @diagram)
+  claim @ticket_count.value()
+    == path_count(@plan, @diagram, (@weighted else @completions).weighting)
+  claim @weighted is not none or @ticket_count == @count
 
 // The basket meets every limit, and its total and its picks agree with its quantities.
 pub spec fn Basket.is_valid_for(self, problem: Problem) -> Bool {
@@ -94,12 +102,12 @@ spec fn are_picks_of(picks: [Pick], items: [Item], quantities: [Int]) -> Bool {
 }
 
 pub spec fn Sampler.number_of(self, quantities: [Int]) -> Int {
-  numbering.number_of(@counted, @plan, @diagram, quantities)
+  numbering.number_of(@counted, @plan, @diagram, even, quantities)
 }
 
 // What `basket_at` gives for this number.
 pub spec fn Sampler.quantities_at(self, number: Int) -> List<Int> {
-  numbering.quantities_at(@problem.items, @plan, @diagram, number)
+  numbering.quantities_at(@problem.items, @plan, @diagram, even, number)
 }
 
 // Every valid basket has a number below the count, and no two have the same one. `basket_at` claims
@@ -110,17 +118,107 @@ pub proof fn every_basket_has_its_own_number(sampler: Sampler, a: [Int], b: [Int
   claim 0 <= sampler.number_of(a) < sampler.count.value()
   claim if sampler.number_of(a) == sampler.number_of(b) { a == b }
 
-  numbering.baskets_have_distinct_numbers(sampler.counted, sampler.plan, sampler.diagram, a, b)
+  (counted, plan, diagram) = (sampler.counted, sampler.plan, sampler.diagram)
+  numbering.a_basket_has_a_run(counted, plan, diagram, even, a)
+  numbering.a_run_gives_its_basket(counted, plan, diagram, even, a, sampler.number_of(a))
+  numbering.a_run_gives_its_basket(counted, plan, diagram, even, b, sampler.number_of(a))
 }
 
-// A draw makes tries, each with fresh words, and stops at the first that gives a basket's number.
+// Every item's weight is the divisor, as it is by default.
+pub spec fn Sampler.has_no_weights(self) -> Bool { problems.weights_of(@problem).are_all_even() }
+
+spec fn Sampler.weighting(self) -> Weighting { (@weighted else @completions).weighting }
+
+// The basket that a draw gives for this ticket.
+pub spec fn Sampler.quantities_on(self, ticket: Int) -> List<Int> {
+  numbering.quantities_at(@problem.items, @plan, @diagram, @weighting(), ticket)
+}
+
+// A draw makes tries, each with fresh words, and stops at the first that gives a ticket. Without
+// weights, that's the basket's number.
 pub spec fn Sampler.is_drawn_by(self, words: [u64], basket: Basket) -> Bool {
-  uniform.is_drawn_by(@count, words, @number_of(basket.quantities))
+  ticket = uniform.last_candidate(@ticket_count, words)
+  uniform.is_drawn_by(@ticket_count, words, ticket)
+    and basket.quantities == @quantities_on(ticket)
+    and (not @has_no_weights() or uniform.is_drawn_by(@count, words, @number_of(basket.quantities)))
 }
 
-// Of all the patterns of bits that a try can read, each valid basket has as many as any other.
+spec fn Sampler.gives(self, pattern: Int, quantities: [Int]) -> Bool {
+  ticket = uniform.candidate_for(@ticket_count, pattern)
+  ticket < @ticket_count.value() and @quantities_on(ticket) == quantities
+}
+
+// Of all the patterns of bits that a try can read, how many give this basket.
+pub spec fn Sampler.patterns_giving(self, quantities: [Int]) -> Int {
+  range_list(0, uniform.pattern_count(@ticket_count)).count(pattern => @gives(pattern, quantities))
+}
+
+// The patterns that a basket of weight 1 would have.
+pub spec fn Sampler.scale(self) -> Int {
+  proportion.scale_of(@plan, @diagram, @weighting()) * uniform.patterns_giving(@ticket_count, 0)
+}
+
+// Each valid basket has some patterns, and they're exactly its weight on a scale that all share.
+pub proof fn every_basket_is_as_likely_as_its_weight(sampler: Sampler, quantities: [Int]) {
+  require sampler.problem.allows(quantities)
+
+  spec patterns = sampler.patterns_giving(quantities)
+  claim patterns > 0 and sampler.problem.is_weight_of(quantities, patterns, sampler.scale())
+
+  (counted, plan, diagram) = (sampler.counted, sampler.plan, sampler.diagram)
+  (weighting, bound) = (sampler.weighting(), sampler.ticket_count)
+  first = numbering.number_of(counted, plan, diagram, weighting, quantities)
+  share = numbering.share_of(counted, plan, diagram, weighting, quantities)
+  numbering.a_basket_has_a_run(counted, plan, diagram, weighting, quantities)
+  proportion.a_share_is_its_baskets_weight(
+    sampler.problem, counted, plan, diagram, weighting, quantities,
+  )
+  uniform.a_run_has_a_share_for_each_number(bound, first, first + share)
+  a_run_has_its_baskets_patterns(sampler, quantities, uniform.pattern_count(bound))
+  prove patterns == share * uniform.patterns_giving(bound, 0)
+}
+
+proof fn a_run_has_its_baskets_patterns(sampler: Sampler, quantities: [Int], end: Int) {
+  require sampler.problem.allows(quantities), end >= 0
+
+  spec first = numbering.number_of(
+    sampler.counted,
+    sampler.plan,
+    sampler.diagram,
+    sampler.weighting(),
+    quantities,
+  )
+  spec share = numbering.share_of(
+    sampler.counted,
+    sampler.plan,
+    sampler.diagram,
+    sampler.weighting(),
+    quantities,
+  )
+  claim range_list(0, end).count(pattern => sampler.gives(pattern, quantities))
+    == range_list(0, end).count(
+      pattern => first <= uniform.candidate_for(sampler.ticket_count, pattern) < first + share
+    )
+
+  decreases end
+
+  if end == 0 { return }
+  a_run_has_its_baskets_patterns(sampler, quantities, end - 1)
+  (counted, plan, diagram, weighting) =
+    (sampler.counted, sampler.plan, sampler.diagram, sampler.weighting())
+  numbering.a_basket_has_a_run(counted, plan, diagram, weighting, quantities)
+  ticket = uniform.candidate_for(sampler.ticket_count, end - 1)
+  if ticket >= sampler.ticket_count.value() { return }
+  numbering.a_run_gives_its_basket(counted, plan, diagram, weighting, quantities, ticket)
+  path = completions.path_from(completions.outset(plan, diagram, weighting), ticket)
+  paths.only_the_required_copies_matter(
+    counted.items, sampler.problem.items, plan.steps, path, plan.steps.size,
+  )
+}
+
+// Without weights, each valid basket has as many patterns as any other.
 pub proof fn every_basket_is_equally_likely(sampler: Sampler, a: [Int], b: [Int]) {
-  require sampler.problem.allows(a), sampler.problem.allows(b)
+  require sampler.problem.allows(a), sampler.problem.allows(b), sampler.has_no_weights()
 
   spec share = uniform.patterns_giving(sampler.count, sampler.number_of(a))
   claim share > 0 and share == uniform.patterns_giving(sampler.count, sampler.number_of(b))
@@ -138,7 +236,9 @@ pub proof fn every_basket_is_equally_likely(sampler: Sampler, a: [Int], b: [Int]
 pub fn Sampler.new(take problem: Problem, table_limit: Whole = default_table_limit) -> Sampler
     fails Refusal {
   claim if succeeds { result.problem == old problem }
-  claim if succeeds { result.completions.bytes() <= table_limit }
+  claim if succeeds {
+    result.completions.bytes() + tabulation.bytes_of(result.weighted) <= table_limit
+  }
 
   // A problem that has a basket is only ever refused for its size, or for a divisor of 0.
   claim every quantities: List<Int> {
@@ -157,6 +257,7 @@ pub fn Sampler.new(take problem: Problem, table_limit: Whole = default_table_lim
     found = Tabulation(simpler, table_limit, extent) catch _ { continue }
     Tabulation { count, plan, diagram, completions, weighted } = take found
     if count.is_zero() { break }
+    ticket_count = count_tickets(weighted, count, plan, diagram)
     return Sampler {
       problem,
       count,
@@ -165,6 +266,7 @@ pub fn Sampler.new(take problem: Problem, table_limit: Whole = default_table_lim
       diagram,
       completions,
       weighted,
+      ticket_count,
     }
   }
 
@@ -176,7 +278,21 @@ pub fn Sampler.new(take problem: Problem, table_limit: Whole = default_table_lim
     fail :no_basket(nearest.totals(plan, diagram, proof_only(problem)))
   }
 
-  Sampler { counted: proof_only(problem), problem, count, plan, diagram, completions, weighted }
+  ticket_count = count_tickets(weighted, count, plan, diagram)
+  Sampler {
+    counted: proof_only(problem),
+    problem,
+    count,
+    plan,
+    diagram,
+    completions,
+    weighted,
+    ticket_count,
+  }
+}
+
+fn count_tickets(weighted: Completions?, count: Nat, plan: Plan, diagram: Diagram) -> Nat {
+  if weighted is some(table) { table.count(plan, diagram) } else { count }
 }
 
 // Each valid basket has one number from 0 to `count - 1`. Returns none for any other number.
@@ -193,8 +309,16 @@ pub fn Sampler.basket_at(self, number: Nat) -> Basket? {
 }
 
 fn Sampler.basket_in(self, table: Completions, number: Nat) -> Basket {
+  proved require table.is_for(@plan, @diagram),
+    number.value() < path_count(@plan, @diagram, table.weighting)
+
+  claim result.is_valid_for(@problem)
+  claim result.quantities
+    == numbering.quantities_at(@problem.items, @plan, @diagram, table.weighting, number.value())
+  claim if table.weighting == even { @number_of(result.quantities) == number.value() }
+
   path = table.path_at(@plan, @diagram, number)
-  proof numbering.a_path_gives_its_basket(@counted, @plan, @diagram, path)
+  proof numbering.a_path_gives_its_basket(@counted, @plan, @diagram, table.weighting, path)
   proof paths.only_the_required_copies_matter(
     @counted.items, @problem.items, @plan.steps, path, path.size,
   )
@@ -221,15 +345,18 @@ pub fn Sampler.draw_with<E>(self, next_word: fn() -> u64 fails E) -> Basket fail
   claim if succeeds { result.is_valid_for(@problem) }
   claim if succeeds { @is_drawn_by(uniform.words_read(), result) }
 
-  // It's the basket of one number, which was drawn from the whole count.
+  // It's the basket of one ticket, which was drawn from them all.
   claim uniform.below.calls.size == 1
   claim if succeeds {
     any uniform.below(bound, _) returned number {
-      bound == @count and @number_of(result.quantities) == number.value()
+      bound == @ticket_count
+        and result.quantities == @quantities_on(number.value())
+        and (not @has_no_weights()
+          or (bound == @count and @number_of(result.quantities) == number.value()))
     }
   }
 
-  @basket_in(@tickets(), uniform.below(@tickets().count(@plan, @diagram), next_word))
+  @basket_in(@tickets(), uniform.below(@ticket_count, next_word))
 }
 
 // The table that draws are made from.
@@ -240,29 +367,44 @@ pub spec fn Sampler.baskets_holding(self, index: Int) -> Int {
   range_list(0, @count.value()).count(number => (@quantities_at(number).get(index) else 0) > 0)
 }
 
+// How many of a draw's tickets give a basket that holds it.
+pub spec fn Sampler.tickets_holding(self, index: Int) -> Int {
+  range_list(0, @ticket_count.value())
+    .count(ticket => (@quantities_on(ticket).get(index) else 0) > 0)
+}
+
+// It's the item's fraction of the tickets. Without weights, its two numbers count baskets.
+pub spec fn Sampler.is_chance_of(self, index: Int, chance: Chance) -> Bool {
+  (baskets, out_of) = (chance.baskets.value(), chance.out_of.value())
+  out_of > 0
+    and baskets * @ticket_count.value() == @tickets_holding(index) * out_of
+    and (not @has_no_weights() or (baskets == @baskets_holding(index) and chance.out_of == @count))
+}
+
 // Each item's exact chance of being in a drawn basket, in the problem's order. Each call goes
 // through the whole table, so keep the result.
 pub fn Sampler.chances(self) -> List<Chance> {
   claim result.size == @problem.items.size
-  claim every index, chance in result {
-    chance.baskets.value() == @baskets_holding(index) and chance.out_of == @count
-  }
+  claim every index, chance in result { @is_chance_of(index, chance) }
 
   prove every index in 0..@problem.items.size {
-    @baskets_holding(index) == omissions.ways_with(@problem.items, @plan, @diagram, index)
+    @tickets_holding(index)
+      == omissions.ways_with(@problem.items, @plan, @diagram, @weighting(), index)
   } by {
-    omissions.each_way_with_has_a_number(@problem.items, @plan, @diagram, index)
+    omissions.each_way_with_has_a_number(@problem.items, @plan, @diagram, @weighting(), index)
   }
 
-  all = @tickets().count(@plan, @diagram)
   var chances = List<Chance>()
 
   // Each number is moved, since the table limit has no room for a second copy of them all.
   for index, baskets in take appearances.count(@problem.items, @plan, @diagram, @tickets()) {
+    invariant chances.size == index
+      and every done, chance in chances { @is_chance_of(done, chance) }
+
     // Weighted numbers may be long, and the limit has no room for those of an item with no choice.
     is_required = @problem.items[index].required > 0
     is_settled = is_required or baskets.is_zero()
-    out_of = if @weighted is not none and is_settled { Nat.from_u64(1) } else { all }
+    out_of = if @weighted is not none and is_settled { Nat.from_u64(1) } else { @ticket_count }
     chances.push(Chance { baskets: if is_required { out_of } else { baskets }, out_of })
   }
 

@@ -20,7 +20,16 @@ import ./weighting { Weighting }
 pub fn count(items: [Item], plan: Plan, diagram: Diagram, completions: Completions) -> List<Nat> {
   proved require has_digits(diagram, plan.steps), completions.is_for(plan, diagram)
   claim result.size == items.size
-  claim every index, baskets in result { baskets.value() == ways_with(items, plan, diagram, index) }
+
+  spec weighting = completions.weighting
+  claim every index, baskets in result {
+    baskets.value()
+      == if items[index].required > 0 {
+        0
+      } else {
+        ways_with(items, plan, diagram, weighting, index)
+      }
+  }
 
   all = completions.count(plan, diagram)
   var holding = List.filled(items.size, Nat.zero())
@@ -28,7 +37,7 @@ pub fn count(items: [Item], plan: Plan, diagram: Diagram, completions: Completio
   // For each fork of a layer, the ways to arrive there with each amount spent.
   var arrivals = List.filled(diagram.width_at(0), Row.zero())
   if diagram.start is some(start) { arrivals[start] = Row.ones(1) }
-  spec top = Level { plan, diagram, depth: 0 }
+  spec top = Level { plan, diagram, weighting, depth: 0 }
   prove every item: Size { are_arrivals(top, arrivals, item) } by {
     only_one_fork_counts(top, arrivals, diagram.start, item, arrivals.size)
   }
@@ -37,16 +46,16 @@ pub fn count(items: [Item], plan: Plan, diagram: Diagram, completions: Completio
     invariant arrivals.size == diagram.width_at(depth) and holding.size == items.size
     invariant every later: Size {
       if is_waiting(plan.steps, depth, later) {
-        are_arrivals(Level { plan, diagram, depth }, arrivals, later)
+        are_arrivals(Level { plan, diagram, weighting, depth }, arrivals, later)
       }
     }
 
     invariant every index, baskets in holding {
       baskets.value()
-        == if items[index].required == 0 and is_waiting(plan.steps, depth, index) {
+        == if items[index].required > 0 or is_waiting(plan.steps, depth, index) {
           0
         } else {
-          ways_with(items, plan, diagram, index)
+          ways_with(items, plan, diagram, weighting, index)
         }
     }
 
@@ -63,11 +72,11 @@ pub fn count(items: [Item], plan: Plan, diagram: Diagram, completions: Completio
 
   prove every index in 0..items.size {
     if is_waiting(plan.steps, plan.steps.size, index) {
-      ways_without(outset(plan, diagram), index) == path_count(plan, diagram)
+      ways_without(outset(plan, diagram, weighting), index) == path_count(plan, diagram, weighting)
     }
   } by {
     a_waiting_item_is_all_to_come(plan.steps, plan.steps.size, index)
-    omissions.a_finished_item_rules_nothing_out(plan.steps, outset(plan, diagram), index)
+    omissions.a_finished_item_rules_nothing_out(plan.steps, outset(plan, diagram, weighting), index)
   }
 
   holding
@@ -105,7 +114,7 @@ fn count_without(
   depth: Size,
   arrivals: [Row],
 ) -> Nat {
-  spec level = Level { plan, diagram, depth }
+  spec level = Level { plan, diagram, weighting: completions.weighting, depth }
   proved require has_digits(diagram, plan.steps), completions.is_for(plan, diagram)
   proved require depth < plan.steps.size
   claim result.value() == through_level(level, arrivals, plan.steps[depth].item, arrivals.size)
@@ -124,22 +133,34 @@ fn count_without(
     while position is some(at)
         and diagram.layers.get(end) is some(layer)
         and layer.step.item == item {
-      invariant skipped(Walk { ..first, depth: end, position }, item) == skipped(first, item)
+      spec walk = Walk { ..first, depth: end, position }
 
+      invariant end == depth or diagram.layers.get(end - 1)?.step.item == item
+      invariant through_fork(scaled else ways_in, walk, item, level.end())
+        == through_fork(ways_in, first, item, level.end())
+
+      spec before = scaled else ways_in
       skip = diagram.branch(end, at, false)
       if not weighting.is_even() {
         scaled = weighting.scaled(scaled else ways_in, skip, :spent_before, plan)
       }
 
+      proof skipping_a_step_loses_no_path(before, scaled else ways_in, walk, item, level.end())
       position = skip.to
       end += 1
     }
 
     spec last = Walk { ..first, depth: end, position }
-    proof skipping_loses_no_path(ways_in, first, item, plan.budget + 1)
     if position is some(at) {
       ways_out = completions.row(end, at)
-      proof the_table_counts_the_rest(plan.steps, ways_in, ways_out, last, item, plan.budget + 1)
+      proof the_table_counts_the_rest(
+        plan.steps,
+        scaled else ways_in,
+        ways_out,
+        last,
+        item,
+        plan.budget + 1,
+      )
       total = total.add((scaled else ways_in).convolve_at(ways_out, plan.budget))
     }
   }
@@ -154,7 +175,7 @@ fn next_arrivals(
   depth: Size,
   arrivals: [Row],
 ) -> List<Row> {
-  spec level = Level { plan, diagram, depth }
+  spec level = Level { plan, diagram, weighting, depth }
   proved require depth < diagram.layers.size, arrivals.size == diagram.width_at(depth)
   claim result.size == diagram.width_at(depth + 1)
   claim are_passed_on(level, arrivals, result, arrivals.size)
@@ -168,10 +189,11 @@ fn next_arrivals(
     // Each path through a fork that's done has been counted once in the layer below.
     invariant are_passed_on(level, arrivals, below, at)
 
+    spec walk = walk_at(level, at)
     spec before = below
-    send(edit below, diagram.branch(depth, at, false), ways, weighting, plan)
+    send(edit below, diagram.branch(depth, at, false), ways, weighting, plan, proof_only(walk))
     spec between = below
-    send(edit below, diagram.branch(depth, at, true), ways, weighting, plan)
+    send(edit below, diagram.branch(depth, at, true), ways, weighting, plan, proof_only(walk))
     proof one_more_fork(level, arrivals, at, before, between, below)
   }
 
@@ -179,8 +201,16 @@ fn next_arrivals(
 }
 
 // Adds the ways that an answer brings to the position that it leads to.
-fn send(edit below: List<Row>, branch: Branch, ways: Row, weighting: Weighting, plan: Plan) {
-  claim is_sent(old below, below, branch.to, ways, branch.cost, plan.columns())
+fn send(
+  edit below: List<Row>,
+  branch: Branch,
+  ways: Row,
+  weighting: Weighting,
+  plan: Plan,
+  walk: ProofOnly<Walk>,
+) {
+  proved require walk.weighting == weighting, walk.left == plan.budget, walk.has_branch(branch)
+  claim is_sent(old below, below, ways, walk, branch.is_added)
 
   next = branch.to else return
   below[next] = if weighting.is_even() {

@@ -7,7 +7,7 @@
 part proofs/completions
 
 import big { Nat }
-import ./diagram { Diagram }
+import ./diagram { Branch, Diagram }
 import ./meter { Meter }
 import ./plan { Plan }
 import ./problem { Refusal }
@@ -19,18 +19,16 @@ pub type Completions { pub readonly weighting: Weighting, rows: List<List<Row>> 
 
 // A path has an answer for each step. It's accepted if it reaches the end and spends a valid
 // amount.
-pub spec fn accepts(plan: Plan, diagram: Diagram, path: [Bool]) -> Bool {
-  path.size == diagram.layers.size and finishes(outset(plan, diagram), path)
+pub spec fn accepts(plan: Plan, diagram: Diagram, weighting: Weighting, path: [Bool]) -> Bool {
+  path.size == diagram.layers.size and finishes(outset(plan, diagram, weighting), path)
 }
 
-pub spec fn path_count(plan: Plan, diagram: Diagram) -> Int { ways_from(outset(plan, diagram)) }
-
-pub spec fn path_number(plan: Plan, diagram: Diagram, path: [Bool]) -> Int {
-  number_from(outset(plan, diagram), path)
+pub spec fn path_count(plan: Plan, diagram: Diagram, weighting: Weighting) -> Int {
+  ways_from(outset(plan, diagram, weighting))
 }
 
 pub spec fn Completions.is_for(self, plan: Plan, diagram: Diagram) -> Bool {
-  every depth, level in @rows { is_level_right(plan, diagram, depth, level) }
+  every depth, level in @rows { is_level_right(plan, diagram, @weighting, depth, level) }
 }
 
 // The memory that its numbers take.
@@ -44,7 +42,11 @@ pub fn Completions.new(
   take weighting: Weighting,
   edit meter: Meter,
 ) -> Completions fails Refusal {
-  claim if succeeds { result.is_for(plan, diagram) } else { fails :too_large(_) }
+  claim if succeeds {
+    result.is_for(plan, diagram) and result.weighting == old weighting
+  } else {
+    fails :too_large(_)
+  }
 
   // It counts every plane but the first of each row, which the meter already has.
   spec first_plane = 8 * plan.columns()
@@ -56,7 +58,10 @@ pub fn Completions.new(
   var rows = List.filled(diagram.layers.size, List<Row>())
   rows.push([Row.ones(max(min(plan.leeway, plan.budget) + 1, 0))])
   for depth, layer in reverse diagram.layers {
-    invariant every done in depth..rows.size { is_level_right(plan, diagram, done, rows[done]) }
+    invariant every done in depth..rows.size {
+      is_level_right(plan, diagram, weighting, done, rows[done])
+    }
+
     invariant if meter.covers(columns) {
       rows[depth..].sum(level => bytes_of(level)) + meter.room()
         <= (old meter).room()
@@ -68,7 +73,7 @@ pub fn Completions.new(
     var level = List<Row>()
     spec room = meter.room()
     for at, fork in layer.forks {
-      invariant level.size == at and is_level_right(plan, diagram, depth, level)
+      invariant level.size == at and is_level_right(plan, diagram, weighting, depth, level)
       invariant if meter.covers(columns) {
         bytes_of(level) + meter.room() <= room + first_plane * at
       }
@@ -83,7 +88,9 @@ pub fn Completions.new(
         by_skip.plus_shifted(by_add, layer.step.cost, columns)
       }
 
-      prove is_row_right(plan, diagram, depth + 1, fork.skip, skipped)
+      prove is_row_right(plan, diagram, weighting, depth + 1, fork.skip, skipped)
+      prove is_row_right(plan, diagram, weighting, depth + 1, fork.add, added)
+      prove is_row_right(plan, diagram, weighting, depth, at, row)
 
       // Its first plane was counted with the fork.
       if row.plane_count() > 1 { meter.add_planes(row.plane_count() - 1) }
@@ -98,26 +105,29 @@ pub fn Completions.new(
 
 // The number of valid paths through the whole diagram.
 pub fn Completions.count(self, plan: Plan, diagram: Diagram) -> Nat {
-  claim if @is_for(plan, diagram) { result.value() == path_count(plan, diagram) }
+  claim if @is_for(plan, diagram) { result.value() == path_count(plan, diagram, @weighting) }
 
   @ways(0, diagram.start, plan.budget)
 }
 
 // The answer to each step, for the path that has this number. It has to be less than `count`.
 pub fn Completions.path_at(self, plan: Plan, diagram: Diagram, number: Nat) -> List<Bool> {
-  proved require @is_for(plan, diagram), number.value() < path_count(plan, diagram)
-  claim accepts(plan, diagram, result) and path_number(plan, diagram, result) == number.value()
-  claim result == path_from(outset(plan, diagram), number.value())
+  proved require @is_for(plan, diagram), number.value() < path_count(plan, diagram, @weighting)
+  claim accepts(plan, diagram, @weighting, result)
+  claim has_number(outset(plan, diagram, @weighting), result, number.value())
+  claim result == path_from(outset(plan, diagram, @weighting), number.value())
 
   is_weighted = not @weighting.is_even()
   var path = List<Bool>(), position = diagram.start, left = plan.budget, rest = copy number
   for depth, layer in diagram.layers {
-    spec walk = Walk { diagram, leeway: plan.leeway, depth, position, left }
+    spec walk = Walk { diagram, weighting: @weighting, leeway: plan.leeway, depth, position, left }
 
     invariant path.size == depth and left <= plan.budget and rest.value() < ways_from(walk)
     invariant path + path_from(walk, rest.value())
-      == path_from(outset(plan, diagram), number.value())
+      == path_from(outset(plan, diagram, @weighting), number.value())
 
+    proof the_rest_is_in_range(walk, rest.value())
+    spec whole = rest.value()
     at = position else panic("a path with completions has a next fork")
     fork = layer.forks[at]
     var skips = @ways(depth + 1, fork.skip, left)
@@ -127,12 +137,14 @@ pub fn Completions.path_at(self, plan: Plan, diagram: Diagram, number: Nat) -> L
 
     past_skips = rest.checked_sub(skips)
     is_added = past_skips is not none
+    prove is_added == walk.answer(rest.value())
     path.push(is_added)
     if take past_skips is some(smaller) { rest = smaller }
     if is_weighted {
       rest = @weighting.divide(rest, diagram.branch(depth, at, is_added), left)
     }
 
+    prove rest.value() == walk.rest(whole)
     (position, left) = if is_added {
       (fork.add, Int(left - layer.step.cost))
     } else {
@@ -140,7 +152,7 @@ pub fn Completions.path_at(self, plan: Plan, diagram: Diagram, number: Nat) -> L
     }
   }
 
-  proof a_number_has_a_path(outset(plan, diagram), number.value(), path)
+  proof a_number_has_a_path(outset(plan, diagram, @weighting), number.value(), path)
   path
 }
 

@@ -1,5 +1,7 @@
 // What a caller asks for, what makes a basket valid, and why a problem may be refused.
 
+import big
+
 pub type Whole = Int where it >= 0
 
 // A basket holds from `required` to `stock` copies of an item.
@@ -38,9 +40,42 @@ pub spec fn Problem.allows(self, quantities: [Int]) -> Bool {
     and @min_total <= cost_of(@items, quantities) <= @max_total
 }
 
-// The two have the same valid baskets, and start from the same required copies.
+// What a problem says of weights.
+pub spec data Weights { by_item: List<Int>, divisor: Int }
+
+pub spec fn weights_of(problem: Problem) -> Weights {
+  Weights { by_item: problem.items.map(item => Int(item.weight)), divisor: problem.weight_divisor }
+}
+
+// This is so of a problem that has no weights.
+pub spec fn Weights.are_all_even(self) -> Bool {
+  every weight in @by_item { weight == @divisor }
+}
+
+// The amount is `scale` times the basket's weight, which is a fraction: each copy beyond the
+// required ones multiplies it by its item's weight over the divisor.
+pub spec fn Problem.is_weight_of(self, quantities: [Int], amount: Int, scale: Int) -> Bool {
+  amount * big.power(@weight_divisor, further_copies(@items, quantities))
+    == scale * product_of_weights(@items, quantities)
+}
+
+pub spec fn further_copies(items: [Item], quantities: [Int]) -> Int {
+  item = items.last() else return 0
+  further_copies(items[..items.size - 1], quantities)
+    + (quantities.get(items.size - 1) else 0)
+    - item.required
+}
+
+pub spec fn product_of_weights(items: [Item], quantities: [Int]) -> Int {
+  item = items.last() else return 1
+  further = (quantities.get(items.size - 1) else 0) - item.required
+  product_of_weights(items[..items.size - 1], quantities) * big.power(item.weight, further)
+}
+
+// The two have the same valid baskets and weights, and start from the same required copies.
 pub spec fn Problem.has_baskets_of(self, other: Problem) -> Bool {
   required_of(@items) == required_of(other.items)
+    and weights_of(self) == weights_of(other)
     and every quantities: List<Int> { @allows(quantities) == other.allows(quantities) }
 }
 

@@ -51,11 +51,25 @@ pub fn Row.cell(self, column: Int) -> Nat {
   Nat.from_limbs(limbs)
 }
 
-// Fills in a cell that's still 0. Any plane that it needs is made with this many columns.
+// Sets one cell. Any plane that it needs is made with this many columns.
 pub fn Row.put(edit self, column: Size, number: Nat, columns: Size) {
-  for k, word in number.limbs {
+  claim every at: Int {
+    @value(at) == if at == column { number.value() } else { (old self).value(at) }
+  }
+
+  count = max(@planes.size, number.limbs.size)
+  for k in 0..count {
+    invariant @planes.size == max((old @planes).size, k)
+    invariant is_put(old @planes, @planes, column, number.limbs, k)
+
     if k == @planes.size { @planes.push(List.filled(columns, u64(0))) }
-    @planes[k][column] = word
+    @planes[k][column] = limb(number.limbs, k)
+  }
+
+  prove every at: Int {
+    @value(at) == if at == column { number.value() } else { (old self).value(at) }
+  } by {
+    putting_sets_one_cell(old @planes, @planes, column, number.limbs, at)
   }
 }
 

@@ -8,7 +8,7 @@ import ./factors { Factors }
 import ./forecast { Forecast }
 import ./meter { Meter }
 import ./plan { Plan }
-import ./problem { Problem, Refusal, Whole }
+import ./problem { Problem, Refusal, Weights, Whole, weights_of }
 import ./proofs/numbering
 import ./weighting { Weighting }
 
@@ -28,13 +28,34 @@ pub spec fn Tabulation.is_for(self, problem: Problem) -> Bool {
   @plan.is_for(problem)
     and @diagram.is_for_budget(problem, @plan.steps, @plan.budget)
     and @completions.is_for(@plan, @diagram)
-    and @count.value() == path_count(@plan, @diagram)
+    and @completions.weighting == weighting.even
+    and @count.value() == path_count(@plan, @diagram, weighting.even)
+    and (@count.value() == 0 or is_weighed(@weighted, weights_of(problem), @plan, @diagram))
+}
+
+// The table has these weights, or there's none and they're even. It's none if they plainly are.
+pub spec fn is_weighed(
+  weighted: Completions?,
+  weights: Weights,
+  plan: Plan,
+  diagram: Diagram,
+) -> Bool {
+  table = weighted else return weighting.even.is_for(weights, plan, diagram)
+  table.is_for(plan, diagram)
+    and table.weighting.is_for(weights, plan, diagram)
+    and not weights.are_all_even()
+}
+
+// The memory that a weighted table's numbers and exponents take.
+pub spec fn bytes_of(weighted: Completions?) -> Int {
+  table = weighted else return 0
+  table.bytes() + table.weighting.bytes()
 }
 
 pub fn Tabulation.new(problem: Problem, table_limit: Whole, extent: Extent) -> Tabulation
     fails Refusal {
   claim if succeeds {
-    result.is_for(problem) and result.completions.bytes() <= table_limit
+    result.is_for(problem) and result.completions.bytes() + bytes_of(result.weighted) <= table_limit
   }
 
   claim if succeeds and extent is :all_totals { result.diagram.is_for(problem, result.plan.steps) }
@@ -55,7 +76,7 @@ pub fn Tabulation.new(problem: Problem, table_limit: Whole, extent: Extent) -> T
   prove every quantities: List<Int> {
     if problem.allows(quantities) { count.value() > 0 }
   } by {
-    numbering.baskets_have_distinct_numbers(problem, plan, diagram, quantities, quantities)
+    numbering.a_basket_has_a_run(problem, plan, diagram, weighting.even, quantities)
   }
 
   // A problem that has no basket isn't weighed, so that weights can't change its refusal.
@@ -65,6 +86,16 @@ pub fn Tabulation.new(problem: Problem, table_limit: Whole, extent: Extent) -> T
 
 fn weigh(problem: Problem, plan: Plan, diagram: Diagram, edit meter: Meter) -> Completions?
     fails Refusal {
+  claim if succeeds {
+    is_weighed(result, weights_of(problem), plan, diagram)
+  } else {
+    fails :too_large(_)
+  }
+
+  claim if succeeds and (old meter).covers(max(plan.budget + 1, 0)) {
+    bytes_of(result) + meter.room() <= (old meter).room()
+  }
+
   if factors.are_even(problem, diagram, plan.budget) { return none }
   scales = Weighting(Factors(problem, diagram, plan.budget), plan, diagram, edit meter)
   Forecast { planes, limbs } = Forecast(scales, plan, diagram, meter)

@@ -16,6 +16,16 @@ pub spec fn patterns_giving(bound: Nat, number: Int) -> Int {
   range_list(0, pattern_count(bound)).count(pattern => candidate_for(bound, pattern) == number)
 }
 
+// How many patterns give a number from `low` up to `high`.
+pub spec fn patterns_between(bound: Nat, low: Int, high: Int) -> Int {
+  range_list(0, pattern_count(bound)).count(pattern => low <= candidate_for(bound, pattern) < high)
+}
+
+// What the last try of these words gives.
+pub spec fn last_candidate(bound: Nat, words: [u64]) -> Int {
+  candidate_for(bound, big.limbs_value(words[max(words.size - bound.limbs.size, 0)..]))
+}
+
 // The words are whole tries. The last gave this number, and each earlier one was too large.
 pub spec fn is_drawn_by(bound: Nat, words: [u64], number: Int) -> Bool {
   last_try = words.size - bound.limbs.size

@@ -7,18 +7,18 @@
 // basket's weight on the first cell's scale.
 
 import big { Nat }
-import ./diagram { Branch, Diagram }
+import ./diagram { Branch, Diagram, Fork, Layer }
 import ./factors { Factor, Factors }
 import ./meter { Meter }
 import ./plan { Plan }
-import ./problem { Refusal, Whole }
+import ./problem { Refusal, Weights, Whole }
 import ./row { Row }
 
 // The exponent of a cell that has no valid way to finish.
 const dead = -1
 
 // There's a row of exponents for each row of the table.
-pub type Weighting { factors: Factors, exponents: List<List<List<Int>>> }
+pub type Weighting { pub readonly factors: Factors, exponents: List<List<List<Int>>> }
 
 // Every multiplier is 1, so a table with this weighting counts baskets.
 pub const even = Weighting { factors: Factors { denominator: 1, by_step: [] }, exponents: [] }
@@ -26,21 +26,145 @@ pub const even = Weighting { factors: Factors { denominator: 1, by_step: [] }, e
 // What a row's columns stand for: the budget that's left after a branch, or spent before it.
 pub type Axis = left_after | spent_before
 
+pub spec fn Weighting.exponent(self, depth: Int, position: Size?, left: Int) -> Int {
+  at = position else return dead
+  @exponents.get(depth)?.get(at)?.get(left) else dead
+}
+
+// The multiplier of an answer that leads from a cell with one exponent to a cell with another.
+pub spec fn Weighting.multiplier(self, depth: Int, is_added: Bool, before: Int, after: Int) -> Int {
+  claim result >= 0
+
+  if @is_even() { return 1 }
+  if after == dead { return 0 }
+  factor = @factors.of_answer(depth, is_added)
+  big.power(factor.base, factor.copies)
+    * big.power(@factors.denominator, before - after - factor.divisions)
+}
+
+pub spec fn Weighting.multiplier_at(self, branch: Branch, left: Int) -> Int {
+  before = @exponent(branch.depth, branch.from, left)
+  after = @exponent(branch.depth + 1, branch.to, left - branch.cost)
+  @multiplier(branch.depth, branch.is_added, before, after)
+}
+
+// An answer that leads to a live cell comes from one whose exponent has room for its divisions.
+pub spec fn is_raised(row: [Int], below: [Int], cost: Int, divisions: Int) -> Bool {
+  every left in cost..row.size {
+    after = below.get(left - cost) else dead
+    after <= dead or (row.get(left) is some(before) and before >= after + divisions)
+  }
+}
+
+pub spec fn is_fork_raised(
+  row: [Int],
+  below: [List<Int>],
+  fork: Fork,
+  cost: Int,
+  divisions: Int,
+) -> Bool {
+  (if fork.skip is some(next) { next < below.size and is_raised(row, below[next], 0, 0) })
+    and if fork.add is some(next) {
+      next < below.size and is_raised(row, below[next], cost, divisions)
+    }
+}
+
+pub spec fn is_level_raised(
+  level: [List<Int>],
+  below: [List<Int>],
+  layer: Layer,
+  divisions: Int,
+  columns: Int,
+) -> Bool {
+  level.size <= layer.forks.size and every at, row in level {
+    row.size == columns and is_fork_raised(row, below, layer.forks[at], layer.step.cost, divisions)
+  }
+}
+
+pub spec fn Weighting.has_exponents_for(self, plan: Plan, diagram: Diagram) -> Bool {
+  @exponents.size == diagram.layers.size + 1
+    and @exponents[diagram.layers.size] == [last_exponents(plan)]
+    and every depth, layer in diagram.layers {
+      @exponents[depth].size == layer.forks.size
+        and is_level_raised(
+          @exponents[depth],
+          @exponents[depth + 1],
+          layer,
+          @factors.of_answer(depth, true).divisions,
+          max(plan.budget + 1, 0),
+        )
+    }
+}
+
+pub spec fn last_exponents(plan: Plan) -> List<Int> {
+  range_list(0, plan.budget + 1).map(left => if left <= plan.leeway { 0 } else { dead })
+}
+
+pub spec fn Weighting.is_for(self, weights: Weights, plan: Plan, diagram: Diagram) -> Bool {
+  if @is_even() {
+    return factors.leave_weights_alone(weights, diagram, plan.budget)
+  }
+
+  diagram.layers.size > 0
+    and @factors.are_for(weights, diagram, plan.budget)
+    and @has_exponents_for(plan, diagram)
+}
+
+// The memory that its exponents take.
+pub spec fn Weighting.bytes(self) -> Int { 8 * @exponents.sum(level => cells_in(level)) }
+
+pub spec fn cells_in(level: [List<Int>]) -> Int { level.sum(row => row.size) }
+
 pub fn Weighting.new(
   take factors: Factors,
   plan: Plan,
   diagram: Diagram,
   edit meter: Meter,
 ) -> Weighting fails Refusal {
+  spec rows = diagram.fork_count() + 1
+  claim succeeds or fails :too_large(_)
+  claim if succeeds {
+    result.factors == old factors and result.has_exponents_for(plan, diagram)
+  }
+
+  claim if succeeds {
+    result.bytes() == 8 * plan.columns() * rows and meter.has_counted(old meter, 2 * rows)
+  }
+
   meter.add_weighted_rows(diagram.layers.sum(layer => layer.forks.size) + 1)
 
   columns = plan.columns()
   var exponents = List.filled(diagram.layers.size, List<List<Int>>())
   exponents.push([List.filled_by(columns, left => if left <= plan.leeway { 0 } else { dead })])
   for depth, layer in reverse diagram.layers {
+    invariant exponents.size == diagram.layers.size + 1
+      and exponents[diagram.layers.size] == [last_exponents(plan)]
+    invariant every done in depth..diagram.layers.size {
+      exponents[done].size == diagram.layers[done].forks.size
+        and is_level_raised(
+          exponents[done],
+          exponents[done + 1],
+          diagram.layers[done],
+          factors.of_answer(done, true).divisions,
+          columns,
+        )
+    }
+
+    invariant exponents[depth..].sum(level => cells_in(level))
+      == columns * (diagram.layers[depth..].sum(each => each.forks.size) + 1)
+
     below = exponents[depth + 1]
     var level = List<List<Int>>()
-    for fork in layer.forks {
+    for at, fork in layer.forks {
+      invariant level.size == at and cells_in(level) == columns * at
+      invariant is_level_raised(
+        level,
+        below,
+        layer,
+        factors.of_answer(depth, true).divisions,
+        columns,
+      )
+
       var row = List.filled(columns, dead)
       if fork.skip is some(next) { raise(edit row, below[next], 0, 0, meter) }
       if fork.add is some(next) {
@@ -62,6 +186,7 @@ pub fn Weighting.is_even(self) -> Bool { @exponents.is_empty() }
 // has no valid way to finish.
 pub fn Weighting.multiply(self, number: Nat, branch: Branch, left: Int) -> Nat {
   require not @is_even()
+  claim result.value() == number.value() * @multiplier_at(branch, left)
 
   gap = @gap(branch, left) else return Nat.zero()
   number.mul(@multiplier_for(branch, gap))
@@ -70,17 +195,47 @@ pub fn Weighting.multiply(self, number: Nat, branch: Branch, left: Int) -> Nat {
 // The number over the multiplier of a branch that can be finished, rounded down.
 pub fn Weighting.divide(self, number: Nat, branch: Branch, left: Int) -> Nat {
   require not @is_even()
+  claim @multiplier_at(branch, left) > 0
+    and result.value() == number.value() / @multiplier_at(branch, left)
 
   division = number.div_rem(@multiply(Nat.from_u64(1), branch, left))
     else panic("a branch that can be finished has a multiplier")
   take division.quotient
 }
 
+// The first `count` cells of the row have been multiplied, as far as the budget goes.
+pub spec fn Weighting.is_scaled(
+  self,
+  scaled: Row,
+  row: Row,
+  branch: Branch,
+  axis: Axis,
+  budget: Int,
+  count: Int,
+) -> Bool {
+  every column in 0..count {
+    left = if axis is :left_after { column + branch.cost } else { budget - column }
+    left > budget or scaled.value(column) == row.value(column) * @multiplier_at(branch, left)
+  }
+}
+
+spec fn Weighting.power_for(self, branch: Branch, gap: Int) -> Int {
+  factor = @factors.of_answer(branch.depth, branch.is_added)
+  big.power(factor.base, factor.copies) * big.power(@factors.denominator, gap)
+}
+
 // The row, with each cell times the branch's multiplier there.
 pub fn Weighting.scaled(self, row: Row, branch: Branch, axis: Axis, plan: Plan) -> Row {
+  require not @is_even()
+  claim @is_scaled(result, row, branch, axis, plan.budget, plan.budget + 1)
+
   columns = plan.columns()
   var scaled = Row.zero(), known: Whole? = none, multiplier = Nat.zero()
   for column in 0..columns {
+    invariant @is_scaled(scaled, row, branch, axis, plan.budget, column)
+    invariant every later in column..columns { scaled.value(later) == 0 }
+    invariant if known is some(gap) { multiplier.value() == @power_for(branch, gap) }
+
     left = if axis is :left_after { column + branch.cost } else { i128(plan.budget) - column }
     if left > plan.budget { break }
     gap = @gap(branch, Int(left)) else continue
@@ -96,6 +251,9 @@ pub fn Weighting.scaled(self, row: Row, branch: Branch, axis: Axis, plan: Plan) 
 // The powers of the denominator that bring the cell after the branch to the scale of the one before
 // it. Returns none if there's no valid way to finish.
 pub fn Weighting.gap(self, branch: Branch, left: Int) -> Whole? {
+  claim @is_even()
+    or @multiplier_at(branch, left) == if result is some(gap) { @power_for(branch, gap) } else { 0 }
+
   if left < branch.cost { return none }
   after = @exponents[branch.depth + 1][try branch.to][left - Int(branch.cost)]
   if after == dead { return none }
@@ -109,6 +267,8 @@ pub fn Weighting.logarithms(self, branch: Branch) -> (F64, F64) {
 }
 
 fn Weighting.multiplier_for(self, branch: Branch, gap: Whole) -> Nat {
+  claim result.value() == @power_for(branch, gap)
+
   factor = @factor(branch)
   power(factor.base, factor.copies).mul(power(@factors.denominator, gap))
 }
@@ -123,6 +283,11 @@ fn Weighting.factor(self, branch: Branch) -> Factor {
 
 // Raises a fork's exponents to cover the ways to finish that start with one answer.
 fn raise(edit row: [Int], below: [Int], cost: i128, divisions: Whole, meter: Meter) fails Refusal {
+  require cost >= 0
+  claim succeeds or fails :too_large(_)
+  claim if succeeds { is_raised(row, below, cost, divisions) }
+  claim every left in 0..row.size { row[left] >= (old row)[left] }
+
   offset = Size(min(cost, row.size))
   for left in offset..row.size {
     after = below[left - offset]
@@ -135,5 +300,7 @@ fn raise(edit row: [Int], below: [Int], cost: i128, divisions: Whole, meter: Met
 
 // An endless stock has more copies than `pow` takes, and they're free if the base is 1.
 fn power(base: Whole, exponent: Whole) -> Nat {
+  claim result.value() == big.power(base, exponent)
+
   if base == 1 { Nat.from_u64(1) } else { Nat.from_u64(u64(base)).pow(exponent) }
 }

@@ -1,7 +1,7 @@
 part of appearances
 
 // The forks that come after this many steps.
-spec data Level { plan: Plan, diagram: Diagram, depth: Int }
+spec data Level { plan: Plan, diagram: Diagram, weighting: Weighting, depth: Int }
 
 spec fn Level.next(self) -> Level { Level { ..self, depth: @depth + 1 } }
 
@@ -9,7 +9,7 @@ spec fn Level.next(self) -> Level { Level { ..self, depth: @depth + 1 } }
 spec fn Level.end(self) -> Int { @plan.budget + 1 }
 
 spec fn walk_at(level: Level, position: Size?) -> Walk {
-  Walk { ..outset(level.plan, level.diagram), depth: level.depth, position }
+  Walk { ..outset(level.plan, level.diagram, level.weighting), depth: level.depth, position }
 }
 
 spec fn spending(walk: Walk, amount: Int) -> Walk { Walk { ..walk, left: walk.left - amount } }
@@ -25,6 +25,34 @@ spec fn through_fork(ways_in: Row, walk: Walk, item: Int, end: Int) -> Int {
     + ways_in.value(end - 1) * ways_without(spending(walk, end - 1), item)
 }
 
+// The same for the paths that give one answer there.
+spec fn through_branch(ways_in: Row, walk: Walk, is_added: Bool, item: Int, end: Int) -> Int {
+  require not walk.is_over()
+  claim if walk.after(is_added).position is none { result == 0 }
+  decreases end
+
+  if end <= 0 { return 0 }
+  through_branch(ways_in, walk, is_added, item, end - 1)
+    + sent(ways_in, walk, is_added, end - 1) * ways_without(
+      spending(walk.after(is_added), end - 1),
+      item,
+    )
+}
+
+// The ways that an answer passes on, of those that have spent this much before it.
+spec fn sent(ways_in: Row, walk: Walk, is_added: Bool, spent: Int) -> Int {
+  require not walk.is_over()
+
+  ways_in.value(spent) * spending(walk, spent).multiplier(is_added)
+}
+
+spec fn price(walk: Walk, is_added: Bool) -> Int {
+  require not walk.is_over()
+  claim result >= 0
+
+  walk.left - walk.after(is_added).left
+}
+
 // The same for the first `count` forks of a layer, whatever they've spent.
 spec fn through_level(level: Level, rows: [Row], item: Int, count: Int) -> Int {
   decreases count
@@ -38,7 +66,7 @@ spec fn through_level(level: Level, rows: [Row], item: Int, count: Int) -> Int {
 // The rows account for every valid path that leaves the item out.
 spec fn are_arrivals(level: Level, rows: [Row], item: Int) -> Bool {
   through_level(level, rows, item, rows.size)
-    == ways_without(outset(level.plan, level.diagram), item)
+    == ways_without(outset(level.plan, level.diagram, level.weighting), item)
 }
 
 // `below` accounts for the paths through the first `count` forks above, for each other item.
@@ -58,37 +86,22 @@ spec fn is_waiting(steps: [Step], depth: Int, item: Int) -> Bool {
   step.item != item and is_waiting(steps, depth - 1, item)
 }
 
-spec fn is_sum(sum: Row, own: Row, ways: Row, cost: Int, columns: Int) -> Bool {
-  cost >= 0 and every column in 0..columns {
+spec fn is_sum(sum: Row, own: Row, ways: Row, walk: Walk, is_added: Bool, columns: Int) -> Bool {
+  not walk.is_over() and every column in 0..columns {
+    cost = price(walk, is_added)
     sum.value(column)
-      == own.value(column) + if column >= cost { ways.value(column - cost) } else { 0 }
+      == own.value(column)
+        + if column >= cost { sent(ways, walk, is_added, column - cost) } else { 0 }
   }
 }
 
-spec fn is_sent(
-  before: [Row],
-  after: [Row],
-  position: Size?,
-  ways: Row,
-  cost: Int,
-  columns: Int,
-) -> Bool {
-  next = position else return after == before
+spec fn is_sent(before: [Row], after: [Row], ways: Row, walk: Walk, is_added: Bool) -> Bool {
+  if walk.is_over() { return false }
+  next = walk.after(is_added).position else return after == before
   next < before.size
     and after.size == before.size
     and after == before.with_item_at(next, after[next])
-    and is_sum(after[next], before[next], ways, cost, columns)
-}
-
-// Where the walk is once it has said no to the item's next steps.
-spec fn skipped(walk: Walk, item: Int) -> Walk {
-  decreases walk.diagram.layers.size - walk.depth
-
-  if walk.position is not none and decides(walk, item) {
-    skipped(walk.after(false), item)
-  } else {
-    walk
-  }
+    and is_sum(after[next], before[next], ways, walk, is_added, walk.left + 1)
 }
 
 proof fn an_items_steps_are_together(diagram: Diagram, steps: [Step], depth: Int, item: Int) {
@@ -143,43 +156,70 @@ proof fn only_one_fork_counts(level: Level, rows: [Row], position: Size?, item: 
   only_the_first_column_counts(rows[count - 1], walk_at(level, count - 1), item, level.end())
 }
 
-proof fn no_path_spends_more_than_is_left(ways_in: Row, walk: Walk, item: Int, end: Int) {
-  require end > walk.left
-  claim through_fork(ways_in, walk, item, end) == through_fork(ways_in, walk, item, walk.left + 1)
+proof fn no_path_spends_more_than_is_left(
+  ways_in: Row,
+  walk: Walk,
+  is_added: Bool,
+  item: Int,
+  end: Int,
+) {
+  require not walk.is_over()
+
+  spec left = walk.after(is_added).left
+
+  require end > left
+
+  claim through_branch(ways_in, walk, is_added, item, end)
+    == through_branch(ways_in, walk, is_added, item, left + 1)
+
+  decreases end - left
+
+  if end > left + 1 {
+    no_path_spends_more_than_is_left(ways_in, walk, is_added, item, end - 1)
+  }
 }
 
 proof fn a_sum_has_the_paths_of_both(
   sum: Row,
   own: Row,
   ways: Row,
-  cost: Int,
   walk: Walk,
+  is_added: Bool,
   item: Int,
   end: Int,
 ) {
-  require is_sum(sum, own, ways, cost, end)
-  claim through_fork(sum, walk, item, end)
-    == through_fork(own, walk, item, end)
-      + through_fork(ways, spending(walk, cost), item, end - cost)
+  require is_sum(sum, own, ways, walk, is_added, end)
+
+  spec next = Walk { ..walk.after(is_added), left: walk.left }
+  claim through_fork(sum, next, item, end)
+    == through_fork(own, next, item, end)
+      + through_branch(ways, walk, is_added, item, end - price(walk, is_added))
+
   decreases end
 
-  if end > 0 {
-    a_sum_has_the_paths_of_both(sum, own, ways, cost, walk, item, end - 1)
-  }
+  if end <= 0 { return }
+  a_sum_has_the_paths_of_both(sum, own, ways, walk, is_added, item, end - 1)
+  prove ways_without(spending(next, end - 1), item)
+    == ways_without(spending(walk.after(is_added), end - 1 - price(walk, is_added)), item)
 }
 
 proof fn each_path_takes_one_answer(ways_in: Row, walk: Walk, item: Int, end: Int) {
-  require not walk.is_over(), not decides(walk, item)
+  require not walk.is_over()
   claim through_fork(ways_in, walk, item, end)
-    == through_fork(ways_in, walk.after(false), item, end)
-      + through_fork(ways_in, walk.after(true), item, end)
+    == through_branch(ways_in, walk, false, item, end)
+      + if decides(walk, item) { 0 } else { through_branch(ways_in, walk, true, item, end) }
   decreases end
 
   if end <= 0 { return }
   each_path_takes_one_answer(ways_in, walk, item, end - 1)
-  prove ways_without(spending(walk, end - 1), item)
-    == ways_without(spending(walk.after(false), end - 1), item)
-      + ways_without(spending(walk.after(true), end - 1), item)
+  here = spending(walk, end - 1)
+  prove ways_without(here, item)
+    == here.multiplier(false) * ways_without(spending(walk.after(false), end - 1), item)
+      + if decides(walk, item) {
+        0
+      } else {
+        here.multiplier(true) * ways_without(spending(walk.after(true), end - 1), item)
+      }
 }
 
 proof fn replacing_a_row(level: Level, rows: [Row], at: Size, row: Row, item: Int, count: Size) {
@@ -200,23 +240,23 @@ proof fn sending_adds_the_paths(
   level: Level,
   before: [Row],
   after: [Row],
-  position: Size?,
   ways: Row,
-  cost: Int,
+  at: Size,
+  is_added: Bool,
   item: Int,
 ) {
-  require is_sent(before, after, position, ways, cost, max(level.end(), 0)),
-    before.size <= Size.max_items()
+  spec walk = walk_at(level, at)
 
-  spec walk = walk_at(level, position)
-  claim through_level(level, after, item, after.size)
-    == through_level(level, before, item, before.size)
-      + through_fork(ways, spending(walk, cost), item, level.end())
+  require is_sent(before, after, ways, walk, is_added), before.size <= Size.max_items()
 
-  next = position else return
-  replacing_a_row(level, before, next, after[next], item, before.size)
-  a_sum_has_the_paths_of_both(after[next], before[next], ways, cost, walk, item, level.end())
-  no_path_spends_more_than_is_left(ways, spending(walk, cost), item, level.end())
+  claim through_level(level.next(), after, item, after.size)
+    == through_level(level.next(), before, item, before.size)
+      + through_branch(ways, walk, is_added, item, level.end())
+
+  next = walk.after(is_added).position else return
+  replacing_a_row(level.next(), before, next, after[next], item, before.size)
+  a_sum_has_the_paths_of_both(after[next], before[next], ways, walk, is_added, item, level.end())
+  no_path_spends_more_than_is_left(ways, walk, is_added, item, level.end())
 }
 
 proof fn one_more_fork(
@@ -227,51 +267,44 @@ proof fn one_more_fork(
   between: [Row],
   after: [Row],
 ) {
-  require 0 <= level.depth < level.diagram.layers.size
-  require at < above.size,
-    at < level.diagram.layers[level.depth].forks.size,
-    before.size <= Size.max_items()
+  spec walk = walk_at(level, at)
 
-  spec fork = level.diagram.layers[level.depth].forks[at]
-  spec cost = level.diagram.layers[level.depth].step.cost
-  spec columns = max(level.end(), 0)
-
-  require is_sent(before, between, fork.skip, above[at], 0, columns)
-  require is_sent(between, after, fork.add, above[at], cost, columns)
+  require at < above.size, before.size <= Size.max_items()
+  require is_sent(before, between, above[at], walk, false)
+  require is_sent(between, after, above[at], walk, true)
   require are_passed_on(level, above, before, at)
 
   claim are_passed_on(level, above, after, at + 1)
 
-  walk = walk_at(level, at)
   prove every item: Size {
     if not decides(walk, item) {
       through_level(level.next(), after, item, after.size)
         == through_level(level, above, item, at + 1)
     }
   } by {
-    sending_adds_the_paths(level.next(), before, between, fork.skip, above[at], 0, item)
-    sending_adds_the_paths(level.next(), between, after, fork.add, above[at], cost, item)
+    sending_adds_the_paths(level, before, between, above[at], at, false, item)
+    sending_adds_the_paths(level, between, after, above[at], at, true, item)
     each_path_takes_one_answer(above[at], walk, item, level.end())
   }
 }
 
-proof fn skipping_a_step_loses_no_path(ways_in: Row, walk: Walk, item: Int, end: Int) {
+proof fn skipping_a_step_loses_no_path(
+  ways_in: Row,
+  ways_on: Row,
+  walk: Walk,
+  item: Int,
+  end: Int,
+) {
   require decides(walk, item)
+  require every spent in 0..end { ways_on.value(spent) == sent(ways_in, walk, false, spent) }
   claim through_fork(ways_in, walk, item, end)
-    == through_fork(ways_in, walk.after(false), item, end)
+    == through_fork(ways_on, walk.after(false), item, end)
   decreases end
 
-  if end > 0 { skipping_a_step_loses_no_path(ways_in, walk, item, end - 1) }
-}
-
-proof fn skipping_loses_no_path(ways_in: Row, walk: Walk, item: Int, end: Int) {
-  claim through_fork(ways_in, walk, item, end)
-    == through_fork(ways_in, skipped(walk, item), item, end)
-  decreases walk.diagram.layers.size - walk.depth
-
-  if not decides(walk, item) { return }
-  skipping_a_step_loses_no_path(ways_in, walk, item, end)
-  skipping_loses_no_path(ways_in, walk.after(false), item, end)
+  if end <= 0 { return }
+  skipping_a_step_loses_no_path(ways_in, ways_on, walk, item, end - 1)
+  each_path_takes_one_answer(ways_in, walk, item, end - 1)
+  each_path_takes_one_answer(ways_in, walk, item, end)
 }
 
 proof fn the_table_counts_the_rest(

@@ -1,10 +1,24 @@
 part of completions
 
 // A place partway down the diagram, with some of the budget left.
-pub spec data Walk { diagram: Diagram, leeway: Int, depth: Int, position: Size?, left: Int }
+pub spec data Walk {
+  diagram: Diagram,
+  weighting: Weighting,
+  leeway: Int,
+  depth: Int,
+  position: Size?,
+  left: Int,
+}
 
-pub spec fn outset(plan: Plan, diagram: Diagram) -> Walk {
-  Walk { diagram, leeway: plan.leeway, depth: 0, position: diagram.start, left: plan.budget }
+pub spec fn outset(plan: Plan, diagram: Diagram, weighting: Weighting) -> Walk {
+  Walk {
+    diagram,
+    weighting,
+    leeway: plan.leeway,
+    depth: 0,
+    position: diagram.start,
+    left: plan.budget,
+  }
 }
 
 pub spec fn Walk.is_over(self) -> Bool { not (0 <= @depth < @diagram.layers.size) }
@@ -17,7 +31,24 @@ pub spec fn Walk.after(self, is_added: Bool) -> Walk {
   Walk { ..self, depth: @depth + 1, position: layer.next(@position, is_added), left }
 }
 
-// The number of valid ways to finish.
+pub spec fn Walk.has_branch(self, branch: Branch) -> Bool {
+  not @is_over()
+    and branch.depth == @depth
+    and @position == branch.from
+    and @after(branch.is_added).position == branch.to
+    and @after(branch.is_added).left == @left - branch.cost
+}
+
+pub spec fn Walk.exponent(self) -> Int { @weighting.exponent(@depth, @position, @left) }
+
+pub spec fn Walk.multiplier(self, is_added: Bool) -> Int {
+  require not @is_over()
+  claim result >= 0
+
+  @weighting.multiplier(@depth, is_added, @exponent(), @after(is_added).exponent())
+}
+
+// The number of valid ways to finish, with each counted as often as its multipliers say.
 pub spec fn ways_from(walk: Walk) -> Int {
   claim result >= 0
   decreases walk.diagram.layers.size - walk.depth
@@ -27,104 +58,170 @@ pub spec fn ways_from(walk: Walk) -> Int {
     return if walk.left <= walk.leeway { 1 } else { 0 }
   }
 
-  ways_from(walk.after(false)) + ways_from(walk.after(true))
+  walk.multiplier(false) * ways_from(walk.after(false))
+    + walk.multiplier(true) * ways_from(walk.after(true))
 }
 
-spec fn is_row_right(plan: Plan, diagram: Diagram, depth: Int, position: Size?, row: Row) -> Bool {
+spec fn is_row_right(
+  plan: Plan,
+  diagram: Diagram,
+  weighting: Weighting,
+  depth: Int,
+  position: Size?,
+  row: Row,
+) -> Bool {
   every left in 0..=plan.budget {
-    row.value(left) == ways_from(Walk { diagram, leeway: plan.leeway, depth, position, left })
+    row.value(left)
+      == ways_from(Walk { diagram, weighting, leeway: plan.leeway, depth, position, left })
   }
 }
 
-spec fn is_level_right(plan: Plan, diagram: Diagram, depth: Int, level: [Row]) -> Bool {
+spec fn is_level_right(
+  plan: Plan,
+  diagram: Diagram,
+  weighting: Weighting,
+  depth: Int,
+  level: [Row],
+) -> Bool {
   every at: Size {
-    if at < level.size { is_row_right(plan, diagram, depth, at, level[at]) }
+    if at < level.size { is_row_right(plan, diagram, weighting, depth, at, level[at]) }
   }
 }
 
 // Whether a path's remaining answers are a valid way to finish.
-spec fn finishes(walk: Walk, path: [Bool]) -> Bool {
+pub spec fn finishes(walk: Walk, path: [Bool]) -> Bool {
   walk.diagram.allows_from(walk.depth, walk.position, path)
     and 0 <= walk.left - walk.diagram.cost_from(walk.depth, path) <= walk.leeway
 }
 
-// How many valid ways to finish come before this path's.
-spec fn number_from(walk: Walk, path: [Bool]) -> Int {
+// The first of the numbers that belong to this answer.
+pub spec fn Walk.start_of(self, is_added: Bool) -> Int {
+  require not @is_over()
+  claim result >= 0
+
+  if is_added { @multiplier(false) * ways_from(@after(false)) } else { 0 }
+}
+
+pub spec fn Walk.answer(self, number: Int) -> Bool {
+  require not @is_over()
+
+  number >= @start_of(true)
+}
+
+// What a number becomes once it has given its answer.
+pub spec fn Walk.rest(self, number: Int) -> Int {
+  require not @is_over()
+
+  is_added = @answer(number)
+  (number - @start_of(is_added)) / max(@multiplier(is_added), 1)
+}
+
+// The first number of this path's way to finish.
+pub spec fn number_from(walk: Walk, path: [Bool]) -> Int {
   claim result >= 0
   decreases walk.diagram.layers.size - walk.depth
 
   if walk.is_over() { return 0 }
-  if path.get(walk.depth) == true {
-    ways_from(walk.after(false)) + number_from(walk.after(true), path)
-  } else {
-    number_from(walk.after(false), path)
-  }
+  is_added = path.get(walk.depth) == true
+  walk.start_of(is_added) + walk.multiplier(is_added) * number_from(walk.after(is_added), path)
+}
+
+// How many numbers it has.
+pub spec fn share_from(walk: Walk, path: [Bool]) -> Int {
+  claim result >= 0
+  claim if walk.weighting.is_even() { result == 1 }
+  decreases walk.diagram.layers.size - walk.depth
+
+  if walk.is_over() { return 1 }
+  is_added = path.get(walk.depth) == true
+  walk.multiplier(is_added) * share_from(walk.after(is_added), path)
+}
+
+pub spec fn has_number(walk: Walk, path: [Bool], number: Int) -> Bool {
+  0 <= number - number_from(walk, path) < share_from(walk, path)
 }
 
 // The remaining answers, for the way to finish that has this number.
 pub spec fn path_from(walk: Walk, number: Int) -> [Bool] {
+  claim walk.depth < 0 or result.size == max(walk.diagram.layers.size - walk.depth, 0)
   decreases walk.diagram.layers.size - walk.depth
 
   if walk.is_over() { return [] }
-  skips = ways_from(walk.after(false))
-  if number < skips {
-    [false] + path_from(walk.after(false), number)
-  } else {
-    [true] + path_from(walk.after(true), number - skips)
-  }
+  [walk.answer(number)] + path_from(walk.after(walk.answer(number)), walk.rest(number))
 }
 
-proof fn a_number_has_a_path(walk: Walk, number: Int, path: [Bool]) {
+// Multiplying stretches a run of numbers, and dividing brings each of them back.
+proof fn stretching_a_run(number: Int, multiplier: Int, first: Int, count: Int) {
+  require number >= 0, multiplier >= 0
+  claim (0 <= number - multiplier * first < multiplier * count)
+    == (multiplier > 0 and 0 <= number / max(multiplier, 1) - first < count)
+}
+
+proof fn the_rest_is_in_range(walk: Walk, number: Int) {
+  require not walk.is_over(), 0 <= number < ways_from(walk)
+
+  spec is_added = walk.answer(number)
+  claim walk.multiplier(is_added) > 0 and 0 <= walk.rest(number) < ways_from(walk.after(is_added))
+
+  stretching_a_run(
+    number - walk.start_of(is_added),
+    walk.multiplier(is_added),
+    0,
+    ways_from(walk.after(is_added)),
+  )
+}
+
+pub proof fn a_number_has_a_path(walk: Walk, number: Int, path: [Bool]) {
   require 0 <= walk.depth <= walk.diagram.layers.size, path.size == walk.diagram.layers.size
   require 0 <= number < ways_from(walk)
   require path[walk.depth..] == path_from(walk, number)
   claim finishes(walk, path)
-  claim number_from(walk, path) == number
+  claim has_number(walk, path, number)
   decreases walk.diagram.layers.size - walk.depth
 
   if walk.is_over() { return }
-  skips = ways_from(walk.after(false))
-  if number < skips {
-    a_number_has_a_path(walk.after(false), number, path)
-  } else {
-    a_number_has_a_path(walk.after(true), number - skips, path)
-  }
+  is_added = walk.answer(number)
+  next = walk.after(is_added)
+  the_rest_is_in_range(walk, number)
+  prove path[walk.depth] == is_added
+  a_number_has_a_path(next, walk.rest(number), path)
+  stretching_a_run(
+    number - walk.start_of(is_added),
+    walk.multiplier(is_added),
+    number_from(next, path),
+    share_from(next, path),
+  )
 }
 
-proof fn a_number_is_in_range(walk: Walk, path: [Bool]) {
+pub proof fn a_run_is_in_range(walk: Walk, path: [Bool]) {
   require finishes(walk, path)
-  claim number_from(walk, path) < ways_from(walk)
+  claim number_from(walk, path) + share_from(walk, path) <= ways_from(walk)
   decreases walk.diagram.layers.size - walk.depth
 
   if walk.is_over() { return }
-  a_number_is_in_range(walk.after(path.get(walk.depth) == true), path)
+  is_added = path.get(walk.depth) == true
+  next = walk.after(is_added)
+  a_run_is_in_range(next, path)
+  prove walk.multiplier(is_added) * number_from(next, path)
+      + walk.multiplier(is_added) * share_from(next, path)
+    <= walk.multiplier(is_added) * ways_from(next)
 }
 
-proof fn a_number_has_one_path(walk: Walk, a: [Bool], b: [Bool]) {
-  require walk.depth >= 0, a.size == walk.diagram.layers.size, b.size == a.size
-  require finishes(walk, a)
-  require finishes(walk, b)
-  require number_from(walk, a) == number_from(walk, b)
-  claim every at in walk.depth..a.size { a[at] == b[at] }
+pub proof fn a_number_has_one_path(walk: Walk, number: Int, path: [Bool]) {
+  require 0 <= walk.depth <= walk.diagram.layers.size, path.size == walk.diagram.layers.size
+  require finishes(walk, path), has_number(walk, path, number)
+  claim path[walk.depth..] == path_from(walk, number)
   decreases walk.diagram.layers.size - walk.depth
 
   if walk.is_over() { return }
-  if not a[walk.depth] { a_number_is_in_range(walk.after(false), a) }
-  if not b[walk.depth] { a_number_is_in_range(walk.after(false), b) }
+  is_added = path[walk.depth]
+  next = walk.after(is_added)
+  (offset, multiplier) = (number - walk.start_of(is_added), walk.multiplier(is_added))
+  a_run_is_in_range(next, path)
+  stretching_a_run(offset, multiplier, number_from(next, path), share_from(next, path))
+  stretching_a_run(offset, multiplier, 0, ways_from(next))
 
-  // Every path that skips this step has a lower number than every path that takes it.
-  prove a[walk.depth] == b[walk.depth]
-  a_number_has_one_path(walk.after(a[walk.depth]), a, b)
-}
-
-// Every accepted path has a number of its own, which is less than the count.
-pub proof fn numbers_are_distinct(plan: Plan, diagram: Diagram, a: [Bool], b: [Bool]) {
-  require accepts(plan, diagram, a), accepts(plan, diagram, b)
-  claim 0 <= path_number(plan, diagram, a) < path_count(plan, diagram)
-  claim if path_number(plan, diagram, a) == path_number(plan, diagram, b) { a == b }
-
-  a_number_is_in_range(outset(plan, diagram), a)
-  if path_number(plan, diagram, a) == path_number(plan, diagram, b) {
-    a_number_has_one_path(outset(plan, diagram), a, b)
-  }
+  // Every path that skips this step has lower numbers than every path that takes it.
+  prove walk.answer(number) == is_added
+  a_number_has_one_path(next, walk.rest(number), path)
 }

@@ -4,6 +4,7 @@ import ../completions { Walk, outset, path_count, path_from, ways_from }
 import ../diagram { Diagram }
 import ../plan { Plan, Step }
 import ../problem { Item }
+import ../weighting { Weighting }
 import ./numbering { quantities_at }
 import ./paths { held, is_digit, to_come }
 
@@ -23,8 +24,12 @@ pub spec fn ways_without(walk: Walk, item: Int) -> Int {
 
   if walk.position is none or walk.left < 0 { return 0 }
   if walk.is_over() { return ways_from(walk) }
-  ways_without(walk.after(false), item)
-    + if decides(walk, item) { 0 } else { ways_without(walk.after(true), item) }
+  walk.multiplier(false) * ways_without(walk.after(false), item)
+    + if decides(walk, item) {
+      0
+    } else {
+      walk.multiplier(true) * ways_without(walk.after(true), item)
+    }
 }
 
 pub proof fn a_finished_item_rules_nothing_out(steps: [Step], walk: Walk, item: Int) {
@@ -42,9 +47,8 @@ spec fn adds(walk: Walk, number: Int, item: Int) -> Bool {
   decreases walk.diagram.layers.size - walk.depth
 
   if walk.is_over() { return false }
-  skips = ways_from(walk.after(false))
-  if number < skips { return adds(walk.after(false), number, item) }
-  decides(walk, item) or adds(walk.after(true), number - skips, item)
+  is_added = walk.answer(number)
+  (is_added and decides(walk, item)) or adds(walk.after(is_added), walk.rest(number), item)
 }
 
 // How many of the numbers below `end` add none.
@@ -55,13 +59,49 @@ spec fn numbers_without(walk: Walk, item: Int, end: Int) -> Int {
   numbers_without(walk, item, end - 1) + if adds(walk, end - 1, item) { 0 } else { 1 }
 }
 
+// The same, where each number is repeated `multiplier` times.
+spec fn repeats_without(walk: Walk, item: Int, multiplier: Int, end: Int) -> Int {
+  decreases end
+
+  if end <= 0 { return 0 }
+  repeats_without(walk, item, multiplier, end - 1)
+    + if adds(walk, (end - 1) / max(multiplier, 1), item) { 0 } else { 1 }
+}
+
+proof fn one_number_repeats(walk: Walk, item: Int, multiplier: Int, number: Int, times: Int) {
+  require number >= 0, 0 <= times <= multiplier
+  claim repeats_without(walk, item, multiplier, multiplier * number + times)
+    == repeats_without(walk, item, multiplier, multiplier * number)
+      + if adds(walk, number, item) { 0 } else { times }
+  decreases times
+
+  if times == 0 { return }
+  one_number_repeats(walk, item, multiplier, number, times - 1)
+  prove (multiplier * number + times - 1) / multiplier == number
+}
+
+proof fn every_number_repeats(walk: Walk, item: Int, multiplier: Int, end: Int) {
+  require multiplier >= 0, end >= 0
+  claim repeats_without(walk, item, multiplier, multiplier * end)
+    == multiplier * numbers_without(walk, item, end)
+  decreases end
+
+  if end == 0 { return }
+  every_number_repeats(walk, item, multiplier, end - 1)
+  one_number_repeats(walk, item, multiplier, end - 1, multiplier)
+}
+
 proof fn the_numbers_split_at_a_fork(walk: Walk, item: Int, end: Int) {
   require not walk.is_over()
 
-  spec skips = ways_from(walk.after(false))
+  spec skips = walk.start_of(true)
   claim numbers_without(walk, item, end)
-    == numbers_without(walk.after(false), item, min(end, skips))
-      + if decides(walk, item) { 0 } else { numbers_without(walk.after(true), item, end - skips) }
+    == repeats_without(walk.after(false), item, walk.multiplier(false), min(end, skips))
+      + if decides(walk, item) {
+        0
+      } else {
+        repeats_without(walk.after(true), item, walk.multiplier(true), end - skips)
+      }
 
   decreases end
 
@@ -72,10 +112,17 @@ proof fn each_way_without_has_a_number(walk: Walk, item: Int) {
   claim numbers_without(walk, item, ways_from(walk)) == ways_without(walk, item)
   decreases walk.diagram.layers.size - walk.depth
 
-  if walk.is_over() { return }
+  if walk.is_over() or walk.position is none or walk.left < 0 { return }
   the_numbers_split_at_a_fork(walk, item, ways_from(walk))
   each_way_without_has_a_number(walk.after(false), item)
   each_way_without_has_a_number(walk.after(true), item)
+  every_number_repeats(
+    walk.after(false),
+    item,
+    walk.multiplier(false),
+    ways_from(walk.after(false)),
+  )
+  every_number_repeats(walk.after(true), item, walk.multiplier(true), ways_from(walk.after(true)))
 }
 
 proof fn adding_raises_the_quantity(
@@ -97,52 +144,82 @@ proof fn adding_raises_the_quantity(
   decreases steps.size - walk.depth
 
   if walk.is_over() { return }
-  skips = ways_from(walk.after(false))
-  if number < skips {
-    adding_raises_the_quantity(items, steps, walk.after(false), number, path, item)
-  } else {
-    adding_raises_the_quantity(items, steps, walk.after(true), number - skips, path, item)
-  }
+  prove path[walk.depth] == walk.answer(number)
+  adding_raises_the_quantity(
+    items,
+    steps,
+    walk.after(walk.answer(number)),
+    walk.rest(number),
+    path,
+    item,
+  )
 }
 
-// The number of valid baskets that hold the item.
-pub spec fn ways_with(items: [Item], plan: Plan, diagram: Diagram, item: Int) -> Int {
+// The number of valid ways that hold the item.
+pub spec fn ways_with(
+  items: [Item],
+  plan: Plan,
+  diagram: Diagram,
+  weighting: Weighting,
+  item: Int,
+) -> Int {
   is_required = items.get(item) is some(listed) and listed.required > 0
-  path_count(plan, diagram)
-    - if is_required { 0 } else { ways_without(outset(plan, diagram), item) }
+  path_count(plan, diagram, weighting)
+    - if is_required { 0 } else { ways_without(outset(plan, diagram, weighting), item) }
 }
 
 // How many of the numbers below `end` have a basket that holds the item.
-pub spec fn numbers_with(items: [Item], plan: Plan, diagram: Diagram, item: Int, end: Int) -> Int {
+pub spec fn numbers_with(
+  items: [Item],
+  plan: Plan,
+  diagram: Diagram,
+  weighting: Weighting,
+  item: Int,
+  end: Int,
+) -> Int {
   range_list(0, end)
-    .count(number => (quantities_at(items, plan, diagram, number).get(item) else 0) > 0)
+    .count(number => (quantities_at(items, plan, diagram, weighting, number).get(item) else 0) > 0)
 }
 
 proof fn the_other_numbers_hold_it(
   items: [Item],
   plan: Plan,
   diagram: Diagram,
+  weighting: Weighting,
   item: Int,
   end: Int,
 ) {
   require has_digits(diagram, plan.steps), 0 <= item < items.size, end >= 0
 
-  spec walk = outset(plan, diagram)
-  claim numbers_with(items, plan, diagram, item, end)
+  spec walk = outset(plan, diagram, weighting)
+  claim numbers_with(items, plan, diagram, weighting, item, end)
     == end - if items[item].required > 0 { 0 } else { numbers_without(walk, item, end) }
 
   decreases end
 
   if end == 0 { return }
-  the_other_numbers_hold_it(items, plan, diagram, item, end - 1)
+  the_other_numbers_hold_it(items, plan, diagram, weighting, item, end - 1)
   adding_raises_the_quantity(items, plan.steps, walk, end - 1, path_from(walk, end - 1), item)
 }
 
-pub proof fn each_way_with_has_a_number(items: [Item], plan: Plan, diagram: Diagram, item: Int) {
+pub proof fn each_way_with_has_a_number(
+  items: [Item],
+  plan: Plan,
+  diagram: Diagram,
+  weighting: Weighting,
+  item: Int,
+) {
   require has_digits(diagram, plan.steps), 0 <= item < items.size
-  claim numbers_with(items, plan, diagram, item, path_count(plan, diagram))
-    == ways_with(items, plan, diagram, item)
+  claim numbers_with(items, plan, diagram, weighting, item, path_count(plan, diagram, weighting))
+    == ways_with(items, plan, diagram, weighting, item)
 
-  the_other_numbers_hold_it(items, plan, diagram, item, path_count(plan, diagram))
-  each_way_without_has_a_number(outset(plan, diagram), item)
+  the_other_numbers_hold_it(
+    items,
+    plan,
+    diagram,
+    weighting,
+    item,
+    path_count(plan, diagram, weighting),
+  )
+  each_way_without_has_a_number(outset(plan, diagram, weighting), item)
 }

@@ -74,3 +74,60 @@ proof fn one_more_plane(
 
   a_new_plane_is_above_the_rest(done, sums, done.size, column)
 }
+
+// The lowest `count` limbs of one cell are these, and no other limb has changed.
+spec fn is_put(
+  before: [List<u64>],
+  after: [List<u64>],
+  column: Int,
+  limbs: [u64],
+  count: Int,
+) -> Bool {
+  every k: Size {
+    every at: Int {
+      limb_at(after, k, at)
+        == if at == column and k < count { limb_or_zero(limbs, k) } else { limb_at(before, k, at) }
+    }
+  }
+}
+
+proof fn the_limbs_give_the_value(
+  before: [List<u64>],
+  after: [List<u64>],
+  column: Int,
+  limbs: [u64],
+  at: Int,
+  count: Size,
+) {
+  require is_put(before, after, column, limbs, after.size), count <= after.size
+  require Int.min_value() <= at <= Int.max_value()
+  claim low_value(after, count, at)
+    == if at == column {
+      big.limbs_value(limbs[..min(count, limbs.size)])
+    } else {
+      low_value(before, count, at)
+    }
+
+  decreases count
+
+  if count == 0 { return }
+  the_limbs_give_the_value(before, after, column, limbs, at, count - 1)
+  if count <= limbs.size { big.prefix_value_step(limbs, count - 1) }
+}
+
+proof fn putting_sets_one_cell(
+  before: [List<u64>],
+  after: [List<u64>],
+  column: Int,
+  limbs: [u64],
+  at: Int,
+) {
+  require is_put(before, after, column, limbs, after.size)
+  require max(before.size, limbs.size) <= after.size <= Size.max_items()
+  require Int.min_value() <= at <= Int.max_value()
+  claim low_value(after, after.size, at)
+    == if at == column { big.limbs_value(limbs) } else { low_value(before, before.size, at) }
+
+  the_limbs_give_the_value(before, after, column, limbs, at, after.size)
+  missing_planes_add_nothing(before, after.size, at)
+}

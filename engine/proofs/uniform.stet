@@ -26,3 +26,26 @@ pub proof fn every_number_has_an_equal_share(bound: Nat, number: Int) {
   big.division_is_unique(pattern_count(bound), big.power(2, bits), big.power(2, spare_bits), 0)
   remainders_take_turns(pattern_count(bound), big.power(2, bits), number)
 }
+
+proof fn one_more_candidate(bound: Nat, low: Int, high: Int, end: Int) {
+  require low <= high, end >= 0
+  claim range_list(0, end).count(pattern => low <= candidate_for(bound, pattern) < high + 1)
+    == range_list(0, end).count(pattern => low <= candidate_for(bound, pattern) < high)
+      + range_list(0, end).count(pattern => candidate_for(bound, pattern) == high)
+  decreases end
+
+  if end > 0 { one_more_candidate(bound, low, high, end - 1) }
+}
+
+pub proof fn a_run_has_a_share_for_each_number(bound: Nat, low: Int, high: Int) {
+  require 0 <= low <= high <= bound.value(), bound.value() > 0
+  claim patterns_giving(bound, 0) > 0
+  claim patterns_between(bound, low, high) == (high - low) * patterns_giving(bound, 0)
+  decreases high - low
+
+  every_number_has_an_equal_share(bound, 0)
+  if low == high { return }
+  a_run_has_a_share_for_each_number(bound, low, high - 1)
+  every_number_has_an_equal_share(bound, high - 1)
+  one_more_candidate(bound, low, high - 1, pattern_count(bound))
+}
