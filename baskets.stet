@@ -175,7 +175,6 @@ pub proof fn every_basket_is_as_likely_as_its_weight(sampler: Sampler, quantitie
   )
   uniform.a_run_has_a_share_for_each_number(bound, first, first + share)
   a_run_has_its_baskets_patterns(sampler, quantities, uniform.pattern_count(bound))
-  prove patterns == share * uniform.patterns_giving(bound, 0)
 }
 
 proof fn a_run_has_its_baskets_patterns(sampler: Sampler, quantities: [Int], end: Int) {

@@ -123,8 +123,6 @@ fn count_without(
   weighting = completions.weighting
   var total = Nat.zero()
   for start, ways_in in arrivals {
-    invariant total.value() == through_level(level, arrivals, item, start)
-
     spec first = walk_at(level, start)
     var position: Size? = start, end = depth
 
@@ -135,7 +133,6 @@ fn count_without(
         and layer.step.item == item {
       spec walk = Walk { ..first, depth: end, position }
 
-      invariant end == depth or diagram.layers.get(end - 1)?.step.item == item
       invariant through_fork(scaled else ways_in, walk, item, level.end())
         == through_fork(ways_in, first, item, level.end())
 

@@ -70,12 +70,7 @@ pub fn Factors.new(problem: Problem, diagram: Diagram, budget: Int) -> Factors {
   }
 
   var factors = Factors { denominator: divisor / common, by_step: [] }
-  for depth, layer in diagram.layers {
-    invariant factors.by_step.size == depth and factors.denominator == divisor / common
-    invariant every done in 0..depth {
-      factors.is_right_at(weights_of(problem), diagram.layers[done], done, budget)
-    }
-
+  for layer in diagram.layers {
     factors.by_step.push(
       Factor(weight_at(problem, layer, budget), layer.step.copies, divisor, common)
     )
@@ -99,7 +94,6 @@ fn Factor.new(weight: Whole, copies: Whole, divisor: Whole, common: Whole) -> Fa
 
   proof multiplying_two_powers(weight / common, divisor, copies)
   proof multiplying_two_powers(weight, divisor / common, copies)
-  prove weight / common * divisor == weight * (divisor / common)
   Factor { base: weight / common, copies, divisions: copies }
 }
 

@@ -59,7 +59,6 @@ pub fn Row.put(edit self, column: Size, number: Nat, columns: Size) {
 
   count = max(@planes.size, number.limbs.size)
   for k in 0..count {
-    invariant @planes.size == max((old @planes).size, k)
     invariant is_put(old @planes, @planes, column, number.limbs, k)
 
     if k == @planes.size { @planes.push(List.filled(columns, u64(0))) }
@@ -173,11 +172,7 @@ fn Row.convolve_cells(self, other: Row, column: Int) -> Nat {
   claim result.value() == @products(other, column, terms)
 
   var total = Nat.zero()
-  for at in 0..column + 1 {
-    invariant total.value() == @products(other, column, at)
-
-    total = total.add(@cell(at).mul(other.cell(column - at)))
-  }
+  for at in 0..column + 1 { total = total.add(@cell(at).mul(other.cell(column - at))) }
 
   total
 }

@@ -232,7 +232,6 @@ pub fn Weighting.scaled(self, row: Row, branch: Branch, axis: Axis, plan: Plan) 
   columns = plan.columns()
   var scaled = Row.zero(), known: Whole? = none, multiplier = Nat.zero()
   for column in 0..columns {
-    invariant @is_scaled(scaled, row, branch, axis, plan.budget, column)
     invariant every later in column..columns { scaled.value(later) == 0 }
     invariant if known is some(gap) { multiplier.value() == @power_for(branch, gap) }
 

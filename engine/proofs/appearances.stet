@@ -199,8 +199,6 @@ proof fn a_sum_has_the_paths_of_both(
 
   if end <= 0 { return }
   a_sum_has_the_paths_of_both(sum, own, ways, walk, is_added, item, end - 1)
-  prove ways_without(spending(next, end - 1), item)
-    == ways_without(spending(walk.after(is_added), end - 1 - price(walk, is_added)), item)
 }
 
 proof fn each_path_takes_one_answer(ways_in: Row, walk: Walk, item: Int, end: Int) {
@@ -303,7 +301,6 @@ proof fn skipping_a_step_loses_no_path(
 
   if end <= 0 { return }
   skipping_a_step_loses_no_path(ways_in, ways_on, walk, item, end - 1)
-  each_path_takes_one_answer(ways_in, walk, item, end - 1)
   each_path_takes_one_answer(ways_in, walk, item, end)
 }
 

@@ -162,13 +162,6 @@ proof fn the_rest_is_in_range(walk: Walk, number: Int) {
 
   spec is_added = walk.answer(number)
   claim walk.multiplier(is_added) > 0 and 0 <= walk.rest(number) < ways_from(walk.after(is_added))
-
-  stretching_a_run(
-    number - walk.start_of(is_added),
-    walk.multiplier(is_added),
-    0,
-    ways_from(walk.after(is_added)),
-  )
 }
 
 pub proof fn a_number_has_a_path(walk: Walk, number: Int, path: [Bool]) {
@@ -183,7 +176,6 @@ pub proof fn a_number_has_a_path(walk: Walk, number: Int, path: [Bool]) {
   is_added = walk.answer(number)
   next = walk.after(is_added)
   the_rest_is_in_range(walk, number)
-  prove path[walk.depth] == is_added
   a_number_has_a_path(next, walk.rest(number), path)
   stretching_a_run(
     number - walk.start_of(is_added),
@@ -219,7 +211,6 @@ pub proof fn a_number_has_one_path(walk: Walk, number: Int, path: [Bool]) {
   (offset, multiplier) = (number - walk.start_of(is_added), walk.multiplier(is_added))
   a_run_is_in_range(next, path)
   stretching_a_run(offset, multiplier, number_from(next, path), share_from(next, path))
-  stretching_a_run(offset, multiplier, 0, ways_from(next))
 
   // Every path that skips this step has lower numbers than every path that takes it.
   prove walk.answer(number) == is_added

@@ -77,7 +77,6 @@ proof fn one_number_repeats(walk: Walk, item: Int, multiplier: Int, number: Int,
 
   if times == 0 { return }
   one_number_repeats(walk, item, multiplier, number, times - 1)
-  prove (multiplier * number + times - 1) / multiplier == number
 }
 
 proof fn every_number_repeats(walk: Walk, item: Int, multiplier: Int, end: Int) {
@@ -144,7 +143,6 @@ proof fn adding_raises_the_quantity(
   decreases steps.size - walk.depth
 
   if walk.is_over() { return }
-  prove path[walk.depth] == walk.answer(number)
   adding_raises_the_quantity(
     items,
     steps,

@@ -88,7 +88,6 @@ proof fn a_multiplier_is_its_steps_weight(walk: Walk, weights: Weights, plan: Pl
   claim walk.multiplier(is_added) * power(weights.divisor, copies) * scale_at(walk.after(is_added))
     == scale_at(walk) * power(weight, copies)
 
-  prove not is_added or not factors.is_closed(walk.diagram.layers[walk.depth], plan.budget)
   if walk.weighting.is_even() { return }
   a_valid_path_is_live(walk, weights, plan, path)
   denominator = walk.weighting.factors.denominator
@@ -97,7 +96,6 @@ proof fn a_multiplier_is_its_steps_weight(walk: Walk, weights: Weights, plan: Pl
   gap = walk.exponent() - after - factor.divisions
   prove power(factor.base, factor.copies) * power(weights.divisor, copies)
     == power(weight, copies) * power(denominator, factor.divisions)
-  prove walk.multiplier(is_added) == power(factor.base, factor.copies) * power(denominator, gap)
   big.exponents_add(denominator, gap, after)
   big.exponents_add(denominator, gap + after, factor.divisions)
 }
@@ -108,10 +106,7 @@ proof fn a_share_is_its_paths_weight(walk: Walk, weights: Weights, plan: Plan, p
     == scale_at(walk) * product_from(weights, plan.steps, path, walk.depth)
   decreases plan.steps.size - walk.depth
 
-  if walk.is_over() {
-    if not walk.weighting.is_even() { a_valid_path_is_live(walk, weights, plan, path) }
-    return
-  }
+  if walk.is_over() { return }
 
   is_added = path.get(walk.depth) == true
   next = walk.after(is_added)

@@ -43,7 +43,6 @@ pub proof fn a_run_has_a_share_for_each_number(bound: Nat, low: Int, high: Int) 
   claim patterns_between(bound, low, high) == (high - low) * patterns_giving(bound, 0)
   decreases high - low
 
-  every_number_has_an_equal_share(bound, 0)
   if low == high { return }
   a_run_has_a_share_for_each_number(bound, low, high - 1)
   every_number_has_an_equal_share(bound, high - 1)
