@@ -3,6 +3,8 @@
 
 pub module
 
+part engine/proofs/patterns
+
 import big { Nat }
 import random
 import ./engine/appearances
@@ -111,8 +113,7 @@ pub spec fn Sampler.quantities_at(self, number: Int) -> List<Int> {
 }
 
 // Every valid basket has a number below the count, and no two have the same one. `basket_at` claims
-// that every such number has a valid basket, so the count is exact and a fair number is a fair
-// draw.
+// that every such number has a valid basket, so the count is exact.
 pub proof fn every_basket_has_its_own_number(sampler: Sampler, a: [Int], b: [Int]) {
   require sampler.problem.allows(a), sampler.problem.allows(b)
   claim 0 <= sampler.number_of(a) < sampler.count.value()
@@ -175,44 +176,6 @@ pub proof fn every_basket_is_as_likely_as_its_weight(sampler: Sampler, quantitie
   )
   uniform.a_run_has_a_share_for_each_number(bound, first, first + share)
   a_run_has_its_baskets_patterns(sampler, quantities, uniform.pattern_count(bound))
-}
-
-proof fn a_run_has_its_baskets_patterns(sampler: Sampler, quantities: [Int], end: Int) {
-  require sampler.problem.allows(quantities), end >= 0
-
-  spec first = numbering.number_of(
-    sampler.counted,
-    sampler.plan,
-    sampler.diagram,
-    sampler.weighting(),
-    quantities,
-  )
-  spec share = numbering.share_of(
-    sampler.counted,
-    sampler.plan,
-    sampler.diagram,
-    sampler.weighting(),
-    quantities,
-  )
-  claim range_list(0, end).count(pattern => sampler.gives(pattern, quantities))
-    == range_list(0, end).count(
-      pattern => first <= uniform.candidate_for(sampler.ticket_count, pattern) < first + share
-    )
-
-  decreases end
-
-  if end == 0 { return }
-  a_run_has_its_baskets_patterns(sampler, quantities, end - 1)
-  (counted, plan, diagram, weighting) =
-    (sampler.counted, sampler.plan, sampler.diagram, sampler.weighting())
-  numbering.a_basket_has_a_run(counted, plan, diagram, weighting, quantities)
-  ticket = uniform.candidate_for(sampler.ticket_count, end - 1)
-  if ticket >= sampler.ticket_count.value() { return }
-  numbering.a_run_gives_its_basket(counted, plan, diagram, weighting, quantities, ticket)
-  path = completions.path_from(completions.outset(plan, diagram, weighting), ticket)
-  paths.only_the_required_copies_matter(
-    counted.items, sampler.problem.items, plan.steps, path, plan.steps.size,
-  )
 }
 
 // Without weights, each valid basket has as many patterns as any other.

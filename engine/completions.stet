@@ -103,7 +103,7 @@ pub fn Completions.new(
   Completions { weighting, rows }
 }
 
-// The number of valid paths through the whole diagram.
+// The number of valid paths through the whole diagram, each counted once for each of its numbers.
 pub fn Completions.count(self, plan: Plan, diagram: Diagram) -> Nat {
   claim if @is_for(plan, diagram) { result.value() == path_count(plan, diagram, @weighting) }
 

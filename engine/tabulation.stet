@@ -33,7 +33,7 @@ pub spec fn Tabulation.is_for(self, problem: Problem) -> Bool {
     and (@count.value() == 0 or is_weighed(@weighted, weights_of(problem), @plan, @diagram))
 }
 
-// The table has these weights, or there's none and they're even. It's none if they plainly are.
+// There's a table for these weights, or they're even. There's none if they all equal the divisor.
 pub spec fn is_weighed(
   weighted: Completions?,
   weights: Weights,

@@ -6,6 +6,8 @@
 // catalog. Each answer then has a whole *multiplier*, and along a valid path those multiply to the
 // basket's weight on the first cell's scale.
 
+part proofs/weighting
+
 import big { Nat }
 import ./diagram { Branch, Diagram, Fork, Layer }
 import ./factors { Factor, Factors }
@@ -26,80 +28,6 @@ pub const even = Weighting { factors: Factors { denominator: 1, by_step: [] }, e
 // What a row's columns stand for: the budget that's left after a branch, or spent before it.
 pub type Axis = left_after | spent_before
 
-pub spec fn Weighting.exponent(self, depth: Int, position: Size?, left: Int) -> Int {
-  at = position else return dead
-  @exponents.get(depth)?.get(at)?.get(left) else dead
-}
-
-// The multiplier of an answer that leads from a cell with one exponent to a cell with another.
-pub spec fn Weighting.multiplier(self, depth: Int, is_added: Bool, before: Int, after: Int) -> Int {
-  claim result >= 0
-
-  if @is_even() { return 1 }
-  if after == dead { return 0 }
-  factor = @factors.of_answer(depth, is_added)
-  big.power(factor.base, factor.copies)
-    * big.power(@factors.denominator, before - after - factor.divisions)
-}
-
-pub spec fn Weighting.multiplier_at(self, branch: Branch, left: Int) -> Int {
-  before = @exponent(branch.depth, branch.from, left)
-  after = @exponent(branch.depth + 1, branch.to, left - branch.cost)
-  @multiplier(branch.depth, branch.is_added, before, after)
-}
-
-// An answer that leads to a live cell comes from one whose exponent has room for its divisions.
-pub spec fn is_raised(row: [Int], below: [Int], cost: Int, divisions: Int) -> Bool {
-  every left in cost..row.size {
-    after = below.get(left - cost) else dead
-    after <= dead or (row.get(left) is some(before) and before >= after + divisions)
-  }
-}
-
-pub spec fn is_fork_raised(
-  row: [Int],
-  below: [List<Int>],
-  fork: Fork,
-  cost: Int,
-  divisions: Int,
-) -> Bool {
-  (if fork.skip is some(next) { next < below.size and is_raised(row, below[next], 0, 0) })
-    and if fork.add is some(next) {
-      next < below.size and is_raised(row, below[next], cost, divisions)
-    }
-}
-
-pub spec fn is_level_raised(
-  level: [List<Int>],
-  below: [List<Int>],
-  layer: Layer,
-  divisions: Int,
-  columns: Int,
-) -> Bool {
-  level.size <= layer.forks.size and every at, row in level {
-    row.size == columns and is_fork_raised(row, below, layer.forks[at], layer.step.cost, divisions)
-  }
-}
-
-pub spec fn Weighting.has_exponents_for(self, plan: Plan, diagram: Diagram) -> Bool {
-  @exponents.size == diagram.layers.size + 1
-    and @exponents[diagram.layers.size] == [last_exponents(plan)]
-    and every depth, layer in diagram.layers {
-      @exponents[depth].size == layer.forks.size
-        and is_level_raised(
-          @exponents[depth],
-          @exponents[depth + 1],
-          layer,
-          @factors.of_answer(depth, true).divisions,
-          max(plan.budget + 1, 0),
-        )
-    }
-}
-
-pub spec fn last_exponents(plan: Plan) -> List<Int> {
-  range_list(0, plan.budget + 1).map(left => if left <= plan.leeway { 0 } else { dead })
-}
-
 pub spec fn Weighting.is_for(self, weights: Weights, plan: Plan, diagram: Diagram) -> Bool {
   if @is_even() {
     return factors.leave_weights_alone(weights, diagram, plan.budget)
@@ -112,8 +40,6 @@ pub spec fn Weighting.is_for(self, weights: Weights, plan: Plan, diagram: Diagra
 
 // The memory that its exponents take.
 pub spec fn Weighting.bytes(self) -> Int { 8 * @exponents.sum(level => cells_in(level)) }
-
-pub spec fn cells_in(level: [List<Int>]) -> Int { level.sum(row => row.size) }
 
 pub fn Weighting.new(
   take factors: Factors,
@@ -201,27 +127,6 @@ pub fn Weighting.divide(self, number: Nat, branch: Branch, left: Int) -> Nat {
   division = number.div_rem(@multiply(Nat.from_u64(1), branch, left))
     else panic("a branch that can be finished has a multiplier")
   take division.quotient
-}
-
-// The first `count` cells of the row have been multiplied, as far as the budget goes.
-pub spec fn Weighting.is_scaled(
-  self,
-  scaled: Row,
-  row: Row,
-  branch: Branch,
-  axis: Axis,
-  budget: Int,
-  count: Int,
-) -> Bool {
-  every column in 0..count {
-    left = if axis is :left_after { column + branch.cost } else { budget - column }
-    left > budget or scaled.value(column) == row.value(column) * @multiplier_at(branch, left)
-  }
-}
-
-spec fn Weighting.power_for(self, branch: Branch, gap: Int) -> Int {
-  factor = @factors.of_answer(branch.depth, branch.is_added)
-  big.power(factor.base, factor.copies) * big.power(@factors.denominator, gap)
 }
 
 // The row, with each cell times the branch's multiplier there.

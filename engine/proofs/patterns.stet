@@ -1,0 +1,39 @@
+part of baskets
+
+proof fn a_run_has_its_baskets_patterns(sampler: Sampler, quantities: [Int], end: Int) {
+  require sampler.problem.allows(quantities), end >= 0
+
+  spec first = numbering.number_of(
+    sampler.counted,
+    sampler.plan,
+    sampler.diagram,
+    sampler.weighting(),
+    quantities,
+  )
+  spec share = numbering.share_of(
+    sampler.counted,
+    sampler.plan,
+    sampler.diagram,
+    sampler.weighting(),
+    quantities,
+  )
+  claim range_list(0, end).count(pattern => sampler.gives(pattern, quantities))
+    == range_list(0, end).count(
+      pattern => first <= uniform.candidate_for(sampler.ticket_count, pattern) < first + share
+    )
+
+  decreases end
+
+  if end == 0 { return }
+  a_run_has_its_baskets_patterns(sampler, quantities, end - 1)
+  (counted, plan, diagram, weighting) =
+    (sampler.counted, sampler.plan, sampler.diagram, sampler.weighting())
+  numbering.a_basket_has_a_run(counted, plan, diagram, weighting, quantities)
+  ticket = uniform.candidate_for(sampler.ticket_count, end - 1)
+  if ticket >= sampler.ticket_count.value() { return }
+  numbering.a_run_gives_its_basket(counted, plan, diagram, weighting, quantities, ticket)
+  path = completions.path_from(completions.outset(plan, diagram, weighting), ticket)
+  paths.only_the_required_copies_matter(
+    counted.items, sampler.problem.items, plan.steps, path, plan.steps.size,
+  )
+}

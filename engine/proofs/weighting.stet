@@ -1,0 +1,98 @@
+part of weighting
+
+pub spec fn Weighting.exponent(self, depth: Int, position: Size?, left: Int) -> Int {
+  at = position else return dead
+  @exponents.get(depth)?.get(at)?.get(left) else dead
+}
+
+// The multiplier of an answer that leads from a cell with one exponent to a cell with another.
+pub spec fn Weighting.multiplier(self, depth: Int, is_added: Bool, before: Int, after: Int) -> Int {
+  claim result >= 0
+
+  if @is_even() { return 1 }
+  if after == dead { return 0 }
+  factor = @factors.of_answer(depth, is_added)
+  big.power(factor.base, factor.copies)
+    * big.power(@factors.denominator, before - after - factor.divisions)
+}
+
+spec fn Weighting.multiplier_at(self, branch: Branch, left: Int) -> Int {
+  before = @exponent(branch.depth, branch.from, left)
+  after = @exponent(branch.depth + 1, branch.to, left - branch.cost)
+  @multiplier(branch.depth, branch.is_added, before, after)
+}
+
+// An answer that leads to a live cell comes from one whose exponent has room for its divisions.
+spec fn is_raised(row: [Int], below: [Int], cost: Int, divisions: Int) -> Bool {
+  every left in cost..row.size {
+    after = below.get(left - cost) else dead
+    after <= dead or (row.get(left) is some(before) and before >= after + divisions)
+  }
+}
+
+spec fn is_fork_raised(
+  row: [Int],
+  below: [List<Int>],
+  fork: Fork,
+  cost: Int,
+  divisions: Int,
+) -> Bool {
+  (if fork.skip is some(next) { next < below.size and is_raised(row, below[next], 0, 0) })
+    and if fork.add is some(next) {
+      next < below.size and is_raised(row, below[next], cost, divisions)
+    }
+}
+
+spec fn is_level_raised(
+  level: [List<Int>],
+  below: [List<Int>],
+  layer: Layer,
+  divisions: Int,
+  columns: Int,
+) -> Bool {
+  level.size <= layer.forks.size and every at, row in level {
+    row.size == columns and is_fork_raised(row, below, layer.forks[at], layer.step.cost, divisions)
+  }
+}
+
+spec fn Weighting.has_exponents_for(self, plan: Plan, diagram: Diagram) -> Bool {
+  @exponents.size == diagram.layers.size + 1
+    and @exponents[diagram.layers.size] == [last_exponents(plan)]
+    and every depth, layer in diagram.layers {
+      @exponents[depth].size == layer.forks.size
+        and is_level_raised(
+          @exponents[depth],
+          @exponents[depth + 1],
+          layer,
+          @factors.of_answer(depth, true).divisions,
+          max(plan.budget + 1, 0),
+        )
+    }
+}
+
+spec fn last_exponents(plan: Plan) -> List<Int> {
+  range_list(0, plan.budget + 1).map(left => if left <= plan.leeway { 0 } else { dead })
+}
+
+// The first `count` cells of the row have been multiplied, as far as the budget goes.
+spec fn Weighting.is_scaled(
+  self,
+  scaled: Row,
+  row: Row,
+  branch: Branch,
+  axis: Axis,
+  budget: Int,
+  count: Int,
+) -> Bool {
+  every column in 0..count {
+    left = if axis is :left_after { column + branch.cost } else { budget - column }
+    left > budget or scaled.value(column) == row.value(column) * @multiplier_at(branch, left)
+  }
+}
+
+spec fn Weighting.power_for(self, branch: Branch, gap: Int) -> Int {
+  factor = @factors.of_answer(branch.depth, branch.is_added)
+  big.power(factor.base, factor.copies) * big.power(@factors.denominator, gap)
+}
+
+spec fn cells_in(level: [List<Int>]) -> Int { level.sum(row => row.size) }
