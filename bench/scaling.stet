@@ -33,12 +33,19 @@ fn Layout.categories(self, index: Size, count: Int, edit rng: random.Rng) -> Lis
 
 // A catalog that's `short` can't meet one of its quotas. With one of each, many limits are out of
 // reach for want of stock.
-type Supply = one_of_each | three_of_each | endless | mostly_sold_out | mostly_too_dear | short
+type Supply =
+  | one_of_each
+  | three_of_each
+  | endless
+  | mostly_sold_out
+  | mostly_too_dear
+  | short
+  | weighted
 
 fn Supply.stock(self, index: Size) -> Whole {
   match self {
     :one_of_each | :short => 1
-    :three_of_each | :mostly_too_dear => 3
+    :three_of_each | :mostly_too_dear | :weighted => 3
     :endless => Int.max_value()
     :mostly_sold_out => if index < 10 { 1 } else { 0 }
   }
@@ -59,7 +66,13 @@ fn catalog(layout: Layout, supply: Supply, item_count: Size) -> Problem {
   })
 
   if supply is :short { quotas.push(Quota { category: "missing", at_least: 1 }) }
-  Problem { items, min_total: 0, max_total: 3, quotas }
+  Problem {
+    items,
+    min_total: 0,
+    max_total: 3,
+    quotas,
+    weight_divisor: if supply is :weighted { 7 } else { 1 },
+  }
 }
 
 // Unlike the clock, this leaves out the time that other programs take.
