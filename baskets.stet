@@ -10,6 +10,7 @@ import random
 import ./engine/appearances
 import ./engine/completions { Completions, path_count }
 import ./engine/diagram { Diagram }
+import ./engine/dice
 import ./engine/nearest
 import ./engine/plan { Plan }
 import ./engine/problem as problems
@@ -29,6 +30,7 @@ pub type Quota = problems.Quota
 pub type Problem = problems.Problem
 pub type Nearest = problems.Nearest
 pub type Refusal = problems.Refusal
+pub type DieFailure = dice.DieFailure
 
 // The table may take a gibibyte, unless you choose another limit.
 pub const default_table_limit = 1 << 30
@@ -319,6 +321,29 @@ pub fn Sampler.draw_with<E>(self, next_word: fn() -> u64 fails E) -> Basket fail
   }
 
   @basket_in(@tickets(), uniform.below(@ticket_count, next_word))
+}
+
+// Draws a basket with a die, whose rolls go from 1 to `sides`. If they're fair, each valid basket
+// comes in proportion to its weight. It keeps asking until it gets a round that it can use, so a
+// source that only repeats one roll may never finish.
+pub fn Sampler.draw_with_die<E>(self, sides: Int, next_roll: fn() -> Int fails E) -> Basket
+    fails DieFailure | E {
+  number = dice.below(@count, sides, next_roll)
+  table = @weighted else return @basket_in(@completions, number)
+
+  // The number picks one of `count` equal slices of the tickets, and a slice that's all one
+  // basket's needs no more rolls. Rolling for a ticket directly would be as fair, but this way
+  // baskets that all weigh the same come from the same rolls as they do without weights.
+  last_place = @ticket_count.checked_sub(Nat.from_u64(1)) else panic("there's at least one ticket")
+  first = @basket_in(table, @ticket_in(number, Nat.zero()))
+  last = @basket_in(table, @ticket_in(number, last_place))
+  if first.quantities == last.quantities { return first }
+  @basket_in(table, @ticket_in(number, dice.below(@ticket_count, sides, next_roll)))
+}
+
+// Each slice has `ticket_count` places. Laid end to end, they make `count` places for each ticket.
+fn Sampler.ticket_in(self, slice: Nat, place: Nat) -> Nat {
+  (slice.mul(@ticket_count).add(place).div_rem(@count) else panic("the count isn't 0")).quotient
 }
 
 // The table that draws are made from.
