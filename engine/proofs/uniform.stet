@@ -1,6 +1,6 @@
 part of uniform
 
-proof fn remainders_take_turns(end: Int, modulus: Int, remainder: Int) {
+pub proof fn remainders_take_turns(end: Int, modulus: Int, remainder: Int) {
   require end >= 0, 0 <= remainder < modulus
   claim range_list(0, end).count(n => n % modulus == remainder)
     == end / modulus + if remainder < end % modulus { 1 } else { 0 }
