@@ -3,7 +3,7 @@
 
 pub module
 
-part engine/proofs/patterns
+part engine/proofs/patterns, engine/proofs/slices
 
 import big { Nat }
 import random
@@ -323,13 +323,91 @@ pub fn Sampler.draw_with<E>(self, next_word: fn() -> u64 fails E) -> Basket fail
   @basket_in(@tickets(), uniform.below(@ticket_count, next_word))
 }
 
+// A die picks one of `count` equal slices of the tickets, and then a place in that slice. With even
+// weights, a slice is all one basket's, and has that basket's number.
+pub spec fn Sampler.quantities_in(self, slice: Int, place: Int) -> List<Int> {
+  @quantities_on((slice * @ticket_count.value() + place) / @count.value())
+}
+
+pub spec fn Sampler.has_one_basket_in(self, slice: Int) -> Bool {
+  every place in 0..@ticket_count.value() {
+    @quantities_in(slice, place) == @quantities_in(slice, 0)
+  }
+}
+
+// The first rolls give a slice. The rest give a place in it, and there are none if any would do.
+spec fn Sampler.is_rolled_in(self, sides: Int, rolls: [Int], split: Int, basket: Basket) -> Bool {
+  slice = dice.last_number(@count.value(), sides, rolls[..split])
+  place = dice.last_number(@ticket_count.value(), sides, rolls[split..])
+  dice.is_drawn_by(@count.value(), sides, rolls[..split], slice)
+    and if @has_one_basket_in(slice) {
+      split == rolls.size and basket.quantities == @quantities_in(slice, 0)
+    } else {
+      dice.is_drawn_by(@ticket_count.value(), sides, rolls[split..], place)
+        and basket.quantities == @quantities_in(slice, place)
+    }
+}
+
+pub spec fn Sampler.is_rolled_by(self, sides: Int, rolls: [Int], basket: Basket) -> Bool {
+  any split in 0..=rolls.size { @is_rolled_in(sides, rolls, split, basket) }
+}
+
+// Of all the places in all the slices, how many give this basket.
+pub spec fn Sampler.places_giving(self, quantities: [Int]) -> Int {
+  size = @ticket_count.value()
+  range_list(0, @count.value() * size)
+    .count(at => @quantities_in(at / size, at % size) == quantities)
+}
+
+// The places that a basket of weight 1 would have.
+pub spec fn Sampler.die_scale(self) -> Int {
+  proportion.scale_of(@plan, @diagram, @weighting()) * @count.value()
+}
+
+// Each valid basket has some places, and they're exactly its weight on a scale that all share.
+pub proof fn every_basket_is_rolled_as_often_as_its_weight(sampler: Sampler, quantities: [Int]) {
+  require sampler.problem.allows(quantities)
+
+  spec places = sampler.places_giving(quantities)
+  claim places > 0 and sampler.problem.is_weight_of(quantities, places, sampler.die_scale())
+
+  (counted, plan, diagram) = (sampler.counted, sampler.plan, sampler.diagram)
+  weighting = sampler.weighting()
+  numbering.a_basket_has_a_run(counted, plan, diagram, weighting, quantities)
+  proportion.a_share_is_its_baskets_weight(
+    sampler.problem, counted, plan, diagram, weighting, quantities,
+  )
+  a_run_has_its_baskets_places(
+    sampler,
+    quantities,
+    sampler.count.value() * sampler.ticket_count.value(),
+  )
+}
+
 // Draws a basket with a die, whose rolls go from 1 to `sides`. If they're fair, each valid basket
 // comes in proportion to its weight. It keeps asking until it gets a round that it can use, so a
 // source that only repeats one roll may never finish.
 pub fn Sampler.draw_with_die<E>(self, sides: Int, next_roll: fn() -> Int fails E) -> Basket
     fails DieFailure | E {
+  claim if succeeds { result.is_valid_for(@problem) }
+  claim if succeeds { @is_rolled_by(sides, dice.rolls_read(), result) }
+  claim if succeeds { dice.are_on_die(sides, dice.rolls_read()) }
+  claim if succeeds and @has_no_weights() {
+    dice.is_drawn_by(@count.value(), sides, dice.rolls_read(), @number_of(result.quantities))
+  }
+
+  claim if succeeds and @count.value() == 1 { dice.rolls_read().is_empty() }
+  claim if sides < 2 { fails DieFailure(_) }
+  claim if fails DieFailure(failure) { failure.is_true_of(sides, dice.rolls_read()) }
+
   number = dice.below(@count, sides, next_roll)
-  table = @weighted else return @basket_in(@completions, number)
+  spec split = dice.rolls_read().size
+  proof a_slices_ends_settle_it(self, number.value())
+  table = @weighted else {
+    basket = @basket_in(@completions, number)
+    prove @is_rolled_in(sides, dice.rolls_read(), split, basket)
+    return basket
+  }
 
   // The number picks one of `count` equal slices of the tickets, and a slice that's all one
   // basket's needs no more rolls. Rolling for a ticket directly would be as fair, but this way
@@ -337,12 +415,22 @@ pub fn Sampler.draw_with_die<E>(self, sides: Int, next_roll: fn() -> Int fails E
   last_place = @ticket_count.checked_sub(Nat.from_u64(1)) else panic("there's at least one ticket")
   first = @basket_in(table, @ticket_in(number, Nat.zero()))
   last = @basket_in(table, @ticket_in(number, last_place))
-  if first.quantities == last.quantities { return first }
-  @basket_in(table, @ticket_in(number, dice.below(@ticket_count, sides, next_roll)))
+  basket = if first.quantities == last.quantities {
+    first
+  } else {
+    @basket_in(table, @ticket_in(number, dice.below(@ticket_count, sides, next_roll)))
+  }
+
+  prove @is_rolled_in(sides, dice.rolls_read(), split, basket)
+  basket
 }
 
 // Each slice has `ticket_count` places. Laid end to end, they make `count` places for each ticket.
 fn Sampler.ticket_in(self, slice: Nat, place: Nat) -> Nat {
+  proved require slice.value() < @count.value(), place.value() < @ticket_count.value()
+  claim result.value() == (slice.value() * @ticket_count.value() + place.value()) / @count.value()
+  claim result.value() < @ticket_count.value()
+
   (slice.mul(@ticket_count).add(place).div_rem(@count) else panic("the count isn't 0")).quotient
 }
 

@@ -60,6 +60,12 @@ pub spec fn outcomes_giving(bound: Int, sides: Int, number: Int) -> Int {
     .count(outcome => number_for(bound, sides, outcome) == number)
 }
 
+// What the last round of these rolls gives, if it's kept.
+pub spec fn last_number(bound: Int, sides: Int, rolls: [Int]) -> Int {
+  last_round = max(rolls.size - round_size(bound, sides), 0)
+  number_for(bound, sides, outcome_of(sides, rolls[last_round..])) else 0
+}
+
 // The rolls are whole rounds. The last gave this number, and each earlier one was thrown away.
 pub spec fn is_drawn_by(bound: Int, sides: Int, rolls: [Int], number: Int) -> Bool {
   last_round = rolls.size - round_size(bound, sides)
