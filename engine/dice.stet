@@ -124,7 +124,6 @@ pub fn below<E>(bound: Nat, sides: Int, next_roll: fn() -> Int fails E) -> Nat
     var outcome = Nat.zero(), outcomes = Nat.from_u64(1)
     while outcomes.compare(bound) < 0 {
       invariant rolls_read() == misses + round and are_on_die(sides, round)
-      invariant round.size <= round_size(bound.value(), sides)
       invariant outcome.value() == outcome_of(sides, round)
         and outcomes.value() == big.power(sides, round.size)
 

@@ -3,10 +3,6 @@ part of dice
 proof fn a_shorter_round_has_too_few_outcomes(bound: Int, sides: Int, size: Int) {
   require sides >= 2, size >= 0
   claim if size < round_size(bound, sides) { big.power(sides, size) < bound }
-
-  if size < round_size(bound, sides) {
-    big.exponents_add(sides, size, round_size(bound, sides) - 1 - size)
-  }
 }
 
 // The rolls that have this outcome.
@@ -38,7 +34,6 @@ pub proof fn every_outcome_has_a_round(sides: Int, size: Int, outcome: Int) {
   decreases size
 
   if size == 0 { return }
-  quotient_bound(outcome, sides, big.power(sides, size - 1))
   every_outcome_has_a_round(sides, size - 1, outcome / sides)
 }
 
@@ -62,6 +57,5 @@ pub proof fn every_number_has_an_equal_share(bound: Int, sides: Int, number: Int
   claim share > 0 and outcomes_giving(bound, sides, number) == share
 
   only_kept_outcomes_count(bound, sides, number, outcome_count(bound, sides))
-  index_splits(share, 0, bound)
   uniform.remainders_take_turns(share * bound, bound, number)
 }

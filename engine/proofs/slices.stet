@@ -10,8 +10,12 @@ proof fn tickets_between_agree(sampler: Sampler, low: Int, ticket: Int, high: In
   quantities = sampler.quantities_on(low)
   a_ticket_has_a_valid_basket(sampler, low)
   a_ticket_is_in_its_baskets_run(sampler, quantities, low)
-  a_ticket_is_in_its_baskets_run(sampler, quantities, ticket)
+
+  // The high ticket is in the same run.
   a_ticket_is_in_its_baskets_run(sampler, quantities, high)
+
+  // So the one between them is too.
+  a_ticket_is_in_its_baskets_run(sampler, quantities, ticket)
 }
 
 spec fn Sampler.first_ticket_of(self, quantities: [Int]) -> Int {
@@ -51,16 +55,6 @@ proof fn a_ticket_is_in_its_baskets_run(sampler: Sampler, quantities: [Int], tic
   )
 }
 
-proof fn a_place_is_between_the_ends(count: Int, size: Int, slice: Int, place: Int) {
-  require 0 <= slice < count, 0 <= place < size
-  claim 0
-    <= slice * size / count
-    <= (slice * size + place) / count
-    <= (slice * size + size - 1) / count
-    < size
-  claim if size == count { (slice * size + place) / count == slice }
-}
-
 proof fn a_slices_ends_settle_it(sampler: Sampler, slice: Int) {
   require 0 <= slice < sampler.count.value()
 
@@ -74,14 +68,11 @@ proof fn a_slices_ends_settle_it(sampler: Sampler, slice: Int) {
   claim if count == 1 { ends_agree }
 
   there_is_a_ticket(sampler)
-  a_place_is_between_the_ends(count, size, slice, 0)
-  a_place_is_between_the_ends(count, size, slice, size - 1)
   prove every place in 0..size {
     if ends_agree {
       sampler.quantities_in(slice, place) == sampler.quantities_in(slice, 0)
     }
   } by {
-    a_place_is_between_the_ends(count, size, slice, place)
     tickets_between_agree(
       sampler,
       slice * size / count,
@@ -92,7 +83,6 @@ proof fn a_slices_ends_settle_it(sampler: Sampler, slice: Int) {
 
   if count == 1 {
     a_ticket_has_a_valid_basket(sampler, 0)
-    a_ticket_has_a_valid_basket(sampler, size - 1)
     (a, b) = (sampler.quantities_on(0), sampler.quantities_on(size - 1))
     every_basket_has_its_own_number(sampler, a, b)
     every_basket_has_its_own_number(sampler, b, a)
@@ -140,9 +130,7 @@ proof fn a_run_has_its_baskets_places(sampler: Sampler, quantities: [Int], end: 
   if end == 0 { return }
   a_run_has_its_baskets_places(sampler, quantities, end - 1)
   first = sampler.first_ticket_of(quantities)
-  quotient_bound(end - 1, count, size)
   quotient_bound(end - 1, count, first)
   quotient_bound(end - 1, count, first + sampler.share_of(quantities))
   a_ticket_is_in_its_baskets_run(sampler, quantities, (end - 1) / count)
-  prove (end - 1) / size * size + (end - 1) % size == end - 1
 }
