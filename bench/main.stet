@@ -61,10 +61,20 @@ fn measure(problem: Problem) -> Text {
   drawn = Clock.monotonic()
   first_chance = sampler.chances()[0].to_float()
   done = Clock.monotonic()
+  var rolls = 0
+  for _ in 0..10 {
+    _ = sampler.draw_with_die(6, () => {
+      rolls += 1
+      rng.between(1, 6)
+    })
+  }
+
+  rolled = Clock.monotonic()
   [
     "a count of {sampler.count.bit_length()} bits in {(counted - start).ms()} ms",
     "a draw of {picks / 10} items in {(drawn - counted).micros() / 10} us",
     "chances such as {first_chance.to_fixed(3)} in {(done - drawn).ms()} ms",
+    "a draw of {rolls / 10} rolls in {(rolled - done).micros() / 10} us",
   ].join(", ")
 }
 
