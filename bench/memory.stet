@@ -1,5 +1,5 @@
-// Compares the table limit with the memory that the built library really takes. Give the name of a
-// case to check it, or nothing to list them. test/memory.sh checks them all.
+// Compares the table limit with the memory that the built library really takes. With no arguments,
+// it lists those of each check. test/memory.sh runs them all.
 
 import baskets { Item, Problem, Quota, Sampler, Whole }
 import unix
@@ -10,7 +10,10 @@ const slack = 4 << 20
 // The estimate may be up to this many times the real memory.
 const most_caution = 4
 
-type Check = estimate | refusal | chances
+type Check = estimate | refusal | chances | each_limit
+
+// In MiB.
+const limits = [4, 8, 12, 16, 20, 23, 24, 28, 32, 40, 48, 64, 270, 768, 1024]
 
 table Case        | check: Check {
   playlist        | :estimate
@@ -36,6 +39,9 @@ table Case        | check: Check {
   too_many_forks  | :refusal
   too_long_counts | :refusal
   many_required   | :chances
+  sticker_at_7    | :each_limit
+  sticker_at_10   | :each_limit
+  sticker_at_25   | :each_limit
 }
 
 fn Case.problem(self) -> Problem {
@@ -73,6 +79,22 @@ fn Case.problem(self) -> Problem {
     :many_required => {
       up_to(0, List.filled(100_000, Item { name: "fee", cost: 0, required: 1 }) + endless(60))
     }
+    :sticker_at_7 => consoles(7)
+    :sticker_at_10 => consoles(10)
+    :sticker_at_25 => consoles(25)
+  }
+}
+
+// The budget would buy thousands of stickers, but the console leaves room for only a few.
+fn consoles(sticker_cost: Whole) -> Problem {
+  console = Item { name: "console", cost: 49_899, weight: 100, categories: ["console"] }
+  sticker = Item { name: "sticker", cost: sticker_cost, stock: Int.max_value(), weight: 99 }
+  Problem {
+    items: [console, Item { ..console, cost: 49_949 }, sticker],
+    min_total: 49_900,
+    max_total: 50_000,
+    quotas: [Quota { category: "console", at_least: 1 }],
+    weight_divisor: 100,
   }
 }
 
@@ -170,16 +192,34 @@ fn check_the_chances(problem: Problem) {
   if taken > answer + table_limit + slack { panic("that's more than the limit") }
 }
 
-fn main() {
-  [name] = Env.args() else {
-    for case in Case.all { Console.print(case.name) }
-    return
-  }
+// Whether it's answered or refused, a problem has to stay within the limit.
+fn check_the_peak(problem: Problem, table_limit: Whole) {
+  before = peak_memory()
+  outcome = if fits(problem, table_limit) { "answer" } else { "refuse" }
+  taken = peak_memory() - before
+  Console.print("it took {taken >> 20} MiB to {outcome}")
+  if taken > table_limit + slack { panic("that's more than the limit") }
+}
 
+fn list_the_checks() {
+  for case in Case.all {
+    if case.check is :each_limit {
+      for limit in limits { Console.print("{case.name} {limit}") }
+    } else {
+      Console.print(case.name)
+    }
+  }
+}
+
+fn main() {
+  args = Env.args()
+  name = args.first() else return list_the_checks()
+  numbers = args[1..].map(arg => arg.to_int() else panic("that's not a number"))
   case = Case.all.first_where(each => name == each.name) else panic("there's no such case")
   match case.check {
     :estimate => check_the_estimate(case.problem())
     :refusal => check_the_refusal(case.problem())
     :chances => check_the_chances(case.problem())
+    :each_limit => check_the_peak(case.problem(), numbers[0] << 20)
   }
 }

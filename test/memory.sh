@@ -1,5 +1,5 @@
 #!/bin/sh
-# Checks the table limit against real memory. A peak never goes down, so each case runs in a
+# Checks the table limit against real memory. A peak never goes down, so each check runs in a
 # process of its own.
 set -eu
 
@@ -7,9 +7,9 @@ folder=$(mktemp -d)
 trap 'rm -r "$folder"' EXIT
 stet build bench/memory.stet -o "$folder/memory"
 
-names=$("$folder/memory")
+"$folder/memory" >"$folder/checks"
 status=0
-for name in $names; do
-  "$folder/memory" "$name" || { echo "failed: $name"; status=1; }
-done
+while read -r check; do
+  output=$("$folder/memory" $check 2>&1) || { echo "failed: $check: $output"; status=1; }
+done <"$folder/checks"
 exit $status

@@ -98,3 +98,34 @@ test "weights don't change the refusal of a problem that has no basket" {
     expect least_limit(problem) == least_limit(plain)
   }
 }
+
+// The budget would buy thousands of stickers, but the console leaves room for only a few.
+fn consoles(sticker_cost: Whole) -> Problem {
+  console = Item { name: "console", cost: 49_899, weight: 100, categories: ["console"] }
+  sticker = Item { name: "sticker", cost: sticker_cost, stock: endless, weight: 99 }
+  Problem {
+    items: [console, Item { ..console, cost: 49_949 }, sticker],
+    min_total: 49_900,
+    max_total: 50_000,
+    quotas: [Quota { category: "console", at_least: 1 }],
+    weight_divisor: 100,
+  }
+}
+
+test "stickers that no basket can afford cost nothing, in any order of the items" {
+  order = each([0, 1, 2], [0, 2, 1], [1, 0, 2], [1, 2, 0], [2, 0, 1], [2, 1, 0])
+  problem = consoles(5)
+  sampler = Sampler(Problem { ..problem, items: order.map(at => problem.items[at]) })
+  expect "{sampler.count}" == "31"
+
+  chances = sampler.chances()
+  expect [0, 2].map(item => chances[order.find(item) else panic("it's listed")].to_float())
+    == [0.6326805831155407, 0.9649041381564142]
+}
+
+test "dearer stickers are counted too" {
+  sampler = Sampler(consoles(7))
+  expect "{sampler.count}" == "22" and sampler.chances()[0].to_float() == 0.6271407217865625
+  expect "{Sampler(consoles(10), 768 << 20).count}" == "16"
+  expect "{Sampler(consoles(25), 270 << 20).count}" == "7"
+}
