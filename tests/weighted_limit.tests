@@ -2,6 +2,7 @@
 
 import baskets { Item, Nearest, Problem, Quota, Sampler, Whole, default_table_limit }
 import random
+import ../engine/tabulation { Tabulation }
 import ./model
 import ./sizing { least_limit }
 
@@ -128,4 +129,22 @@ test "dearer stickers are counted too" {
   expect "{sampler.count}" == "22" and sampler.chances()[0].to_float() == 0.6271407217865625
   expect "{Sampler(consoles(10), 768 << 20).count}" == "16"
   expect "{Sampler(consoles(25), 270 << 20).count}" == "7"
+}
+
+// The room for working on rows is measured by the total. And if no number is longer than that, the
+// order of the items can't make one longer than the baskets call for.
+fn check_that_no_number_passes_the_total(problem: Problem) {
+  Tabulation { plan, diagram, weighted, .. } = Tabulation(problem, default_table_limit, :all_totals)
+  table = weighted else return
+  total = table.count(plan, diagram)
+  for depth in 0..=diagram.layers.size {
+    for at in 0..diagram.width_at(depth) {
+      for left in 0..plan.columns() { expect table.row(depth, at).cell(left).compare(total) <= 0 }
+    }
+  }
+}
+
+test "no number in a weighted table is more than the weight of all the baskets" (seed: Int) {
+  check_that_no_number_passes_the_total(model.with_weights(model.small_problem(seed), seed))
+  check_that_no_number_passes_the_total(model.with_weights(model.tangled_problem(seed), seed))
 }
