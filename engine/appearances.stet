@@ -95,8 +95,8 @@ pub fn working_planes(diagram: Diagram) -> Size {
 }
 
 // The same for a weighted table, in rows that are as deep as its total. No cell is more than that,
-// since arrivals with no way to finish are dropped. Beside two layers, there's a scaled row, a sum,
-// and room for the carries and for multiplying.
+// since those that no basket passes through are dropped. Beside two layers, there's a scaled row, a
+// sum, and room for the carries and for multiplying. Building the table works in the same room.
 pub fn weighted_working_rows(diagram: Diagram) -> Size {
   var most: Size = 0
   for depth, layer in diagram.layers {

@@ -5,6 +5,9 @@
 // its weights are scaled by that power. So its length follows the size of a basket, and not of the
 // catalog. Each answer then has a whole *multiplier*, and along a valid path those multiply to the
 // basket's weight on the first cell's scale.
+//
+// Only the cells that some basket passes through are weighed, so none is more than the first. Any
+// other might stand for thousands of copies that no basket can afford.
 
 part proofs/weighting
 
@@ -18,6 +21,9 @@ import ./row { Row }
 
 // The exponent of a cell that has no valid way to finish.
 const dead = -1
+
+// The exponent of a cell that no path from the start leads to.
+const unreached = -2
 
 // There's a row of exponents for each row of the table.
 pub type Weighting { pub readonly factors: Factors, exponents: List<List<List<Int>>> }
@@ -60,11 +66,16 @@ pub fn Weighting.new(
   meter.add_weighted_rows(diagram.layers.sum(layer => layer.forks.size) + 1)
 
   columns = plan.columns()
-  var exponents = List.filled(diagram.layers.size, List<List<Int>>())
-  exponents.push([List.filled_by(columns, left => if left <= plan.leeway { 0 } else { dead })])
+  var exponents = mark_reached(plan, diagram)
+  spec marks = exponents
+  exponents[diagram.layers.size] = [
+    List.filled_by(columns, left => if left <= plan.leeway { 0 } else { dead }),
+  ]
   for depth, layer in reverse diagram.layers {
     invariant exponents.size == diagram.layers.size + 1
       and exponents[diagram.layers.size] == [last_exponents(plan)]
+    invariant every waiting in 0..depth { exponents[waiting] == marks[waiting] }
+    invariant keeps_marks(exponents[depth], marks[depth])
     invariant every done in depth..diagram.layers.size {
       exponents[done].size == diagram.layers[done].forks.size
         and is_level_raised(
@@ -79,10 +90,12 @@ pub fn Weighting.new(
     invariant exponents[depth..].sum(level => cells_in(level))
       == columns * (diagram.layers[depth..].sum(each => each.forks.size) + 1)
 
+    var marked = replace(edit exponents[depth], []), level = List<List<Int>>()
     below = exponents[depth + 1]
-    var level = List<List<Int>>()
     for at, fork in layer.forks {
+      invariant marked.size == layer.forks.size and marked[at..] == marks[depth][at..]
       invariant level.size == at and cells_in(level) == columns * at
+      invariant keeps_marks(level, marks[depth][..at])
       invariant is_level_raised(
         level,
         below,
@@ -91,7 +104,7 @@ pub fn Weighting.new(
         columns,
       )
 
-      var row = List.filled(columns, dead)
+      var row = replace(edit marked[at], [])
       if fork.skip is some(next) { raise(edit row, below[next], 0, 0, meter) }
       if fork.add is some(next) {
         raise(edit row, below[next], layer.step.cost, factors.by_step[depth].divisions, meter)
@@ -108,8 +121,8 @@ pub fn Weighting.new(
 
 pub fn Weighting.is_even(self) -> Bool { @exponents.is_empty() }
 
-// The number times the branch's multiplier, with this much left before the branch. That's 0 if it
-// has no valid way to finish.
+// The number times the branch's multiplier, with this much left before the branch. That's 0 if no
+// basket takes it from there.
 pub fn Weighting.multiply(self, number: Nat, branch: Branch, left: Int) -> Nat {
   require not @is_even()
   claim result.value() == number.value() * @multiplier_at(branch, left)
@@ -153,15 +166,16 @@ pub fn Weighting.scaled(self, row: Row, branch: Branch, axis: Axis, plan: Plan) 
 }
 
 // The powers of the denominator that bring the cell after the branch to the scale of the one before
-// it. Returns none if there's no valid way to finish.
+// it. Returns none if no basket takes the branch from there.
 pub fn Weighting.gap(self, branch: Branch, left: Int) -> Whole? {
   claim @is_even()
     or @multiplier_at(branch, left) == if result is some(gap) { @power_for(branch, gap) } else { 0 }
 
   if left < branch.cost { return none }
   after = @exponents[branch.depth + 1][try branch.to][left - Int(branch.cost)]
-  if after == dead { return none }
-  @exponents[branch.depth][branch.from][left] - after - @factor(branch).divisions
+  before = @exponents[branch.depth][branch.from][left]
+  if before <= dead or after <= dead { return none }
+  before - after - @factor(branch).divisions
 }
 
 // The logarithms in base 2 of a multiplier's two parts: the step's own, and each unit of its gap.
@@ -185,17 +199,59 @@ fn Weighting.factor(self, branch: Branch) -> Factor {
   }
 }
 
+// The exponents before any way to finish is known, so each is `dead` or `unreached`.
+fn mark_reached(plan: Plan, diagram: Diagram) -> List<List<List<Int>>> {
+  claim are_marks(result, plan, diagram, diagram.layers.size)
+
+  blank = List.filled(plan.columns(), unreached)
+  var first = List.filled(diagram.width_at(0), blank)
+  if diagram.start is some(start) and plan.budget >= 0 { first[start][plan.budget] = dead }
+
+  var marks: List<List<List<Int>>> = [first]
+  for depth, layer in diagram.layers {
+    invariant are_marks(marks, plan, diagram, depth)
+
+    above = marks[depth]
+    var below = List.filled(diagram.width_at(depth + 1), blank)
+    for at, fork in layer.forks {
+      invariant below.size == diagram.width_at(depth + 1)
+        and every row in below { row.size == plan.columns() }
+      invariant is_level_marked(above, below, layer, at)
+
+      if fork.skip is some(next) { mark(edit below[next], above[at], 0) }
+      if fork.add is some(next) { mark(edit below[next], above[at], layer.step.cost) }
+    }
+
+    marks.push(below)
+  }
+
+  marks
+}
+
+// Marks the cells that one answer leads to, from those of a fork that are reached.
+fn mark(edit below: [Int], row: [Int], cost: i128) {
+  require cost >= 0, below.size == row.size
+  claim is_marked(row, below, cost)
+  claim every left in 0..below.size { below[left] >= (old below)[left] }
+
+  offset = Size(min(cost, row.size))
+  for left in offset..row.size { below[left - offset] = max(below[left - offset], row[left]) }
+}
+
 // Raises a fork's exponents to cover the ways to finish that start with one answer.
 fn raise(edit row: [Int], below: [Int], cost: i128, divisions: Whole, meter: Meter) fails Refusal {
   require cost >= 0
+  proved require is_marked(row, below, cost)
   claim succeeds or fails :too_large(_)
   claim if succeeds { is_raised(row, below, cost, divisions) }
-  claim every left in 0..row.size { row[left] >= (old row)[left] }
+  claim every left in 0..row.size {
+    row[left] >= (old row)[left] and ((old row)[left] > unreached or row[left] == (old row)[left])
+  }
 
   offset = Size(min(cost, row.size))
   for left in offset..row.size {
     after = below[left - offset]
-    if after == dead { continue }
+    if row[left] <= unreached or after <= dead { continue }
 
     // No table could hold a power whose exponent is more than an Int does.
     row[left] = max(row[left], after.checked_add(divisions) else fail meter.refusal())

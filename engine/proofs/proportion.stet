@@ -6,7 +6,7 @@ import ../diagram { Diagram }
 import ../factors
 import ../plan { Plan, Step }
 import ../problem { Item, Problem, Weights, further_copies, product_of_weights, weights_of }
-import ../weighting { Weighting }
+import ../weighting { Weighting, is_reached }
 import ./numbering { share_of }
 import ./paths { held, path_to }
 
@@ -52,6 +52,7 @@ spec fn product_from(weights: Weights, steps: [Step], path: [Bool], depth: Int) 
 spec fn is_inside(walk: Walk, weights: Weights, plan: Plan) -> Bool {
   walk.weighting.is_for(weights, plan, walk.diagram)
     and (walk.weighting.is_even() or not walk.is_over() or (walk.position else 0) == 0)
+    and (walk.weighting.is_even() or is_reached(walk.exponent()))
     and walk.leeway == plan.leeway
     and walk.left <= plan.budget
     and 0 <= walk.depth <= plan.steps.size

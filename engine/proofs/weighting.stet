@@ -10,7 +10,7 @@ pub spec fn Weighting.multiplier(self, depth: Int, is_added: Bool, before: Int, 
   claim result >= 0
 
   if @is_even() { return 1 }
-  if after == dead { return 0 }
+  if before <= dead or after <= dead { return 0 }
   factor = @factors.of_answer(depth, is_added)
   big.power(factor.base, factor.copies)
     * big.power(@factors.denominator, before - after - factor.divisions)
@@ -22,11 +22,65 @@ spec fn Weighting.multiplier_at(self, branch: Branch, left: Int) -> Int {
   @multiplier(branch.depth, branch.is_added, before, after)
 }
 
-// An answer that leads to a live cell comes from one whose exponent has room for its divisions.
-spec fn is_raised(row: [Int], below: [Int], cost: Int, divisions: Int) -> Bool {
+pub spec fn is_reached(exponent: Int) -> Bool { exponent > unreached }
+
+// An answer leads from a cell that's reached to another.
+spec fn is_marked(row: [Int], below: [Int], cost: Int) -> Bool {
   every left in cost..row.size {
-    after = below.get(left - cost) else dead
-    after <= dead or (row.get(left) is some(before) and before >= after + divisions)
+    if is_reached(row.get(left) else unreached) { is_reached(below.get(left - cost) else dead) }
+  }
+}
+
+// That's so for both answers at the first `count` forks.
+spec fn is_level_marked(level: [List<Int>], below: [List<Int>], layer: Layer, count: Int) -> Bool {
+  every at, fork in layer.forks {
+    if at < count {
+      at < level.size
+        and (if fork.skip is some(next) {
+          next < below.size and is_marked(level[at], below[next], 0)
+        })
+        and if fork.add is some(next) {
+          next < below.size and is_marked(level[at], below[next], layer.step.cost)
+        }
+    }
+  }
+}
+
+spec fn has_start_reached(exponents: [List<List<Int>>], plan: Plan, diagram: Diagram) -> Bool {
+  start = diagram.start else return true
+  is_reached(exponents.get(0)?.get(start)?.get(plan.budget) else dead)
+}
+
+// Every cell that a path gets to in its first `depth` steps is marked as reached.
+spec fn are_marks(marks: [List<List<Int>>], plan: Plan, diagram: Diagram, depth: Int) -> Bool {
+  0 <= depth <= diagram.layers.size
+    and marks.size == depth + 1
+    and has_start_reached(marks, plan, diagram)
+    and (every done, level in marks {
+      level.size == (diagram.layers.get(done)?.forks.size else 1)
+        and every row in level { row.size == max(plan.budget + 1, 0) }
+    })
+    and every done in 0..depth {
+      layer = diagram.layers[done]
+      is_level_marked(marks[done], marks[done + 1], layer, layer.forks.size)
+    }
+}
+
+// The level has the same shape as its marks, and the cells that they reach are still reached.
+spec fn keeps_marks(level: [List<Int>], marks: [List<Int>]) -> Bool {
+  level.size == marks.size and every at, row in marks {
+    level[at].size == row.size and every left, marked in row {
+      if is_reached(marked) { is_reached(level[at][left]) }
+    }
+  }
+}
+
+// An answer is marked, and if it leads to a live cell, the exponent before it has room for its
+// divisions.
+spec fn is_raised(row: [Int], below: [Int], cost: Int, divisions: Int) -> Bool {
+  is_marked(row, below, cost) and every left in cost..row.size {
+    (before, after) = (row.get(left) else unreached, below.get(left - cost) else dead)
+    if is_reached(before) and after > dead { before >= after + divisions }
   }
 }
 
@@ -57,6 +111,7 @@ spec fn is_level_raised(
 
 spec fn Weighting.has_exponents_for(self, plan: Plan, diagram: Diagram) -> Bool {
   @exponents.size == diagram.layers.size + 1
+    and has_start_reached(@exponents, plan, diagram)
     and @exponents[diagram.layers.size] == [last_exponents(plan)]
     and every depth, layer in diagram.layers {
       @exponents[depth].size == layer.forks.size
