@@ -1,6 +1,8 @@
 // An endless stock that only a quota bounds.
 
 import baskets { Item, Nearest, Problem, Quota, Sampler, Whole }
+import ./model
+import ./sizing { fits_with_everything_counted, least_limit_with_everything_counted }
 
 const endless = Int.max_value()
 const small_limit = 16 << 20
@@ -40,4 +42,37 @@ test "the least total still applies to them" {
   expect count_and_chances(Problem { ..problem, min_total: 600 }) == "4: 14/15 7/15"
   expect Sampler(Problem { ..problem, min_total: 900 }, small_limit) fails :no_basket(nearest)
     and nearest == Nearest { below: 897, above: none }
+}
+
+// The fewest further copies of the item that would fill one of its quotas.
+fn room_for(problem: Problem, item: Item) -> Int? {
+  required = problem.items.map(each => Int(each.required))
+  problem.quotas
+    .filter(quota => item.categories.has(quota.category))
+    .filter_map(quota => quota.at_most.map(most => most - model.copies(problem, quota, required)))
+    .min()
+}
+
+fn answer(problem: Problem) -> Text {
+  count_and_chances(problem) catch refusal { "{refusal}" }
+}
+
+fn check_that_more_stock_is_free(problem: Problem) {
+  var enough = copy problem, ample = copy problem
+  for at, item in problem.items {
+    room = room_for(problem, item) else continue
+    enough.items[at].stock = item.required + max(room, 1)
+    ample.items[at].stock = endless
+  }
+
+  expect fits_with_everything_counted(ample, least_limit_with_everything_counted(enough))
+  expect answer(ample) == answer(enough)
+}
+
+test "stock that a quota doesn't allow changes no answer, and needs no higher a limit" (seed: Int) {
+  plain = model.small_problem(seed)
+  for problem in [plain, model.with_weights(plain, seed)] {
+    check_that_more_stock_is_free(problem)
+    check_that_more_stock_is_free(Problem { ..problem, max_total: endless })
+  }
 }

@@ -44,7 +44,7 @@ pub fn weight(problem: Problem, quantities: [Int]) -> Nat {
   product
 }
 
-fn copies(problem: Problem, quota: Quota, quantities: [Int]) -> Int {
+pub fn copies(problem: Problem, quota: Quota, quantities: [Int]) -> Int {
   var count = 0
   for index, item in problem.items {
     if item.categories.has(quota.category) { count += quantities[index] }
