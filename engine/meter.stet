@@ -8,7 +8,7 @@ const tally_overhead = 160
 const plane_overhead = 64
 const word_size = 8
 
-// The allocator was measured to round a block of up to this size up by as much as a third.
+// The allocator was measured to round a small block up by as much as a third, but not past this.
 const small_block = 2048
 
 pub type Meter { limit: Whole, used: Whole, plane_size: i128 } where used <= limit
@@ -36,7 +36,7 @@ pub fn Meter.new(limit: Whole, budget: Int) -> Meter fails Refusal {
   }
 
   numbers = word_size * max(i128(budget) + 1, 0)
-  plane_size = plane_overhead + numbers + if numbers <= small_block { numbers / 3 } else { 0 }
+  plane_size = plane_overhead + max(numbers, min(numbers + numbers / 3, small_block))
   var meter = Meter { limit, used: 0, plane_size }
   meter.add_planes(1)
   meter

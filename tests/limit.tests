@@ -131,6 +131,11 @@ test "a column costs exactly a word for each limb of each row" {
   expect wide - narrow == 2 * 8 * (limbs.sum() + for_chances)
 }
 
+test "fewer columns never need a higher limit" {
+  limits = List.filled_by(400, cost => least_limit(problem_of([1, cost], cost + 1)))
+  expect limits.is_sorted()
+}
+
 // A new category of two free items, of which a basket holds one.
 fn with_a_pair(take problem: Problem) -> Problem {
   category = "pair {problem.quotas.size}"
