@@ -6,6 +6,7 @@
 
 part proofs/plan
 
+import ./diagram { required_counts }
 import ./meter
 import ./order
 import ./problem { Item, Problem, Quota, Refusal, Whole, copies_in, cost_of, required_of }
@@ -61,10 +62,11 @@ pub fn Plan.new(problem: Problem, table_limit: Whole) -> Plan fails Refusal {
   var steps = List<Step>()
   indexes = order.indexes(problem)
   needs = needs_of(problem.quotas)
+  rooms = rooms_of(problem)
   for at, index in indexes {
     invariant are_steps_of(problem, unit, indexes[..at], steps)
 
-    more = steps_for(problem, needs, unit, index)
+    more = steps_for(problem, needs, rooms, unit, index)
     proof one_more_item(problem, unit, indexes[..at], steps, index, more)
     steps.append(more)
 
@@ -95,13 +97,22 @@ pub fn Plan.quantities(self, items: [Item], path: [Bool]) -> List<Int> {
   quantities
 }
 
-fn steps_for(problem: Problem, needs: Map<Text, Int>, unit: Int, index: Size) -> List<Step> {
+fn steps_for(
+  problem: Problem,
+  needs: Map<Text, Int>,
+  rooms: Map<Text, i128>,
+  unit: Int,
+  index: Size,
+) -> List<Step> {
   require unit >= 1, index < problem.items.size
   proved require is_unit_of(problem.items[index], unit), are_needs_of(problem.quotas, needs)
+  proved require are_rooms_of(problem, rooms)
   claim are_steps_of(problem, unit, [index], result)
 
   item = problem.items[index]
-  digits = binary_digits(useful_copies(problem, needs, item))
+  digits = binary_digits(
+    min(useful_copies(problem, needs, item), allowed_copies(proof_only(problem), rooms, item))
+  )
   steps =
     digits.map(copies => Step { item: index, copies, cost: i128(copies) * (item.cost / unit) })
   prove every depth in 0..steps.size + 1 { to_come(steps, depth, index) == digits[depth..].sum() }
@@ -170,6 +181,37 @@ fn useful_copies(problem: Problem, needs: Map<Text, Int>, item: Item) -> Int {
   for category in item.categories { enough = max(enough, needs.get(category) else 0) }
 
   min(spare, enough)
+}
+
+// For each category that has an at_most, the most copies that can be added to the required ones.
+fn rooms_of(problem: Problem) -> Map<Text, i128> {
+  claim are_rooms_of(problem, result)
+
+  required = required_counts(problem)
+  var rooms = Map<Text, i128>()
+  for at, quota in problem.quotas {
+    invariant are_rooms_of(problem, rooms)
+
+    room = (quota.at_most else continue) - required[at]
+    rooms[quota.category] = min(rooms.get(quota.category) else room, room)
+  }
+
+  rooms
+}
+
+// The most copies that the stock and the quotas let a basket add, whatever its total.
+fn allowed_copies(problem: ProofOnly<Problem>, rooms: Map<Text, i128>, item: Item) -> Int {
+  proved require are_rooms_of(problem, rooms)
+  claim is_enough(problem, item, result)
+
+  var allowed = item.spare()
+  for category in item.categories {
+    invariant is_enough(problem, item, allowed)
+
+    if rooms.get(category) is some(room) and room < allowed { allowed = Int(max(room, 0)) }
+  }
+
+  allowed
 }
 
 // The powers of two that are at most `n`, from the largest down.

@@ -31,6 +31,18 @@ test "a huge stock only gets the steps that the total or a quota could use" {
   expect useful_copies(swarm, needs_of(swarm.quotas), rat) == 100
 }
 
+test "nor any that its strictest quota has no room for" {
+  rat = Item { name: "rat", cost: 2, stock: huge, categories: ["beast", "pest"] }
+  quotas = [("beast", 103), ("beast", 200), ("pest", 150)].map(((category, at_most)) => Quota {
+    category,
+    at_most,
+  })
+
+  items = [rat, Item { ..rat, stock: 100, required: 100 }]
+  plan = Plan(Problem { items, min_total: 0, max_total: huge, quotas }, huge)
+  expect plan.steps.map(step => step.copies) == [2, 1] and plan.budget == 3
+}
+
 test "the budget is no more than everything costs" {
   items = [Item { name: "a", cost: 2 }, Item { name: "b", cost: 3 }]
   expect Plan(Problem { items, min_total: 0, max_total: huge }, huge).budget == 5

@@ -144,9 +144,10 @@ fn with_a_pair(take problem: Problem) -> Problem {
   problem
 }
 
-// Quotas affect what's out of reach, and so the table's width. Counting everything keeps that
-// fixed.
-fn cost_of_a_pair(problem: Problem) -> Int {
+// Quotas affect what's out of reach and how much can be spent, and so the table's width. Counting
+// everything, with an item that can spend the whole budget, keeps that fixed.
+fn cost_of_a_pair(take problem: Problem) -> Int {
+  problem.items.insert(0, Item { name: "filler", cost: 1, stock: problem.max_total })
   least_limit_with_everything_counted(with_a_pair(problem))
     - least_limit_with_everything_counted(problem)
 }

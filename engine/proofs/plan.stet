@@ -12,9 +12,10 @@ spec fn is_priced(items: [Item], unit: Int, step: Step) -> Bool {
   step.item < items.size and step.cost * unit == items[step.item].cost * step.copies
 }
 
-// No valid basket adds more than this many copies of the item, and no quota needs more.
+// No valid basket adds more than this many copies of the item, and no nearest total needs more.
 spec fn is_enough(problem: Problem, item: Item, copies: Int) -> Bool {
   copies >= item.spare()
+    or (any category in item.categories { leaves_no_room(problem, category, copies) })
     or (item.cost > 0
       and copies > problem.max_total / item.cost
       and fills_quotas(problem, item, copies))
@@ -24,6 +25,19 @@ spec fn fills_quotas(problem: Problem, item: Item, copies: Int) -> Bool {
   every quota in problem.quotas {
     if item.categories.has(quota.category) { copies >= quota.at_least }
   }
+}
+
+// With this many further copies, one of the category's quotas allows no more.
+spec fn leaves_no_room(problem: Problem, category: Text, copies: Int) -> Bool {
+  any quota in problem.quotas {
+    quota.category == category
+      and quota.at_most is some(most)
+      and copies_in(category, problem.items, required_of(problem.items)) + copies >= most
+  }
+}
+
+spec fn are_rooms_of(problem: Problem, rooms: Map<Text, i128>) -> Bool {
+  every category, room in rooms { leaves_no_room(problem, category, room) }
 }
 
 spec fn are_needs_of(quotas: [Quota], needs: Map<Text, Int>) -> Bool {
@@ -116,11 +130,59 @@ proof fn one_item_costs_no_more_than_all(items: [Item], quantities: [Int]) {
   }
 }
 
+proof fn one_item_adds_no_more_than_all(
+  category: Text,
+  items: [Item],
+  required: [Int],
+  quantities: [Int],
+) {
+  require items.size <= required.size, items.size <= quantities.size
+  require every index in 0..items.size { required[index] <= quantities[index] }
+
+  spec further = copies_in(category, items, quantities) - copies_in(category, items, required)
+  claim further >= 0
+  claim every index, item in items {
+    if item.categories.has(category) { quantities[index] - required[index] <= further }
+  }
+
+  decreases items.size
+
+  if items.size > 0 {
+    one_item_adds_no_more_than_all(category, items[..items.size - 1], required, quantities)
+  }
+}
+
+// A selection has more of an item than the steps can add only if that alone passes max_total.
+proof fn only_the_total_leaves_copies_out(problem: Problem, plan: Plan, quantities: [Int]) {
+  require plan.is_for(problem), problem.is_selection(quantities)
+  claim every index, item in problem.items {
+    copies = to_come(plan.steps, 0, index)
+    quantities[index] <= item.required + copies
+      or (item.cost > 0
+        and copies > problem.max_total / item.cost
+        and fills_quotas(problem, item, copies))
+  } by {
+    prove every category in item.categories {
+      if leaves_no_room(problem, category, to_come(plan.steps, 0, index)) {
+        quantities[index] <= item.required + to_come(plan.steps, 0, index)
+      }
+    } by {
+      one_item_adds_no_more_than_all(
+        category,
+        problem.items,
+        required_of(problem.items),
+        quantities,
+      )
+    }
+  }
+}
+
 // The steps that were left out of a large stock lose no valid basket.
 pub proof fn valid_baskets_are_in_reach(problem: Problem, plan: Plan, quantities: [Int]) {
   require plan.is_for(problem), problem.allows(quantities)
   claim paths.can_reach(plan.steps, 0, held(problem.items, plan.steps, [], 0), quantities)
 
+  only_the_total_leaves_copies_out(problem, plan, quantities)
   one_item_costs_no_more_than_all(problem.items, quantities)
 }
 
@@ -165,6 +227,7 @@ pub proof fn nearest_selections_are_in_reach(problem: Problem, plan: Plan, quant
   claim fewer == quantities
     or problem.max_total < cost_of(items, fewer) <= cost_of(items, quantities)
 
+  only_the_total_leaves_copies_out(problem, plan, quantities)
   prove every index, item in items {
     fewer[index] <= quantities[index]
       and (fewer[index] == quantities[index]
