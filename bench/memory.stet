@@ -42,6 +42,7 @@ table Case        | check: Check {
   sticker_at_7    | :each_limit
   sticker_at_10   | :each_limit
   sticker_at_25   | :each_limit
+  odd_total       | :each_limit
 }
 
 fn Case.problem(self) -> Problem {
@@ -82,6 +83,10 @@ fn Case.problem(self) -> Problem {
     :sticker_at_7 => consoles(7)
     :sticker_at_10 => consoles(10)
     :sticker_at_25 => consoles(25)
+    :odd_total => {
+      items = List.filled_by(5000, n => Item { name: "item", cost: 62 + 2 * (37 * n % 63) })
+      Problem { items: items + priced(1, 501, 1), min_total: 499, max_total: 499 }
+    }
   }
 }
 

@@ -245,3 +245,11 @@ test "limits that are out of reach don't spoil the order of the items" {
   albums = List.filled_by(24, n => Quota { category: "album {n}", at_most: 4 })
   expect fits(Problem { ..problem, quotas: genres + albums }, least_limit(problem))
 }
+
+test "the nearest totals are found under a small limit, though an item is too dear" {
+  costs = List.filled_by(5000, n => 62 + 2 * (37 * n % 63)) + [501]
+  items = costs.map(cost => Item { name: "item", cost })
+  problem = Problem { items, min_total: 499, max_total: 499 }
+  expect Sampler(problem, each(23, 24, 28) * mebibyte) fails :no_basket(nearest)
+    and nearest == Nearest { below: 498, above: 500 }
+}
