@@ -2,6 +2,7 @@
 // it lists those of each check. test/memory.sh runs them all.
 
 import baskets { Item, Problem, Quota, Sampler, Whole }
+import random
 import unix
 
 // Room for the runtime's own growth, and for the copy of the problem that a Sampler keeps.
@@ -14,6 +15,10 @@ type Check = estimate | refusal | chances | each_limit
 
 // In MiB.
 const limits = [4, 8, 12, 16, 20, 23, 24, 28, 32, 40, 48, 64, 270, 768, 1024]
+
+// Problems that are drawn from a seed are checked under each limit up to this one.
+const drawn_problems = 60
+const most_drawn_limit = 64
 
 table Case        | check: Check {
   playlist        | :estimate
@@ -101,6 +106,21 @@ fn consoles(sticker_cost: Whole) -> Problem {
     quotas: [Quota { category: "console", at_least: 1 }],
     weight_divisor: 100,
   }
+}
+
+// A problem that's tried in more than one way, with rows of different widths: its costs share a
+// unit, but for one that's too dear. It may have no basket, long counts, weights or quotas.
+fn drawn(seed: Int) -> Problem {
+  var rng = random.new(seed)
+  (unit, columns) = (rng.between(2, 3), rng.between(150, 270))
+  items = priced(rng.between(2000, 5000), columns / rng.between(2, 12), 20)
+  var problem = up_to(unit * columns + 1, items + endless(rng.below(3)))
+  for edit item in problem.items { item.cost *= unit }
+  if rng.chance(0.5) { problem.min_total = problem.max_total }
+  if rng.chance(0.2) { problem = in_groups([5], problem) }
+  if rng.chance(0.3) { problem = weighted(7, problem) }
+  problem.items.push(Item { name: "moon", cost: problem.max_total + unit })
+  problem
 }
 
 fn up_to(max_total: Whole, take items: List<Item>) -> Problem {
@@ -214,12 +234,19 @@ fn list_the_checks() {
       Console.print(case.name)
     }
   }
+
+  for seed in 0..drawn_problems {
+    for limit in limits.filter(each => each <= most_drawn_limit) {
+      Console.print("drawn {seed} {limit}")
+    }
+  }
 }
 
 fn main() {
   args = Env.args()
   name = args.first() else return list_the_checks()
   numbers = args[1..].map(arg => arg.to_int() else panic("that's not a number"))
+  if name == "drawn" { return check_the_peak(drawn(numbers[0]), numbers[1] << 20) }
   case = Case.all.first_where(each => name == each.name) else panic("there's no such case")
   match case.check {
     :estimate => check_the_estimate(case.problem())
