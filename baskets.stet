@@ -11,14 +11,13 @@ import ./engine/appearances
 import ./engine/completions { Completions, path_count }
 import ./engine/diagram { Diagram }
 import ./engine/dice
-import ./engine/nearest
 import ./engine/plan { Plan }
 import ./engine/problem as problems
 import ./engine/proofs/numbering
 import ./engine/proofs/omissions
 import ./engine/proofs/paths
 import ./engine/proofs/proportion
-import ./engine/reach { Shortcut }
+import ./engine/search { Found }
 import ./engine/tabulation { Tabulation }
 import ./engine/uniform
 import ./engine/weighting { Weighting, even }
@@ -217,46 +216,10 @@ pub fn Sampler.new(take problem: Problem, table_limit: Whole = default_table_lim
   // Leaving something out mustn't hide a backward range.
   problem.check_ranges()
   if problem.weight_divisor == 0 { fail :zero_divisor }
-  for Shortcut { problem: simpler, extent } in reach.shortcuts(problem) {
-    found = Tabulation(simpler, table_limit, extent) catch _ { continue }
-    Tabulation { count, plan, diagram, completions, weighted } = take found
-    if count.is_zero() { break }
-    ticket_count = count_tickets(weighted, count, plan, diagram)
-    return Sampler {
-      problem,
-      count,
-      counted: proof_only(simpler),
-      plan,
-      diagram,
-      completions,
-      weighted,
-      ticket_count,
-    }
-  }
-
-  // Every refusal comes from the problem as it was given, since a shortcut's nearest totals differ.
-  // It may even fit where no shortcut does, as the estimate depends on order and on rounding.
-  Tabulation { count, plan, diagram, completions, weighted } =
-    Tabulation(problem, table_limit, :all_totals)
-  if count.is_zero() {
-    fail :no_basket(nearest.totals(plan, diagram, proof_only(problem)))
-  }
-
-  ticket_count = count_tickets(weighted, count, plan, diagram)
-  Sampler {
-    counted: proof_only(problem),
-    problem,
-    count,
-    plan,
-    diagram,
-    completions,
-    weighted,
-    ticket_count,
-  }
-}
-
-fn count_tickets(weighted: Completions?, count: Nat, plan: Plan, diagram: Diagram) -> Nat {
-  if weighted is some(table) { table.count(plan, diagram) } else { count }
+  Found { counted, table } = take search.tabulate(problem, table_limit)
+  Tabulation { count, plan, diagram, completions, weighted } = take table
+  ticket_count = if weighted is some(tickets) { tickets.count(plan, diagram) } else { count }
+  Sampler { problem, count, counted, plan, diagram, completions, weighted, ticket_count }
 }
 
 // Each valid basket has one number from 0 to `count - 1`. Returns none for any other number.

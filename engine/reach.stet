@@ -9,32 +9,37 @@ import ./supply
 import ./tabulation { Extent }
 
 // Whether each item is out of reach, and whether each quota's at_most is.
-data OutOfReach { items: List<Bool>, limits: List<Bool> }
+pub type OutOfReach { items: List<Bool>, limits: List<Bool> }
+
+// How much of what's out of reach to leave out, with the best first.
+pub type Cut = every_trace | items_and_limits | just_items
 
 // A problem that has the same baskets as the one that was given, and how much of it to count. Its
 // nearest totals may differ.
 pub data Shortcut { problem: Problem, extent: Extent }
 
-// Ways to count the problem without what's out of reach, with the best first. There are none if
-// there's nothing to leave out.
-pub fn shortcuts(problem: Problem) -> List<Shortcut> {
-  proved require every item in problem.items { item.required <= item.stock }
-  claim every shortcut in result { shortcut.problem.has_baskets_of(problem) }
+pub fn OutOfReach.shortcut(self, problem: Problem, cut: Cut) -> Shortcut {
+  proved require @is_for(problem), every item in problem.items { item.required <= item.stock }
+  claim result.problem.has_baskets_of(problem)
 
-  out = find(problem) else return []
-  if not out.changes(problem) { return [] }
+  match cut {
+    // A limit that's gone may have kept crossing categories small, so now the budget has to.
+    :every_trace => Shortcut { problem: @unlisted(@trimmed(problem)), extent: :within_budget }
 
-  // A limit that's gone may have kept crossing categories small, so now the budget has to.
-  trimmed = out.trimmed(problem)
-  best = Shortcut { problem: out.unlisted(trimmed), extent: :within_budget }
-  if best.problem == trimmed { return [best] }
+    // This is what a caller would get by trimming it themselves. Its order of items may be cheaper.
+    :items_and_limits => Shortcut { problem: @trimmed(problem), extent: :all_totals }
 
-  // This is what a caller would get by trimming it themselves. Its order of items may be cheaper.
-  [best, Shortcut { problem: trimmed, extent: :all_totals }]
+    // This has the order and the limits of the problem as it was given, with no more steps or
+    // columns. So it fits wherever that does.
+    :just_items => {
+      items = OutOfReach { items: @items, limits: @limits.map(_ => false) }
+      Shortcut { problem: items.trimmed(problem), extent: :all_totals }
+    }
+  }
 }
 
-// Returns none if the required copies alone pass max_total, since then there's no basket.
-fn find(problem: Problem) -> OutOfReach? {
+// Returns none if there's nothing to leave out, or if the required copies alone pass max_total.
+pub fn find(problem: Problem) -> OutOfReach? {
   claim if result is some(out) { out.is_for(problem) }
 
   slack = try Whole.of(problem.max_total - try required_cost(problem.items))
@@ -63,7 +68,7 @@ fn find(problem: Problem) -> OutOfReach? {
 
   out = OutOfReach { items, limits }
   proof no_basket_adds_any(problem, out)
-  out
+  if out.changes(problem) { out } else { none }
 }
 
 // The categories whose required copies leave no room for more.

@@ -118,13 +118,19 @@ test "a backward range is refused even if it's out of reach" {
   }) fails :backward_quota("tea")
 }
 
-// The problem without the further copies and the upper limits that are out of reach.
-fn trimmed(problem: Problem) -> Problem {
+// The problem without the further copies that are out of reach.
+fn destocked(problem: Problem) -> Problem {
   var less = copy problem
   for edit item in less.items {
     if model.is_item_out_of_reach(problem, item) { item.stock = item.required }
   }
 
+  less
+}
+
+// The same, without the upper limits that are out of reach either.
+fn trimmed(problem: Problem) -> Problem {
+  var less = destocked(problem)
   for edit quota in less.quotas {
     if model.is_limit_out_of_reach(problem, quota) { quota.at_most = none }
   }
@@ -180,7 +186,7 @@ fn check_that_it_is_free(problem: Problem) {
   // What's left may happen to give a cheaper order. NOTES.md says why that one has to be allowed.
   for less in with_one_left_out(problem) {
     expect not fits(less, too_little)
-      or fits_with_everything_counted(less, too_little)
+      or fits_with_everything_counted(destocked(less), too_little)
       or fits_with_everything_counted(trimmed(less), too_little)
   }
 }

@@ -20,7 +20,7 @@ spec fn OutOfReach.has_limits_kept_by(self, problem: Problem, quantities: [Int])
 }
 
 // No valid basket adds one of its items, and no basket without them can pass one of its limits.
-spec fn OutOfReach.is_for(self, problem: Problem) -> Bool {
+pub spec fn OutOfReach.is_for(self, problem: Problem) -> Bool {
   @items.size == problem.items.size
     and @limits.size == problem.quotas.size
     and (every quantities: List<Int> {
