@@ -1,6 +1,8 @@
 // One category that runs across separate ones.
 
 import baskets { Item, Problem, Quota, Sampler }
+import random
+import ./sizing { fits, least_limit }
 
 const one_favorite = Quota { category: "favorite", at_least: 1 }
 
@@ -37,4 +39,38 @@ test "it fits with more or fewer favorites" {
 test "it fits with two or three of twenty favorites" {
   problem = playlist(20, Quota { category: "favorite", at_least: 2, at_most: 3 })
   expect "{Sampler(problem).count}" == "195059724985819939243047894561205"
+}
+
+// Shuffled songs by artists of unequal sizes, or by none, with any share of them favorites. An odd
+// total has no basket, and a song that costs 9 is out of reach.
+fn catalog(seed: Int) -> Problem {
+  var rng = random.new(seed), items = List<Item>(), quotas = List<Quota>()
+  share = rng.float().powi(3)
+  for artist in 0..rng.between(1, 12) {
+    category = "{rng.below(36).to_radix(36, 1)} artist {artist}"
+    if rng.chance(0.9) { quotas.push(Quota { category, at_most: rng.between(1, 2) }) }
+    for _ in 0..rng.between(1, 20) {
+      categories: List<Text> = if rng.chance(share) { [category, "favorite"] } else { [category] }
+      items.push(Item { name: "song", cost: 2, categories })
+    }
+  }
+
+  if rng.chance(0.3) { items.push(Item { name: "opera", cost: 9 }) }
+  rng.shuffle(edit items)
+  total = if rng.chance(0.2) { 7 } else { 8 }
+  Problem { items, min_total: total, max_total: total, quotas }
+}
+
+fn check_that_it_only_doubles(problem: Problem) {
+  // A favorite has been chosen or hasn't, which doubles the rows. The rest is for its counter.
+  table_limit = least_limit(problem) * 9 / 4
+  expect fits(Problem { ..problem, quotas: problem.quotas + [one_favorite] }, table_limit)
+}
+
+test "at least one of any songs about doubles the table, however they're listed" (seed: Int) {
+  check_that_it_only_doubles(catalog(seed))
+}
+
+test "it does for three hundred fixed catalogs" {
+  for seed in 0..300 { check_that_it_only_doubles(catalog(seed)) }
 }
