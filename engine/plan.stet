@@ -8,7 +8,7 @@ part proofs/plan
 
 import ./diagram { required_counts }
 import ./meter
-import ./order
+import ./order { Ordering }
 import ./problem { Item, Problem, Quota, Refusal, Whole, copies_in, cost_of, required_of }
 import ./proofs/paths { are_digits, held, is_digit, to_come }
 
@@ -47,7 +47,8 @@ pub spec fn Plan.spent(self, path: [Bool], depth: Int) -> Int {
   @spent(path, depth - 1) + if path.get(depth - 1) == true { step.cost } else { 0 }
 }
 
-pub fn Plan.new(problem: Problem, table_limit: Whole) -> Plan fails Refusal {
+pub fn Plan.new(problem: Problem, table_limit: Whole, ordering: Ordering = :smallest_first) -> Plan
+    fails Refusal {
   claim if succeeds { result.is_for(problem) }
   claim if fails refusal { refusal.is_true_of(problem) }
   claim every quantities: List<Int> {
@@ -60,7 +61,7 @@ pub fn Plan.new(problem: Problem, table_limit: Whole) -> Plan fails Refusal {
   unit = common_unit(problem.items)
 
   var steps = List<Step>()
-  indexes = order.indexes(problem)
+  indexes = order.indexes(problem, ordering)
   needs = needs_of(problem.quotas)
   rooms = rooms_of(problem)
   for at, index in indexes {

@@ -7,6 +7,7 @@
 import ./diagram { Diagram }
 import ./meter { Meter }
 import ./nearest
+import ./order { Ordering }
 import ./plan { Plan }
 import ./problem { Nearest, Problem, Refusal, Whole }
 import ./reach { Cut, Shortcut }
@@ -22,6 +23,7 @@ pub spec fn Found.is_for(self, problem: Problem, table_limit: Int) -> Bool {
     and @table.completions.bytes() + bytes_of(@table.weighted) <= table_limit
 }
 
+// The second ordering numbers the baskets differently, so it's only used where it has to be.
 pub fn tabulate(problem: Problem, table_limit: Whole) -> Found fails Refusal {
   proved require every item in problem.items { item.required <= item.stock }
   claim if succeeds { result.is_for(problem, table_limit) }
@@ -30,8 +32,22 @@ pub fn tabulate(problem: Problem, table_limit: Whole) -> Found fails Refusal {
     if problem.allows(quantities) { succeeds or fails :too_large(_) }
   }
 
+  in_order(problem, table_limit, :smallest_first) catch refusal {
+    if refusal is not :too_large(_) or not order.has_crossing(problem) { fail refusal }
+    in_order(problem, table_limit, :crossing_last)
+  }
+}
+
+fn in_order(problem: Problem, table_limit: Whole, ordering: Ordering) -> Found fails Refusal {
+  proved require every item in problem.items { item.required <= item.stock }
+  claim if succeeds { result.is_for(problem, table_limit) }
+  claim if fails refusal { refusal.is_true_of(problem) }
+  claim every quantities: List<Int> {
+    if problem.allows(quantities) { succeeds or fails :too_large(_) }
+  }
+
   out = reach.find(problem) else {
-    table = Tabulation(problem, table_limit, :all_totals)
+    table = Tabulation(problem, table_limit, :all_totals, ordering)
     if table.count.is_zero() {
       fail :no_basket(nearest.totals(table.plan, table.diagram, proof_only(problem)))
     }
@@ -43,7 +59,7 @@ pub fn tabulate(problem: Problem, table_limit: Whole) -> Found fails Refusal {
   for cut in Cut.all {
     Shortcut { problem: simpler, extent } = take out.shortcut(problem, cut)
     if refused == simpler { continue }
-    table = Tabulation(simpler, table_limit, extent) catch _ {
+    table = Tabulation(simpler, table_limit, extent, ordering) catch _ {
       refused = simpler
       continue
     }
@@ -52,14 +68,15 @@ pub fn tabulate(problem: Problem, table_limit: Whole) -> Found fails Refusal {
 
     // A shortcut's nearest totals may differ, so they come from the problem as it was given.
     _ = take table
-    fail :no_basket(nearest_totals(problem, table_limit))
+    fail :no_basket(nearest_totals(problem, table_limit, ordering))
   }
 
   fail :too_large(table_limit)
 }
 
 // These need a diagram, but no table.
-fn nearest_totals(problem: Problem, table_limit: Whole) -> Nearest fails Refusal {
+fn nearest_totals(problem: Problem, table_limit: Whole, ordering: Ordering) -> Nearest
+    fails Refusal {
   proved require every quantities: List<Int> { not problem.allows(quantities) }
   claim if succeeds {
     problem.has_nearest_below(result.below) and problem.has_nearest_above(result.above)
@@ -67,7 +84,7 @@ fn nearest_totals(problem: Problem, table_limit: Whole) -> Nearest fails Refusal
 
   claim if fails refusal { refusal.is_true_of(problem) }
 
-  plan = Plan(problem, table_limit)
+  plan = Plan(problem, table_limit, ordering)
   var meter = Meter(table_limit, plan.budget)
   nearest.totals(plan, Diagram(problem, plan.steps, edit meter), proof_only(problem))
 }

@@ -7,6 +7,7 @@ import ./diagram { Diagram }
 import ./factors { Factors }
 import ./forecast { Forecast }
 import ./meter { Meter }
+import ./order { Ordering }
 import ./plan { Plan }
 import ./problem { Problem, Refusal, Weights, Whole, weights_of }
 import ./proofs/numbering
@@ -52,8 +53,12 @@ pub spec fn bytes_of(weighted: Completions?) -> Int {
   table.bytes() + table.weighting.bytes()
 }
 
-pub fn Tabulation.new(problem: Problem, table_limit: Whole, extent: Extent) -> Tabulation
-    fails Refusal {
+pub fn Tabulation.new(
+  problem: Problem,
+  table_limit: Whole,
+  extent: Extent,
+  ordering: Ordering = :smallest_first,
+) -> Tabulation fails Refusal {
   claim if succeeds {
     result.is_for(problem) and result.completions.bytes() + bytes_of(result.weighted) <= table_limit
   }
@@ -66,7 +71,7 @@ pub fn Tabulation.new(problem: Problem, table_limit: Whole, extent: Extent) -> T
     }
   }
 
-  plan = Plan(problem, table_limit)
+  plan = Plan(problem, table_limit, ordering)
   var meter = Meter(table_limit, plan.budget)
   budget: Int? = if extent is :within_budget { plan.budget } else { none }
   diagram = Diagram(problem, plan.steps, edit meter, budget)

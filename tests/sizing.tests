@@ -1,6 +1,7 @@
 // Measures what a problem costs, by the table limits that it's refused under.
 
 import baskets { Problem, Sampler }
+import ../engine/order { Ordering }
 import ../engine/tabulation { Tabulation }
 
 pub fn least_limit(problem: Problem) -> Int { least_where(limit => fits(problem, limit)) }
@@ -26,9 +27,11 @@ pub fn fits(problem: Problem, table_limit: Int) -> Bool {
 
 // This pays even for what's out of reach.
 pub fn fits_with_everything_counted(problem: Problem, table_limit: Int) -> Bool {
-  _ = Tabulation(problem, table_limit, :all_totals) catch refusal {
-    return refusal is not :too_large(_)
-  }
+  Ordering.all.any(ordering => {
+    _ = Tabulation(problem, table_limit, :all_totals, ordering) catch refusal {
+      return refusal is not :too_large(_)
+    }
 
-  true
+    true
+  })
 }
