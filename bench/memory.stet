@@ -24,6 +24,7 @@ table Case        | check: Check {
   playlist        | :estimate
   long_counts     | :estimate
   awkward_rows    | :estimate
+  rounded_rows    | :estimate
   narrow_rows     | :estimate
   few_wide_rows   | :estimate
   no_basket       | :estimate
@@ -56,6 +57,7 @@ fn Case.problem(self) -> Problem {
     :long_counts => up_to(400, priced(300, 1, 2) + endless(16))
     // The allocator rounds planes of this size up by a third.
     :awkward_rows => up_to(192, priced(1000, 60, 2) + endless(16))
+    :rounded_rows => deep_rows(171)
     :narrow_rows => up_to(0, endless(200))
     :few_wide_rows => up_to(2_000_001, priced(2, 1_000_000, 2))
     :no_basket => Problem { ..up_to(2_000_000, priced(2, 1_000_000, 2)), min_total: 2_000_000 }
@@ -93,6 +95,12 @@ fn Case.problem(self) -> Problem {
       Problem { items: items + priced(1, 501, 1), min_total: 499, max_total: 499 }
     }
   }
+}
+
+// About 160 MiB of long counts, in rows that have this many columns.
+fn deep_rows(columns: Size) -> Problem {
+  count = ((160 << 20) / (32 * (8 * columns + 64))).isqrt()
+  up_to(columns - 1, priced(3, columns / 2, 2) + endless(count))
 }
 
 // The budget would buy thousands of stickers, but the console leaves room for only a few.
