@@ -248,6 +248,13 @@ fn list_the_checks() {
       Console.print("drawn {seed} {limit}")
     }
   }
+
+  // Each width is about a seventh more than the last.
+  var columns = 16
+  while columns < 2000 {
+    Console.print("columns {columns}")
+    columns += columns / 7 + 1
+  }
 }
 
 fn main() {
@@ -255,6 +262,7 @@ fn main() {
   name = args.first() else return list_the_checks()
   numbers = args[1..].map(arg => arg.to_int() else panic("that's not a number"))
   if name == "drawn" { return check_the_peak(drawn(numbers[0]), numbers[1] << 20) }
+  if name == "columns" { return check_the_estimate(deep_rows(numbers[0])) }
   case = Case.all.first_where(each => name == each.name) else panic("there's no such case")
   match case.check {
     :estimate => check_the_estimate(case.problem())
