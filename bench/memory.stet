@@ -97,9 +97,9 @@ fn Case.problem(self) -> Problem {
   }
 }
 
-// About 160 MiB of long counts, in rows that have this many columns.
+// About 224 MiB of long counts, in rows that have this many columns.
 fn deep_rows(columns: Size) -> Problem {
-  count = ((160 << 20) / (32 * (8 * columns + 64))).isqrt()
+  count = ((224 << 20) / (32 * (8 * columns + 64))).isqrt()
   up_to(columns - 1, priced(3, columns / 2, 2) + endless(count))
 }
 

@@ -155,7 +155,7 @@ pub fn Diagram.new(
         })
       }
 
-      meter.add_fork(counters.size)
+      meter.add_fork(counters.size, is_first_of_layer: at == 0)
       tally = tallies.key_at(at)
       skip = place(edit next, tally.after(problem, step, counters, false, proof_only(stage)))
       keep_least(edit next_spent, skip, spent[at])
