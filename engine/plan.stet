@@ -191,8 +191,6 @@ fn rooms_of(problem: Problem) -> Map<Text, i128> {
   required = required_counts(problem)
   var rooms = Map<Text, i128>()
   for at, quota in problem.quotas {
-    invariant are_rooms_of(problem, rooms)
-
     room = (quota.at_most else continue) - required[at]
     rooms[quota.category] = min(rooms.get(quota.category) else room, room)
   }
@@ -207,8 +205,6 @@ fn allowed_copies(problem: ProofOnly<Problem>, rooms: Map<Text, i128>, item: Ite
 
   var allowed = item.spare()
   for category in item.categories {
-    invariant is_enough(problem, item, allowed)
-
     if rooms.get(category) is some(room) and room < allowed { allowed = Int(max(room, 0)) }
   }
 

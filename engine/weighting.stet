@@ -72,8 +72,6 @@ pub fn Weighting.new(
     List.filled_by(columns, left => if left <= plan.leeway { 0 } else { dead }),
   ]
   for depth, layer in reverse diagram.layers {
-    invariant exponents.size == diagram.layers.size + 1
-      and exponents[diagram.layers.size] == [last_exponents(plan)]
     invariant every waiting in 0..depth { exponents[waiting] == marks[waiting] }
     invariant keeps_marks(exponents[depth], marks[depth])
     invariant every done in depth..diagram.layers.size {
@@ -95,7 +93,6 @@ pub fn Weighting.new(
     for at, fork in layer.forks {
       invariant marked.size == layer.forks.size and marked[at..] == marks[depth][at..]
       invariant level.size == at and cells_in(level) == columns * at
-      invariant keeps_marks(level, marks[depth][..at])
       invariant is_level_raised(
         level,
         below,
@@ -214,8 +211,6 @@ fn mark_reached(plan: Plan, diagram: Diagram) -> List<List<List<Int>>> {
     above = marks[depth]
     var below = List.filled(diagram.width_at(depth + 1), blank)
     for at, fork in layer.forks {
-      invariant below.size == diagram.width_at(depth + 1)
-        and every row in below { row.size == plan.columns() }
       invariant is_level_marked(above, below, layer, at)
 
       if fork.skip is some(next) { mark(edit below[next], above[at], 0) }

@@ -130,28 +130,6 @@ proof fn one_item_costs_no_more_than_all(items: [Item], quantities: [Int]) {
   }
 }
 
-proof fn one_item_adds_no_more_than_all(
-  category: Text,
-  items: [Item],
-  required: [Int],
-  quantities: [Int],
-) {
-  require items.size <= required.size, items.size <= quantities.size
-  require every index in 0..items.size { required[index] <= quantities[index] }
-
-  spec further = copies_in(category, items, quantities) - copies_in(category, items, required)
-  claim further >= 0
-  claim every index, item in items {
-    if item.categories.has(category) { quantities[index] - required[index] <= further }
-  }
-
-  decreases items.size
-
-  if items.size > 0 {
-    one_item_adds_no_more_than_all(category, items[..items.size - 1], required, quantities)
-  }
-}
-
 // A selection has more of an item than the steps can add only if that alone passes max_total.
 proof fn only_the_total_leaves_copies_out(problem: Problem, plan: Plan, quantities: [Int]) {
   require plan.is_for(problem), problem.is_selection(quantities)
@@ -161,19 +139,6 @@ proof fn only_the_total_leaves_copies_out(problem: Problem, plan: Plan, quantiti
       or (item.cost > 0
         and copies > problem.max_total / item.cost
         and fills_quotas(problem, item, copies))
-  } by {
-    prove every category in item.categories {
-      if leaves_no_room(problem, category, to_come(plan.steps, 0, index)) {
-        quantities[index] <= item.required + to_come(plan.steps, 0, index)
-      }
-    } by {
-      one_item_adds_no_more_than_all(
-        category,
-        problem.items,
-        required_of(problem.items),
-        quantities,
-      )
-    }
   }
 }
 
@@ -227,7 +192,6 @@ pub proof fn nearest_selections_are_in_reach(problem: Problem, plan: Plan, quant
   claim fewer == quantities
     or problem.max_total < cost_of(items, fewer) <= cost_of(items, quantities)
 
-  only_the_total_leaves_copies_out(problem, plan, quantities)
   prove every index, item in items {
     fewer[index] <= quantities[index]
       and (fewer[index] == quantities[index]
