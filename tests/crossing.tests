@@ -1,6 +1,6 @@
 // One category that runs across separate ones.
 
-import baskets { Item, Problem, Quota, Sampler }
+import baskets { Item, Nearest, Problem, Quota, Sampler }
 import random
 import ./sizing { fits, least_limit }
 
@@ -39,6 +39,14 @@ test "it fits with more or fewer favorites" {
 test "it fits with two or three of twenty favorites" {
   problem = playlist(20, Quota { category: "favorite", at_least: 2, at_most: 3 })
   expect "{Sampler(problem).count}" == "195059724985819939243047894561205"
+}
+
+test "a playlist with favorites and no basket gets its nearest totals" {
+  var problem = Problem { ..playlist(10, one_favorite), min_total: 7201, max_total: 7201 }
+  for edit item in problem.items { item.cost *= 2 }
+  if each(false, true) { problem.items.push(Item { name: "opera", cost: 9001 }) }
+  expect Sampler(problem) fails :no_basket(nearest)
+    and nearest == Nearest { below: 7200, above: 7202 }
 }
 
 // Shuffled songs by artists of unequal sizes, or by none, with any share of them favorites. An odd
