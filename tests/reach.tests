@@ -183,7 +183,9 @@ fn check_that_it_is_free(problem: Problem) {
   if trimmed(problem) == problem { return }
   expect not fits(trimmed(problem), too_little) and not fits(never_listed(problem), too_little)
 
-  // What's left may happen to give a cheaper order. NOTES.md says why that one has to be allowed.
+  // Leaving out just one thing may give a cheaper order of items, or keep a cheaper choice of
+  // limits than all or none. That's excused only if the smaller problem then fits in its own order,
+  // with all of its remaining limits or with none that's out of reach.
   for less in with_one_left_out(problem) {
     expect not fits(less, too_little)
       or fits_with_everything_counted(destocked(less), too_little)
@@ -213,6 +215,25 @@ test "nor where there are weights" {
       check_that_it_is_free(problem)
     }
   }
+}
+
+test "dropping one limit that's out of reach can lower the table limit, in the same order" {
+  // The budget can pass neither limit. The tea's saves it a step, and the mug's only costs a count.
+  items = [
+    Item { name: "tea", cost: 6, stock: 3, required: 1, categories: ["tea"] },
+    Item { name: "mug", cost: 10, stock: 9, categories: ["mug"] },
+  ]
+  quotas = [
+    Quota { category: "mug", at_most: 2 },
+    Quota { category: "tea", at_least: 1, at_most: 2 },
+  ]
+  problem = Problem { items, min_total: 11, max_total: 17, quotas }
+  expect quotas.all(quota => model.is_limit_out_of_reach(problem, quota))
+
+  var less = copy problem
+  less.quotas[0].at_most = none
+  expect least_limit(less) < least_limit(problem)
+  check_that_it_is_free(problem)
 }
 
 // Up to two rooks that don't attack each other. The budget alone rules out a third.
