@@ -4,6 +4,7 @@
 import baskets { Item, Problem, Quota, Sampler, Whole }
 import random
 import unix
+import ../tests/samples { consoles }
 
 // Room for the runtime's own growth, and for the copy of the problem that a Sampler keeps.
 const slack = 4 << 20
@@ -101,19 +102,6 @@ fn Case.problem(self) -> Problem {
 fn deep_rows(columns: Size) -> Problem {
   count = ((224 << 20) / (32 * (8 * columns + 64))).isqrt()
   up_to(columns - 1, priced(3, columns / 2, 2) + endless(count))
-}
-
-// The budget would buy thousands of stickers, but the console leaves room for only a few.
-fn consoles(sticker_cost: Whole) -> Problem {
-  console = Item { name: "console", cost: 49_899, weight: 100, categories: ["console"] }
-  sticker = Item { name: "sticker", cost: sticker_cost, stock: Int.max_value(), weight: 99 }
-  Problem {
-    items: [console, Item { ..console, cost: 49_949 }, sticker],
-    min_total: 49_900,
-    max_total: 50_000,
-    quotas: [Quota { category: "console", at_least: 1 }],
-    weight_divisor: 100,
-  }
 }
 
 // A problem that's tried in more than one way, with rows of different widths: its costs share a

@@ -2,6 +2,7 @@ import baskets { Basket, DieFailure, Item, Problem, Quota, Sampler }
 import big { Nat }
 import random
 import ./model
+import ./samples { encounter, gift_box }
 
 data OutOfRolls { given: Int }
 
@@ -18,19 +19,6 @@ fn numbered(sampler: Sampler, number: Int) -> Basket {
   sampler.basket_at(Nat.from_u64(u64(number))) else panic("there's no basket {number}")
 }
 
-const gift_box = Problem {
-  items: [
-    Item { name: "box", cost: 5, required: 1 },
-    Item { name: "tea", cost: 9, stock: 2, categories: ["drink"] },
-    Item { name: "coffee", cost: 14, categories: ["drink"] },
-    Item { name: "fudge", cost: 6, stock: 3 },
-    Item { name: "mug", cost: 12 },
-  ],
-  min_total: 45,
-  max_total: 50,
-  quotas: [Quota { category: "drink", at_least: 1, at_most: 2 }],
-}
-
 test "one roll of six sides can draw a gift box" {
   sampler = Sampler(gift_box)
   expect "{sampler.count}" == "4"
@@ -41,13 +29,6 @@ test "one roll of six sides can draw a gift box" {
   expect draw_from(sampler, 6, [5, 6, 3]) == numbered(sampler, 2)
   expect draw_from(sampler, 2, [2, 1]) == numbered(sampler, 2)
   expect draw_from(sampler, 20, [19]) == numbered(sampler, 2)
-}
-
-fn encounter() -> Problem {
-  endless = Int.max_value()
-  monsters = [(30, 1), (18, 2), (14, 2), (10, 4)] + [6, 4, 3, 2, 1, 1].map(cost => (cost, endless))
-  items = monsters.map(((cost, stock)) => Item { name: "monster", cost, stock })
-  Problem { items, min_total: 40, max_total: 40 }
 }
 
 test "the first roll is the highest digit, and a round is thrown away whole" {

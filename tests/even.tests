@@ -3,6 +3,7 @@
 import baskets { Item, Nearest, Problem, Quota, Refusal, Sampler }
 import random
 import ./model
+import ./samples { hamper, hamper_count }
 import ./sizing { least_limit }
 
 const tea_set = Problem {
@@ -116,21 +117,17 @@ test "the weight of an item that's sold out or out of reach changes nothing" {
 }
 
 test "a hamper's idle weights are free" {
-  gifts =
-    List.filled_by(300, k => Item { name: "gift", cost: 100 * (5 + k % 40), stock: 10, weight: 2 })
   many = 1_000_000_000_000_000_000
   extras = [
     Item { name: "watch", cost: 59_999, weight: many },
     Item { name: "ribbon", cost: 0, stock: many, required: many, weight: 3 },
   ]
-  problem = Problem {
-    items: gifts + extras,
-    min_total: 49_000,
-    max_total: 50_000,
-    weight_divisor: 2,
+  var problem = Problem { ..hamper(extras, []), weight_divisor: 2 }
+  for edit item in problem.items {
+    if item.name == "gift" { item.weight = 2 }
   }
 
   sampler = Sampler(problem, 20 << 20)
-  expect "{sampler.count}" == "137931017263626114217957697823997245563273173"
+  expect "{sampler.count}" == hamper_count
   expect_same_answers(sampler, Sampler(unweighted(problem), 20 << 20))
 }

@@ -4,25 +4,7 @@
 import baskets { Item, Nearest, Problem, Quota, Sampler, default_table_limit }
 import big { Nat }
 import random
-
-const gift_box = Problem {
-  items: [
-    Item { name: "box", cost: 5, required: 1 },
-    Item { name: "tea", cost: 9, stock: 2, categories: ["drink"] },
-    Item { name: "coffee", cost: 14, categories: ["drink"] },
-    Item { name: "fudge", cost: 6, stock: 3 },
-    Item { name: "mug", cost: 12 },
-  ],
-  min_total: 45,
-  max_total: 50,
-  quotas: [Quota { category: "drink", at_least: 1, at_most: 2 }],
-}
-
-fn weighted_gift_box() -> Problem {
-  var problem = Problem { ..gift_box, weight_divisor: 2 }
-  for at, weight in [7, 3, 1, 1, 5] { problem.items[at].weight = weight }
-  problem
-}
+import ./samples { gift_box, weighted_gift_box }
 
 const gift_baskets: List<List<Int>> = [
   [1, 0, 1, 3, 1],

@@ -1,32 +1,25 @@
 import baskets { Item, Nearest, Problem, Quota, Sampler }
 import random
 import ./model
+import ./samples { hamper, hamper_count, hour, hour_count }
 import ./sizing { fits, fits_with_everything_counted, least_limit }
 
 const mebibyte = 1 << 20
 const tea = Item { name: "tea", cost: 4, stock: 5, categories: ["tea"] }
 const wine = Item { name: "wine", cost: 30, categories: ["wine"] }
 
-fn hour(quotas: [Quota]) -> Problem {
-  items =
-    List.filled_by(1000, k => Item { name: "song", cost: 120 + 37 * k % 241, categories: ["song"] })
-  Problem { items, min_total: 3570, max_total: 3630, quotas }
-}
-
-const playlist_count = "46889550315872525594826588557893581015"
-
 test "a limit on songs that can't fit in the hour is free" {
-  expect "{Sampler(hour([]), 100 * mebibyte).count}" == playlist_count
+  expect "{Sampler(hour([]), 100 * mebibyte).count}" == hour_count
   for at_most in [50, 29] {
     problem = hour([Quota { category: "song", at_most }])
     sampler = Sampler(problem, 100 * mebibyte)
-    expect "{sampler.count}" == playlist_count and sampler.problem == problem
+    expect "{sampler.count}" == hour_count and sampler.problem == problem
   }
 }
 
 test "a quota whose upper limit is out of reach only pays for its lower one" {
   problem = hour([Quota { category: "song", at_least: 5, at_most: 50 }])
-  expect "{Sampler(problem, 400 * mebibyte).count}" == playlist_count
+  expect "{Sampler(problem, 400 * mebibyte).count}" == hour_count
 }
 
 test "a limit that's just within reach still applies" {
@@ -46,20 +39,14 @@ test "a limit is judged without overflow, for the largest stocks and totals" {
   expect "{Sampler(Problem { items, min_total: 0, max_total: huge, quotas }).count}" == "5"
 }
 
-fn hamper(extras: [Item], quotas: [Quota]) -> Problem {
-  gifts = List.filled_by(300, k => Item { name: "gift", cost: 100 * (5 + k % 40), stock: 10 })
-  Problem { items: gifts + extras, min_total: 49_000, max_total: 50_000, quotas }
-}
-
 test "a gift that's too dear or isn't allowed doesn't spoil the hamper's common unit" {
-  count = "137931017263626114217957697823997245563273173"
-  expect "{Sampler(hamper([], []), 50 * mebibyte).count}" == count
+  expect "{Sampler(hamper([], []), 50 * mebibyte).count}" == hamper_count
 
   dear = hamper([Item { name: "watch", cost: 59_999 }], [])
   dry = hamper([Item { ..wine, cost: 1999 }], [Quota { category: "wine", at_most: 0 }])
   for problem in [dear, dry] {
     sampler = Sampler(problem, 50 * mebibyte)
-    expect "{sampler.count}" == count and sampler.problem == problem
+    expect "{sampler.count}" == hamper_count and sampler.problem == problem
     expect "{sampler.chances()[300]}" == "0/1"
 
     var rng = random.new(1)

@@ -4,6 +4,7 @@ import baskets { Item, Nearest, Problem, Quota, Sampler, Whole, default_table_li
 import random
 import ../engine/tabulation { Tabulation }
 import ./model
+import ./samples { consoles, hour, hour_count }
 import ./sizing { least_limit }
 
 const endless = Int.max_value()
@@ -15,11 +16,10 @@ fn tokens(weight: Whole, weight_divisor: Whole) -> Problem {
 
 test "a thousand weighted songs fit in 400 MiB" {
   set_time_limit(120s)
-  items =
-    List.filled_by(1000, k => Item { name: "song", cost: 120 + 37 * k % 241, weight: 1 + k % 5 })
-  problem = Problem { items, min_total: 3570, max_total: 3630, weight_divisor: 200 }
+  var problem = Problem { ..hour([]), weight_divisor: 200 }
+  for at, edit song in problem.items { song.weight = 1 + at % 5 }
   sampler = Sampler(problem, 400 << 20)
-  expect "{sampler.count}" == "46889550315872525594826588557893581015"
+  expect "{sampler.count}" == hour_count
 
   chances = sampler.chances()
   expect [0, 4, 13].map(song => chances[song].to_float())
@@ -97,19 +97,6 @@ test "weights don't change the refusal of a problem that has no basket" {
     var problem = model.with_weights(plain, seed)
     for edit item in problem.items { item.weight = max(item.weight, 1) }
     expect least_limit(problem) == least_limit(plain)
-  }
-}
-
-// The budget would buy thousands of stickers, but the console leaves room for only a few.
-fn consoles(sticker_cost: Whole) -> Problem {
-  console = Item { name: "console", cost: 49_899, weight: 100, categories: ["console"] }
-  sticker = Item { name: "sticker", cost: sticker_cost, stock: endless, weight: 99 }
-  Problem {
-    items: [console, Item { ..console, cost: 49_949 }, sticker],
-    min_total: 49_900,
-    max_total: 50_000,
-    quotas: [Quota { category: "console", at_least: 1 }],
-    weight_divisor: 100,
   }
 }
 

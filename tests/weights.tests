@@ -3,23 +3,10 @@ import big { Nat }
 import random
 import ./large_model
 import ./model
-
-const gift_box = Problem {
-  items: [
-    Item { name: "box", cost: 5, required: 1, weight: 7 },
-    Item { name: "tea", cost: 9, stock: 2, categories: ["drink"], weight: 3 },
-    Item { name: "coffee", cost: 14, categories: ["drink"] },
-    Item { name: "fudge", cost: 6, stock: 3 },
-    Item { name: "mug", cost: 12, weight: 5 },
-  ],
-  min_total: 45,
-  max_total: 50,
-  quotas: [Quota { category: "drink", at_least: 1, at_most: 2 }],
-  weight_divisor: 2,
-}
+import ./samples { encounter, weighted_gift_box }
 
 test "each basket is listed once, and drawn in proportion to its weight" {
-  sampler = Sampler(gift_box)
+  sampler = Sampler(weighted_gift_box())
   expected: List<(List<Int>, Int)> = [
     ([1, 0, 1, 3, 1], 5000),
     ([1, 1, 1, 1, 1], 30_000),
@@ -76,7 +63,8 @@ test "the patterns of bits are shared out in exact proportion to the weights" {
 
 test "both ways of drawing give the same baskets, and a seed repeats them" (seed: Int) {
   var rng = random.new(seed), twin = random.new(seed)
-  expect Sampler(gift_box).draw(edit rng) == Sampler(gift_box).draw_with(() => twin.next())
+  problem = weighted_gift_box()
+  expect Sampler(problem).draw(edit rng) == Sampler(problem).draw_with(() => twin.next())
   expect rng.next() == twin.next()
 }
 
@@ -84,7 +72,7 @@ fn chances_of(problem: Problem) -> List<Text> {
   Sampler(problem).chances().map(chance => "{chance}")
 }
 
-expect chances_of(gift_box) == ["1/1", "78/83", "38/83", "1/1", "80/83"]
+expect chances_of(weighted_gift_box()) == ["1/1", "78/83", "38/83", "1/1", "80/83"]
 
 fn rats_or_wolf(rat: Whole, wolf: Whole, weight_divisor: Whole) -> List<Text> {
   items = [
@@ -104,10 +92,7 @@ test "each copy multiplies the odds by its weight over the divisor" {
 }
 
 test "a divisor brings out the dragon" {
-  endless = Int.max_value()
-  monsters = [(30, 1), (18, 2), (14, 2), (10, 4)] + [6, 4, 3, 2, 1, 1].map(cost => (cost, endless))
-  items = monsters.map(((cost, stock)) => Item { name: "monster", cost, stock })
-  problem = Problem { items, min_total: 40, max_total: 40 }
+  problem = encounter()
   expect chances_of(problem)[0] == "107/26181"
 
   leaning = Problem { ..problem, weight_divisor: 2 }
