@@ -1,6 +1,7 @@
 import baskets { Basket, DieFailure, Item, Problem, Quota, Sampler }
 import big { Nat }
 import random
+import ./fairness { expect_in_proportion }
 import ./model
 import ./samples { encounter, gift_box }
 
@@ -136,12 +137,7 @@ fn check_every_pair(problem: Problem) -> Bool {
     }
   }
 
-  expect hits.keys().sorted() == valid.sorted()
-  for each in valid {
-    expect model.weight(problem, each).mul(Nat.from_u64(u64(hits[valid[0]])))
-      == model.weight(problem, valid[0]).mul(Nat.from_u64(u64(hits[each])))
-  }
-
+  expect_in_proportion(problem, hits)
   has_rolled_twice
 }
 

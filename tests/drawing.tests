@@ -1,5 +1,6 @@
 import baskets { Item, Pick, Problem, Quota, Sampler }
 import random
+import ./fairness { expect_draws_to_match_chances }
 import ./model
 
 const snacks = Problem {
@@ -61,18 +62,7 @@ test "a large playlist's songs are drawn as often as their chances say" {
   items = List.filled_by(300, _ => Item { name: "song", cost: rng.between(1, 7) })
   sampler = Sampler(Problem { items, min_total: 118, max_total: 120 })
   expect sampler.count.bit_length() > 160
-
-  draws = 500
-  var hits = List.filled(items.size, 0)
-  for _ in 0..draws {
-    for pick in sampler.draw(edit rng).picks { hits[pick.index] += 1 }
-  }
-
-  for index, chance in sampler.chances() {
-    mean = F64(draws) * chance.to_float()
-    deviation = (mean * (1.0 - chance.to_float())).sqrt()
-    expect (F64(hits[index]) - mean).abs() <= 4.0 * deviation
-  }
+  expect_draws_to_match_chances(sampler, 500, edit rng)
 }
 
 test "a draw uses the generator's words whole, and leaves it just past them" (seed: Int) {

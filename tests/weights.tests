@@ -1,6 +1,7 @@
 import baskets { Item, Problem, Quota, Sampler, Whole }
 import big { Nat }
 import random
+import ./fairness { expect_draws_to_match_chances, expect_in_proportion }
 import ./large_model
 import ./model
 import ./samples { encounter, weighted_gift_box }
@@ -42,13 +43,7 @@ fn check_every_pattern(problem: Problem) -> Bool {
     if first_try(sampler, u64(word)) is some(quantities) { hits.increment(quantities) }
   }
 
-  valid = model.valid_baskets(problem)
-  expect hits.keys().sorted() == valid.sorted()
-  for each in valid {
-    expect model.weight(problem, each).mul(Nat.from_u64(u64(hits[valid[0]])))
-      == model.weight(problem, valid[0]).mul(Nat.from_u64(u64(hits[each])))
-  }
-
+  expect_in_proportion(problem, hits)
   true
 }
 
@@ -154,17 +149,8 @@ test "it is for forty unlike items, whose weights take many words" {
 test "a playlist's songs are drawn as often as their weighted chances say" {
   items = List.filled_by(100, k => Item { name: "song", cost: 1 + k % 7, weight: 1 + k % 5 })
   sampler = Sampler(Problem { items, min_total: 118, max_total: 120, weight_divisor: 7 })
+  expect sampler.chances().all(chance => chance.out_of.bit_length() > 128)
 
-  draws = 1000
-  var rng = random.new(1), hits = List.filled(items.size, 0)
-  for _ in 0..draws {
-    for pick in sampler.draw(edit rng).picks { hits[pick.index] += 1 }
-  }
-
-  for index, chance in sampler.chances() {
-    expect chance.out_of.bit_length() > 128
-    mean = F64(draws) * chance.to_float()
-    deviation = (mean * (1.0 - chance.to_float())).sqrt()
-    expect (F64(hits[index]) - mean).abs() <= 4.0 * deviation
-  }
+  var rng = random.new(1)
+  expect_draws_to_match_chances(sampler, 1000, edit rng)
 }
