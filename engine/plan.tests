@@ -31,7 +31,7 @@ test "a huge stock only gets the steps that the total or a quota could use" {
   expect useful_copies(swarm, needs_of(swarm.quotas), rat) == 100
 }
 
-test "nor any that its strictest quota has no room for" {
+test "a huge stock gets no steps that its strictest quota has no room for" {
   rat = Item { name: "rat", cost: 2, stock: huge, categories: ["beast", "pest"] }
   quotas = [("beast", 103), ("beast", 200), ("pest", 150)].map(((category, at_most)) => Quota {
     category,

@@ -18,15 +18,15 @@ test "each item's chance is the model's" (seed: Int) {
   check_against_model(model.small_problem(seed))
 }
 
-test "it is for a thousand fixed problems" {
+test "each item's chance is the model's, for a thousand fixed problems" {
   for seed in 0..1000 { check_against_model(model.small_problem(seed)) }
 }
 
-test "it is when the totals are near the largest Int" {
+test "each item's chance is the model's when the totals are near the largest Int" {
   for seed in 0..300 { check_against_model(model.costly_problem(seed)) }
 }
 
-test "it is for ninety unlike items, whose count takes more than a word" {
+test "chances are the model's for ninety unlike items, whose count takes more than a word" {
   problem = large_model.large_problem(each(0..2), 90, [0, 1, 2, 0, 3, 5], 30)
   chances = Sampler(problem).chances()
   count = large_model.basket_count(problem)

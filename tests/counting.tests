@@ -24,11 +24,11 @@ test "the numbers give each valid basket exactly once" (seed: Int) {
   check_numbering(model.small_problem(seed))
 }
 
-test "they do so for a thousand fixed problems" {
+test "the numbers give each valid basket exactly once, for a thousand fixed problems" {
   for seed in 0..1000 { check_numbering(model.small_problem(seed)) }
 }
 
-test "they do so whatever the weights" {
+test "the numbers give each valid basket exactly once, whatever the weights" {
   for seed in 0..500 {
     check_numbering(model.with_weights(model.small_problem(seed), seed))
   }

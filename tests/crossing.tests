@@ -27,7 +27,7 @@ test "a playlist with one of ten favorites fits, in either order of its songs" {
   expect sampler.chances()[first].to_float() == 0.3354868062365085
 }
 
-test "it fits with more or fewer favorites" {
+test "a playlist with one of nine, twenty or twenty-four favorites fits" {
   (favorites, count) = each(
     (9, "510382578681120972388699953936936"),
     (20, "839840935413639091577328703138044"),
@@ -36,7 +36,7 @@ test "it fits with more or fewer favorites" {
   expect "{Sampler(playlist(favorites, one_favorite)).count}" == count
 }
 
-test "it fits with two or three of twenty favorites" {
+test "a playlist with two or three of twenty favorites fits" {
   problem = playlist(20, Quota { category: "favorite", at_least: 2, at_most: 3 })
   expect "{Sampler(problem).count}" == "195059724985819939243047894561205"
 }
@@ -79,6 +79,6 @@ test "at least one of any songs about doubles the table, however they're listed"
   check_that_it_only_doubles(catalog(seed))
 }
 
-test "it does for three hundred fixed catalogs" {
+test "at least one of any songs about doubles the table, for three hundred fixed catalogs" {
   for seed in 0..300 { check_that_it_only_doubles(catalog(seed)) }
 }

@@ -37,7 +37,7 @@ test "a required scoop leaves room for two more" {
   expect count_and_chances(problem) == "6: 8/11 1/1"
 }
 
-test "the least total still applies to them" {
+test "the least total still applies to endless scoops" {
   problem = scoops(endless, endless)
   expect count_and_chances(Problem { ..problem, min_total: 600 }) == "4: 14/15 7/15"
   expect Sampler(Problem { ..problem, min_total: 900 }, small_limit) fails :no_basket(nearest)

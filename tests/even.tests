@@ -24,14 +24,14 @@ test "an item of weight 0 has just its required copies" {
     and nearest == Nearest { below: 10, above: 34 }
 }
 
-test "it's no part of a nearest total, even if it's out of reach" {
+test "an item of weight 0 is no part of a nearest total, even if it's out of reach" {
   var problem = Problem { ..tea_set, min_total: 11 }
   problem.items[2].weight = 0
   expect Sampler(problem) fails :no_basket(nearest)
     and nearest == Nearest { below: 10, above: none }
 }
 
-test "it can't require more than its stock" {
+test "an item of weight 0 can't require more than its stock" {
   var problem = tea_set
   problem.items[0].stock = 0
   expect Sampler(problem) fails :required_over_stock("tea")

@@ -25,7 +25,7 @@ test "the nearest totals are the model's" (seed: Int) {
   check_against_model(model.small_problem(seed))
 }
 
-test "they are for a thousand fixed problems, and for exact totals" {
+test "the nearest totals are the model's for a thousand fixed problems, and for exact totals" {
   for seed in 0..1000 {
     problem = model.small_problem(seed)
     check_against_model(problem)
@@ -33,13 +33,13 @@ test "they are for a thousand fixed problems, and for exact totals" {
   }
 }
 
-test "they are whatever the weights" {
+test "the nearest totals are the model's, whatever the weights" {
   for seed in 0..1000 {
     check_against_model(model.with_weights(model.small_problem(seed), seed))
   }
 }
 
-test "they are when the totals are near the largest Int" {
+test "the nearest totals are the model's when they're near the largest Int" {
   for seed in 0..500 {
     problem = model.costly_problem(seed)
     check_against_model(problem)
@@ -47,7 +47,7 @@ test "they are when the totals are near the largest Int" {
   }
 }
 
-test "they are in every gap between the totals of twenty items" {
+test "the nearest totals are the model's in every gap between the totals of twenty items" {
   problem = large_model.large_problem(each(0..4), 20, [30, 60, 31, 90, 30], 0)
   totals = large_model.ways_by_total(problem, huge).keys().sorted()
   var gaps = 0

@@ -185,15 +185,15 @@ test "leaving out what's out of reach doesn't make a problem fit" (seed: Int) {
   check_that_it_is_free(model.tangled_problem(seed))
 }
 
-test "it doesn't for a thousand fixed problems" {
+test "leaving out what's out of reach doesn't make any of a thousand fixed problems fit" {
   for seed in 0..1000 { check_that_it_is_free(model.small_problem(seed)) }
 }
 
-test "nor where the order of the items matters" {
+test "leaving out what's out of reach doesn't make a problem fit where the order matters" {
   for seed in 0..300 { check_that_it_is_free(model.tangled_problem(seed)) }
 }
 
-test "nor where there are weights" {
+test "leaving out what's out of reach doesn't make a weighted problem fit" {
   for seed in 0..150 {
     for plain in [model.small_problem(seed), model.tangled_problem(seed)] {
       // The model of what's out of reach doesn't know that a weight of 0 sells an item out.

@@ -42,13 +42,13 @@ test "an endless stock is weighed where a quota bounds it" {
   expect "{sampler.count} {sampler.chances()[0]}" == "4 7/15"
 }
 
-test "it's weighed where the budget bounds it, however large the total" {
+test "an endless stock is weighed where the budget bounds it, however large the total" {
   items = [Item { name: "fee", cost: endless - 3, required: 1 }, Item { ..token, cost: 1 }]
   problem = Problem { items, min_total: 0, max_total: endless, weight_divisor: 2 }
   expect "{Sampler(problem, 100_000).chances()[1]}" == "7/15"
 }
 
-test "with no bound it's too large, unless its weight is the divisor" {
+test "an endless stock with no bound is too large, unless its weight is the divisor" {
   expect Sampler(tokens(1, 2)) fails :too_large(default_table_limit)
   expect Sampler(tokens(1, 2), endless) fails :too_large(_)
   expect Sampler(tokens(2, 1), endless) fails :too_large(_)
@@ -111,7 +111,7 @@ test "stickers that no basket can afford cost nothing, in any order of the items
     == [0.6326805831155407, 0.9649041381564142]
 }
 
-test "dearer stickers are counted too" {
+test "consoles with stickers that cost 7, 10 or 25 are counted" {
   sampler = Sampler(consoles(7))
   expect "{sampler.count}" == "22" and sampler.chances()[0].to_float() == 0.6271407217865625
   expect "{Sampler(consoles(10), 768 << 20).count}" == "16"

@@ -120,19 +120,19 @@ test "each item's chance is its share of the model's weights" (seed: Int) {
   check_chances(model.with_weights(model.small_problem(seed), seed))
 }
 
-test "it is for a thousand fixed problems" {
+test "weighted chances are the model's for a thousand fixed problems" {
   for seed in 0..1000 {
     check_chances(model.with_weights(model.small_problem(seed), seed))
   }
 }
 
-test "it is when the totals are near the largest Int" {
+test "weighted chances are the model's when the totals are near the largest Int" {
   for seed in 0..300 {
     check_chances(model.with_weights(model.costly_problem(seed), seed))
   }
 }
 
-test "it is for forty unlike items, whose weights take many words" {
+test "weighted chances are the model's for forty unlike items, whose weights take many words" {
   seed = each(0..2)
   problem = model.with_weights(large_model.large_problem(seed, 40, [0, 1, 2, 0, 3, 5], 20), seed)
   chances = Sampler(problem).chances()
