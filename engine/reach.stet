@@ -6,37 +6,9 @@ import ./diagram { are_required_counts, required_counts }
 import ./plan { required_cost }
 import ./problem { Item, Problem, Quota, Whole, copies_in, cost_of, required_of }
 import ./supply
-import ./tabulation { Extent }
 
 // Whether each item is out of reach, and whether each quota's at_most is.
 pub type OutOfReach { items: List<Bool>, limits: List<Bool> }
-
-// How much of what's out of reach to leave out, with the best first.
-pub type Cut = every_trace | items_and_limits | just_items
-
-// A problem that has the same baskets as the one that was given, and how much of it to count. Its
-// nearest totals may differ.
-pub data Shortcut { problem: Problem, extent: Extent }
-
-pub fn OutOfReach.shortcut(self, problem: Problem, cut: Cut) -> Shortcut {
-  proved require @is_for(problem), every item in problem.items { item.required <= item.stock }
-  claim result.problem.has_baskets_of(problem)
-
-  match cut {
-    // A limit that's gone may have kept crossing categories small, so now the budget has to.
-    :every_trace => Shortcut { problem: @unlisted(@trimmed(problem)), extent: :within_budget }
-
-    // This is what a caller would get by trimming it themselves. Its order of items may be cheaper.
-    :items_and_limits => Shortcut { problem: @trimmed(problem), extent: :all_totals }
-
-    // This has the order and the limits of the problem as it was given, with no more steps or
-    // columns. So it fits wherever that does.
-    :just_items => {
-      items = OutOfReach { items: @items, limits: @limits.map(_ => false) }
-      Shortcut { problem: items.trimmed(problem), extent: :all_totals }
-    }
-  }
-}
 
 // Returns none if there's nothing to leave out, or if the required copies alone pass max_total.
 pub fn find(problem: Problem) -> OutOfReach? {
@@ -89,15 +61,31 @@ fn OutOfReach.changes(self, problem: Problem) -> Bool {
   @limits.has(true) or any at, item in problem.items { @items[at] and item.spare() > 0 }
 }
 
-// The problem without the further copies and the upper limits that are out of reach.
-fn OutOfReach.trimmed(self, take problem: Problem) -> Problem {
+// The problem without the further copies that are out of reach.
+pub fn OutOfReach.sold_out(self, take problem: Problem) -> Problem {
   proved require @is_for(problem), every item in problem.items { item.required <= item.stock }
   claim result.has_baskets_of(old problem)
+  claim @is_sold_out_from(result, old problem) and result.quotas == old problem.quotas
 
   for at, edit item in problem.items {
     if @items[at] { item.stock = item.required }
   }
 
+  prove every quantities: List<Int> {
+    problem.allows(quantities) == (old problem).allows(quantities)
+  } by {
+    selling_out_keeps_a_basket(self, problem, old problem, quantities)
+  }
+
+  problem
+}
+
+// The same, without the upper limits that are out of reach either.
+pub fn OutOfReach.trimmed(self, take problem: Problem) -> Problem {
+  proved require @is_for(problem), every item in problem.items { item.required <= item.stock }
+  claim result.has_baskets_of(old problem)
+
+  problem = @sold_out(problem)
   for at, edit quota in problem.quotas {
     if @limits[at] { quota.at_most = none }
   }
@@ -113,7 +101,7 @@ fn OutOfReach.trimmed(self, take problem: Problem) -> Problem {
 
 // Takes away what a trimmed problem no longer needs, but would still put its items in order by. It
 // then costs what it would if nothing that's out of reach had been listed.
-fn OutOfReach.unlisted(self, take trimmed: Problem) -> Problem {
+pub fn OutOfReach.unlisted(self, take trimmed: Problem) -> Problem {
   claim result.has_baskets_of(old trimmed)
 
   for at, edit item in trimmed.items {

@@ -73,13 +73,17 @@ spec fn has_same_range(a: Problem, b: Problem) -> Bool {
   a.min_total == b.min_total and a.max_total == b.max_total
 }
 
-spec fn OutOfReach.is_trimmed_from(self, trimmed: Problem, problem: Problem) -> Bool {
-  has_same_range(trimmed, problem)
-    and trimmed.items.size == problem.items.size
-    and (every at, item in problem.items {
-      trimmed.items[at]
+spec fn OutOfReach.is_sold_out_from(self, less: Problem, problem: Problem) -> Bool {
+  has_same_range(less, problem)
+    and less.items.size == problem.items.size
+    and every at, item in problem.items {
+      less.items[at]
         == if @items.get(at) == true { Item { ..item, stock: item.required } } else { item }
-    })
+    }
+}
+
+spec fn OutOfReach.is_trimmed_from(self, trimmed: Problem, problem: Problem) -> Bool {
+  @is_sold_out_from(trimmed, problem)
     and trimmed.quotas.size == problem.quotas.size
     and every at, quota in problem.quotas {
       trimmed.quotas[at]
@@ -100,6 +104,21 @@ spec fn is_unlisted_from(unlisted: Problem, trimmed: Problem) -> Bool {
     and every quota in trimmed.quotas {
       unlisted.quotas.has(quota) or (quota.at_least == 0 and quota.at_most is none)
     }
+}
+
+proof fn selling_out_keeps_a_basket(
+  out: OutOfReach,
+  less: Problem,
+  problem: Problem,
+  quantities: [Int],
+) {
+  require out.is_sold_out_from(less, problem), less.quotas == problem.quotas
+  require every item in problem.items { item.required <= item.stock }
+  require if problem.allows(quantities) { out.is_avoided_by(problem, quantities) }
+  claim less.allows(quantities) == problem.allows(quantities)
+
+  prove less.has_stock_for(quantities)
+    == (problem.has_stock_for(quantities) and out.is_avoided_by(problem, quantities))
 }
 
 proof fn trimming_keeps_a_basket(
