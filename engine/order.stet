@@ -9,6 +9,8 @@ import ./problem { Problem }
 // `waiting` counts those that still need a turn.
 type Category { members: List<Size> = [], size: Int = 0, waiting: Int = 0 }
 
+fn Category.is_open(self) -> Bool { 0 < @waiting < @size }
+
 // Finishing a few favorites first would open all of their artists at once. With `crossing_last`,
 // the category that crosses the most others stays open instead, while they're finished one by one.
 pub type Ordering = smallest_first | crossing_last
@@ -36,11 +38,10 @@ pub fn has_crossing(problem: Problem) -> Bool {
 // Switching between its rows and its columns would leave twice as many open.
 fn choose_turns(problem: Problem, ordering: Ordering) -> Map<Size, Size> {
   var categories = limited_categories(problem), turns = Map<Size, Size>()
-  if ordering is :crossing_last and most_crossing(problem, categories) is some(name) {
-    categories[name].size = Int.max_value()
-  }
+  last: Text? = if ordering is :crossing_last { most_crossing(problem, categories) } else { none }
 
-  // Each open category's size and name. Where categories cross, most of them may be open at once.
+  // The size and name of each open category but the last. Where categories cross, most of them may
+  // be open at once.
   var open = SortedSet<(Int, Text)>()
   for first in 0..problem.items.size {
     var next: Size? = first
@@ -50,12 +51,20 @@ fn choose_turns(problem: Problem, ordering: Ordering) -> Map<Size, Size> {
         for name in Set.of(problem.items[index].categories) {
           edit category = categories.get(name) else continue
           category.waiting -= 1
+          if name == last { continue }
           key = (category.size, name)
           _ = if category.waiting > 0 { open.add(key) } else { open.remove(key) }
         }
       }
 
-      next = if open.first() is some((_, name)) { categories[name].members.pop() } else { none }
+      // The last category only has a turn while no other is open.
+      next = if open.first() is some((_, name)) {
+        categories[name].members.pop()
+      } else if last is some(name) and categories[name].is_open() {
+        categories[name].members.pop()
+      } else {
+        none
+      }
     }
   }
 
