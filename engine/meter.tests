@@ -1,0 +1,22 @@
+// How many planes of this many columns fit in 64 MiB.
+fn planes_that_fit(columns: Size) -> Int {
+  var meter = Meter(64 << 20, columns - 1), planes = 1
+  loop {
+    meter.add_planes(1) catch _ { return planes }
+    planes += 1
+  }
+}
+
+// These are on each side of every width at which the rounding changes.
+test planes_that_fit {
+  1    => 906876
+  170  => 35753
+  171  => 32028
+  191  => 31941
+  192  => 31775
+  256  => 31775
+  257  => 31554
+  262  => 31068
+  263  => 29789
+  1000 => 8322
+}
