@@ -113,7 +113,7 @@ pub fn Diagram.new(
   claim if succeeds { meter.has_counted(old meter, result.fork_count()) }
 
   // Each step has a fork at least, so a hopeless problem is refused before any are made.
-  meter.check_room(steps.size)
+  meter.check_forks(steps.size)
   quota_index = QuotaIndex(problem.quotas)
   required = required_counts(problem)
 
@@ -155,7 +155,9 @@ pub fn Diagram.new(
         })
       }
 
-      meter.add_fork(counters.size, is_first_of_layer: at == 0)
+      // The layer's own lists use up what its first fork's tallies leave.
+      if at > 0 { meter.free_tallies() }
+      meter.add_fork(counters.size)
       tally = tallies.key_at(at)
       skip = place(edit next, tally.after(problem, step, counters, false, proof_only(stage)))
       keep_least(edit next_spent, skip, spent[at])

@@ -20,3 +20,12 @@ test planes_that_fit {
   263  => 29789
   1000 => 8322
 }
+
+test "freed tallies make up for a shortfall, but not for an estimate" {
+  var meter = Meter(64 << 20, 170)
+  for _ in 0..1_000_000 { meter.free_tallies() }
+
+  // Without them, only 32,028 planes fit.
+  meter.add_planes((64 << 20) / Int(meter.plane.estimate) - 1)
+  expect meter.add_planes(1) fails :too_large(_)
+}
