@@ -79,7 +79,8 @@ pub type Sampler {
   diagram: Diagram,
   completions: Completions,
   weighted: Completions?,
-  // A draw picks one of this many tickets. With even weights, they're the baskets' numbers.
+  // A draw picks one of this many *tickets*, of which each basket has a run in proportion to its
+  // weight. With even weights, a basket's only ticket is its number.
   ticket_count: Nat,
 }
   claim @counted.has_baskets_of(@problem)
@@ -87,8 +88,7 @@ pub type Sampler {
   claim @completions.is_for(@plan, @diagram) and @completions.weighting == even
   claim 0 < @count.value() and @count.value() == path_count(@plan, @diagram, even)
   claim tabulation.is_weighed(@weighted, problems.weights_of(@problem), @plan, @diagram)
-  claim @ticket_count.value()
-    == path_count(@plan, @diagram, (@weighted else @completions).weighting)
+  claim @ticket_count.value() == path_count(@plan, @diagram, @weighting())
   claim @weighted is not none or @ticket_count == @count
 
 // Counts the problem's baskets, in a table of at most `table_limit` bytes. That includes the room
@@ -115,7 +115,8 @@ pub fn Sampler.new(take problem: Problem, table_limit: Whole = default_table_lim
   if problem.weight_divisor == 0 { fail :zero_divisor }
   Found { counted, table } = take search.tabulate(problem, table_limit)
   Tabulation { count, plan, diagram, completions, weighted } = take table
-  ticket_count = if weighted is some(tickets) { tickets.count(plan, diagram) } else { count }
+  ticket_count = ticket_table(completions, weighted).count(plan, diagram)
+  proof ticket_count.equals_by_value(count)
   Sampler { problem, count, counted, plan, diagram, completions, weighted, ticket_count }
 }
 
@@ -263,8 +264,12 @@ fn Sampler.ticket_in(self, slice: Nat, place: Nat) -> Nat {
   (slice.mul(@ticket_count).add(place).div_rem(@count) else panic("the count isn't 0")).quotient
 }
 
-// The table that draws are made from.
-fn Sampler.tickets(self) -> read Completions { @weighted else @completions }
+fn Sampler.tickets(self) -> read Completions { ticket_table(@completions, @weighted) }
+
+// The table that draws and chances are made from.
+fn ticket_table(completions: Completions, weighted: Completions?) -> read Completions {
+  weighted else completions
+}
 
 fn basket_of(items: [Item], take quantities: List<Int>) -> Basket {
   claim result.quantities == old quantities

@@ -43,7 +43,7 @@ pub proof fn every_basket_has_its_own_number(sampler: Sampler, a: [Int], b: [Int
 // Every item's weight is the divisor, as it is by default.
 pub spec fn Sampler.has_no_weights(self) -> Bool { problems.weights_of(@problem).are_all_even() }
 
-spec fn Sampler.weighting(self) -> Weighting { (@weighted else @completions).weighting }
+spec fn Sampler.weighting(self) -> Weighting { @tickets().weighting }
 
 // The basket that a draw gives for this ticket.
 pub spec fn Sampler.quantities_on(self, ticket: Int) -> List<Int> {
