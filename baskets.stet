@@ -147,7 +147,7 @@ pub fn Sampler.draw(self, edit rng: random.Rng) -> Basket {
 }
 
 // Draws a basket with your own source of 64 random bits. If they're fair, each valid basket comes
-// in proportion to its weight. It keeps asking until it gets a number that it can use, so a source
+// in proportion to its weight. It keeps asking until it gets a ticket that it can use, so a source
 // that only repeats one word may never finish.
 pub fn Sampler.draw_with<E>(self, next_word: fn() -> u64 fails E) -> Basket fails E {
   claim if succeeds { result.is_valid_for(@problem) }
@@ -156,11 +156,11 @@ pub fn Sampler.draw_with<E>(self, next_word: fn() -> u64 fails E) -> Basket fail
   // It's the basket of one ticket, which was drawn from them all.
   claim uniform.below.calls.size == 1
   claim if succeeds {
-    any uniform.below(bound, _) returned number {
+    any uniform.below(bound, _) returned ticket {
       bound == @ticket_count
-        and result.quantities == @quantities_on(number.value())
+        and result.quantities == @quantities_on(ticket.value())
         and (not @has_no_weights()
-          or (bound == @count and @number_of(result.quantities) == number.value()))
+          or (bound == @count and @number_of(result.quantities) == ticket.value()))
     }
   }
 
@@ -183,25 +183,25 @@ pub fn Sampler.draw_with_die<E>(self, sides: Int, next_roll: fn() -> Int fails E
   claim if sides < 2 { fails DieFailure(_) }
   claim if fails DieFailure(failure) { failure.is_true_of(sides, dice.rolls_read()) }
 
-  number = dice.below(@count, sides, next_roll)
+  slice = dice.below(@count, sides, next_roll)
   spec split = dice.rolls_read().size
-  proof a_slices_ends_settle_it(self, number.value())
+  proof a_slices_ends_settle_it(self, slice.value())
   table = @weighted else {
-    basket = @basket_in(@completions, number)
+    basket = @basket_in(@completions, slice)
     prove @is_rolled_in(sides, dice.rolls_read(), split, basket)
     return basket
   }
 
-  // The number picks one of `count` equal slices of the tickets, and a slice that's all one
-  // basket's needs no more rolls. Rolling for a ticket directly would be as fair, but this way
-  // baskets that all weigh the same come from the same rolls as they do without weights.
+  // The tickets are cut into `count` equal slices, and one that's all one basket's needs no more
+  // rolls. Rolling for a ticket directly would be as fair, but this way baskets that all weigh the
+  // same come from the same rolls as they do without weights.
   last_place = @ticket_count.checked_sub(Nat.from_u64(1)) else panic("there's at least one ticket")
-  first = @basket_in(table, @ticket_in(number, Nat.zero()))
-  last = @basket_in(table, @ticket_in(number, last_place))
+  first = @basket_in(table, @ticket_in(slice, Nat.zero()))
+  last = @basket_in(table, @ticket_in(slice, last_place))
   basket = if first.quantities == last.quantities {
     first
   } else {
-    @basket_in(table, @ticket_in(number, dice.below(@ticket_count, sides, next_roll)))
+    @basket_in(table, @ticket_in(slice, dice.below(@ticket_count, sides, next_roll)))
   }
 
   prove @is_rolled_in(sides, dice.rolls_read(), split, basket)
@@ -218,7 +218,7 @@ pub fn Sampler.chances(self) -> List<Chance> {
     @tickets_holding(index)
       == omissions.ways_with(@problem.items, @plan, @diagram, @weighting(), index)
   } by {
-    omissions.each_way_with_has_a_number(@problem.items, @plan, @diagram, @weighting(), index)
+    omissions.each_way_with_has_a_ticket(@problem.items, @plan, @diagram, @weighting(), index)
   }
 
   var chances = List<Chance>()
@@ -238,16 +238,16 @@ pub fn Sampler.chances(self) -> List<Chance> {
   chances
 }
 
-fn Sampler.basket_in(self, table: Completions, number: Nat) -> Basket {
+fn Sampler.basket_in(self, table: Completions, ticket: Nat) -> Basket {
   proved require table.is_for(@plan, @diagram),
-    number.value() < path_count(@plan, @diagram, table.weighting)
+    ticket.value() < path_count(@plan, @diagram, table.weighting)
 
   claim result.is_valid_for(@problem)
   claim result.quantities
-    == numbering.quantities_at(@problem.items, @plan, @diagram, table.weighting, number.value())
-  claim if table.weighting == even { @number_of(result.quantities) == number.value() }
+    == numbering.quantities_on(@problem.items, @plan, @diagram, table.weighting, ticket.value())
+  claim if table.weighting == even { @number_of(result.quantities) == ticket.value() }
 
-  path = table.path_at(@plan, @diagram, number)
+  path = table.path_at(@plan, @diagram, ticket)
   proof numbering.a_path_gives_its_basket(@counted, @plan, @diagram, table.weighting, path)
   proof paths.only_the_required_copies_matter(
     @counted.items, @problem.items, @plan.steps, path, path.size,

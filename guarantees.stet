@@ -19,12 +19,12 @@ spec fn are_picks_of(picks: [Pick], items: [Item], quantities: [Int]) -> Bool {
 }
 
 pub spec fn Sampler.number_of(self, quantities: [Int]) -> Int {
-  numbering.number_of(@counted, @plan, @diagram, even, quantities)
+  numbering.first_ticket_of(@counted, @plan, @diagram, even, quantities)
 }
 
 // What `basket_at` gives for this number.
 pub spec fn Sampler.quantities_at(self, number: Int) -> List<Int> {
-  numbering.quantities_at(@problem.items, @plan, @diagram, even, number)
+  numbering.quantities_on(@problem.items, @plan, @diagram, even, number)
 }
 
 // Every valid basket has a number below the count, and no two have the same one. `basket_at` claims
@@ -47,7 +47,7 @@ spec fn Sampler.weighting(self) -> Weighting { @tickets().weighting }
 
 // The basket that a draw gives for this ticket.
 pub spec fn Sampler.quantities_on(self, ticket: Int) -> List<Int> {
-  numbering.quantities_at(@problem.items, @plan, @diagram, @weighting(), ticket)
+  numbering.quantities_on(@problem.items, @plan, @diagram, @weighting(), ticket)
 }
 
 // A draw makes tries, each with fresh words, and stops at the first that gives a ticket. Without
@@ -83,7 +83,7 @@ pub proof fn every_basket_is_as_likely_as_its_weight(sampler: Sampler, quantitie
 
   (counted, plan, diagram) = (sampler.counted, sampler.plan, sampler.diagram)
   (weighting, bound) = (sampler.weighting(), sampler.ticket_count)
-  first = numbering.number_of(counted, plan, diagram, weighting, quantities)
+  first = numbering.first_ticket_of(counted, plan, diagram, weighting, quantities)
   share = numbering.share_of(counted, plan, diagram, weighting, quantities)
   numbering.a_basket_has_a_run(counted, plan, diagram, weighting, quantities)
   proportion.a_share_is_its_baskets_weight(

@@ -2,7 +2,7 @@
 //
 // The baskets that leave an item out are the ways to arrive at its first step, times the ways to
 // finish once all its steps have been skipped. In a weighted table, a basket counts once for each
-// of its numbers.
+// of its tickets.
 
 part proofs/appearances
 

@@ -1,8 +1,10 @@
 // The table: how many ways there are to finish a basket from each fork, with each amount of the
-// budget left. It numbers the valid baskets, with those that skip a step before those that take it.
+// budget left. It hands out *tickets* to the valid baskets, from 0 up, with those that skip a step
+// before those that take it.
 //
-// Given a weighting, each way counts as many times as the product of its multipliers. A basket then
-// has a run of numbers, whose length is in proportion to its weight.
+// Each way counts as many times as the product of its multipliers. So a basket has a run of
+// tickets, whose length is in proportion to its weight. With an even weighting it has just one,
+// which is the basket's number.
 
 part proofs/completions
 
@@ -103,28 +105,28 @@ pub fn Completions.new(
   Completions { weighting, rows }
 }
 
-// The number of valid paths through the whole diagram, each counted once for each of its numbers.
+// The number of valid paths through the whole diagram, each counted once for each of its tickets.
 pub fn Completions.count(self, plan: Plan, diagram: Diagram) -> Nat {
   claim if @is_for(plan, diagram) { result.value() == path_count(plan, diagram, @weighting) }
 
   @ways(0, diagram.start, plan.budget)
 }
 
-// The answer to each step, for the path that has this number. It has to be less than `count`.
-pub fn Completions.path_at(self, plan: Plan, diagram: Diagram, number: Nat) -> List<Bool> {
-  proved require @is_for(plan, diagram), number.value() < path_count(plan, diagram, @weighting)
+// The answer to each step, for the path that has this ticket. It has to be less than `count`.
+pub fn Completions.path_at(self, plan: Plan, diagram: Diagram, ticket: Nat) -> List<Bool> {
+  proved require @is_for(plan, diagram), ticket.value() < path_count(plan, diagram, @weighting)
   claim accepts(plan, diagram, @weighting, result)
-  claim has_number(outset(plan, diagram, @weighting), result, number.value())
-  claim result == path_from(outset(plan, diagram, @weighting), number.value())
+  claim has_ticket(outset(plan, diagram, @weighting), result, ticket.value())
+  claim result == path_from(outset(plan, diagram, @weighting), ticket.value())
 
   is_weighted = not @weighting.is_even()
-  var path = List<Bool>(), position = diagram.start, left = plan.budget, rest = copy number
+  var path = List<Bool>(), position = diagram.start, left = plan.budget, rest = copy ticket
   for depth, layer in diagram.layers {
     spec walk = Walk { diagram, weighting: @weighting, leeway: plan.leeway, depth, position, left }
 
     invariant path.size == depth and left <= plan.budget and rest.value() < ways_from(walk)
     invariant path + path_from(walk, rest.value())
-      == path_from(outset(plan, diagram, @weighting), number.value())
+      == path_from(outset(plan, diagram, @weighting), ticket.value())
 
     proof the_rest_is_in_range(walk, rest.value())
     spec whole = rest.value()
@@ -152,7 +154,7 @@ pub fn Completions.path_at(self, plan: Plan, diagram: Diagram, number: Nat) -> L
     }
   }
 
-  proof a_number_has_a_path(outset(plan, diagram, @weighting), number.value(), path)
+  proof a_ticket_has_a_path(outset(plan, diagram, @weighting), ticket.value(), path)
   path
 }
 

@@ -94,7 +94,7 @@ pub spec fn finishes(walk: Walk, path: [Bool]) -> Bool {
     and 0 <= walk.left - walk.diagram.cost_from(walk.depth, path) <= walk.leeway
 }
 
-// The first of the numbers that belong to this answer.
+// The first of the tickets that belong to this answer.
 pub spec fn Walk.start_of(self, is_added: Bool) -> Int {
   require not @is_over()
   claim result >= 0
@@ -102,31 +102,32 @@ pub spec fn Walk.start_of(self, is_added: Bool) -> Int {
   if is_added { @multiplier(false) * ways_from(@after(false)) } else { 0 }
 }
 
-pub spec fn Walk.answer(self, number: Int) -> Bool {
+pub spec fn Walk.answer(self, ticket: Int) -> Bool {
   require not @is_over()
 
-  number >= @start_of(true)
+  ticket >= @start_of(true)
 }
 
-// What a number becomes once it has given its answer.
-pub spec fn Walk.rest(self, number: Int) -> Int {
+// What a ticket becomes once it has given its answer.
+pub spec fn Walk.rest(self, ticket: Int) -> Int {
   require not @is_over()
 
-  is_added = @answer(number)
-  (number - @start_of(is_added)) / max(@multiplier(is_added), 1)
+  is_added = @answer(ticket)
+  (ticket - @start_of(is_added)) / max(@multiplier(is_added), 1)
 }
 
-// The first number of this path's way to finish.
-pub spec fn number_from(walk: Walk, path: [Bool]) -> Int {
+// The first ticket of this path's way to finish.
+pub spec fn first_ticket_from(walk: Walk, path: [Bool]) -> Int {
   claim result >= 0
   decreases walk.diagram.layers.size - walk.depth
 
   if walk.is_over() { return 0 }
   is_added = path.get(walk.depth) == true
-  walk.start_of(is_added) + walk.multiplier(is_added) * number_from(walk.after(is_added), path)
+  walk.start_of(is_added)
+    + walk.multiplier(is_added) * first_ticket_from(walk.after(is_added), path)
 }
 
-// How many numbers it has.
+// How many tickets it has.
 pub spec fn share_from(walk: Walk, path: [Bool]) -> Int {
   claim result >= 0
   claim if walk.weighting.is_even() { result == 1 }
@@ -137,82 +138,82 @@ pub spec fn share_from(walk: Walk, path: [Bool]) -> Int {
   walk.multiplier(is_added) * share_from(walk.after(is_added), path)
 }
 
-pub spec fn has_number(walk: Walk, path: [Bool], number: Int) -> Bool {
-  0 <= number - number_from(walk, path) < share_from(walk, path)
+pub spec fn has_ticket(walk: Walk, path: [Bool], ticket: Int) -> Bool {
+  0 <= ticket - first_ticket_from(walk, path) < share_from(walk, path)
 }
 
-// The remaining answers, for the way to finish that has this number.
-pub spec fn path_from(walk: Walk, number: Int) -> [Bool] {
+// The remaining answers, for the way to finish that has this ticket.
+pub spec fn path_from(walk: Walk, ticket: Int) -> [Bool] {
   claim walk.depth < 0 or result.size == max(walk.diagram.layers.size - walk.depth, 0)
   decreases walk.diagram.layers.size - walk.depth
 
   if walk.is_over() { return [] }
-  [walk.answer(number)] + path_from(walk.after(walk.answer(number)), walk.rest(number))
+  [walk.answer(ticket)] + path_from(walk.after(walk.answer(ticket)), walk.rest(ticket))
 }
 
-// Multiplying stretches a run of numbers, and dividing brings each of them back.
-proof fn stretching_a_run(number: Int, multiplier: Int, first: Int, count: Int) {
-  require number >= 0, multiplier >= 0
-  claim (0 <= number - multiplier * first < multiplier * count)
-    == (multiplier > 0 and 0 <= number / max(multiplier, 1) - first < count)
+// Multiplying stretches a run of tickets, and dividing brings each of them back.
+proof fn stretching_a_run(ticket: Int, multiplier: Int, first: Int, count: Int) {
+  require ticket >= 0, multiplier >= 0
+  claim (0 <= ticket - multiplier * first < multiplier * count)
+    == (multiplier > 0 and 0 <= ticket / max(multiplier, 1) - first < count)
 }
 
-proof fn the_rest_is_in_range(walk: Walk, number: Int) {
-  require not walk.is_over(), 0 <= number < ways_from(walk)
+proof fn the_rest_is_in_range(walk: Walk, ticket: Int) {
+  require not walk.is_over(), 0 <= ticket < ways_from(walk)
 
-  spec is_added = walk.answer(number)
-  claim walk.multiplier(is_added) > 0 and 0 <= walk.rest(number) < ways_from(walk.after(is_added))
+  spec is_added = walk.answer(ticket)
+  claim walk.multiplier(is_added) > 0 and 0 <= walk.rest(ticket) < ways_from(walk.after(is_added))
 }
 
-pub proof fn a_number_has_a_path(walk: Walk, number: Int, path: [Bool]) {
+pub proof fn a_ticket_has_a_path(walk: Walk, ticket: Int, path: [Bool]) {
   require 0 <= walk.depth <= walk.diagram.layers.size, path.size == walk.diagram.layers.size
-  require 0 <= number < ways_from(walk)
-  require path[walk.depth..] == path_from(walk, number)
+  require 0 <= ticket < ways_from(walk)
+  require path[walk.depth..] == path_from(walk, ticket)
   claim finishes(walk, path)
-  claim has_number(walk, path, number)
+  claim has_ticket(walk, path, ticket)
   decreases walk.diagram.layers.size - walk.depth
 
   if walk.is_over() { return }
-  is_added = walk.answer(number)
+  is_added = walk.answer(ticket)
   next = walk.after(is_added)
-  the_rest_is_in_range(walk, number)
-  a_number_has_a_path(next, walk.rest(number), path)
+  the_rest_is_in_range(walk, ticket)
+  a_ticket_has_a_path(next, walk.rest(ticket), path)
   stretching_a_run(
-    number - walk.start_of(is_added),
+    ticket - walk.start_of(is_added),
     walk.multiplier(is_added),
-    number_from(next, path),
+    first_ticket_from(next, path),
     share_from(next, path),
   )
 }
 
 pub proof fn a_run_is_in_range(walk: Walk, path: [Bool]) {
   require finishes(walk, path)
-  claim number_from(walk, path) + share_from(walk, path) <= ways_from(walk)
+  claim first_ticket_from(walk, path) + share_from(walk, path) <= ways_from(walk)
   decreases walk.diagram.layers.size - walk.depth
 
   if walk.is_over() { return }
   is_added = path.get(walk.depth) == true
   next = walk.after(is_added)
   a_run_is_in_range(next, path)
-  prove walk.multiplier(is_added) * number_from(next, path)
+  prove walk.multiplier(is_added) * first_ticket_from(next, path)
       + walk.multiplier(is_added) * share_from(next, path)
     <= walk.multiplier(is_added) * ways_from(next)
 }
 
-pub proof fn a_number_has_one_path(walk: Walk, number: Int, path: [Bool]) {
+pub proof fn a_ticket_has_one_path(walk: Walk, ticket: Int, path: [Bool]) {
   require 0 <= walk.depth <= walk.diagram.layers.size, path.size == walk.diagram.layers.size
-  require finishes(walk, path), has_number(walk, path, number)
-  claim path[walk.depth..] == path_from(walk, number)
+  require finishes(walk, path), has_ticket(walk, path, ticket)
+  claim path[walk.depth..] == path_from(walk, ticket)
   decreases walk.diagram.layers.size - walk.depth
 
   if walk.is_over() { return }
   is_added = path[walk.depth]
   next = walk.after(is_added)
-  (offset, multiplier) = (number - walk.start_of(is_added), walk.multiplier(is_added))
+  (offset, multiplier) = (ticket - walk.start_of(is_added), walk.multiplier(is_added))
   a_run_is_in_range(next, path)
-  stretching_a_run(offset, multiplier, number_from(next, path), share_from(next, path))
+  stretching_a_run(offset, multiplier, first_ticket_from(next, path), share_from(next, path))
 
-  // Every path that skips this step has lower numbers than every path that takes it.
-  prove walk.answer(number) == is_added
-  a_number_has_one_path(next, walk.rest(number), path)
+  // Every path that skips this step has lower tickets than every path that takes it.
+  prove walk.answer(ticket) == is_added
+  a_ticket_has_one_path(next, walk.rest(ticket), path)
 }

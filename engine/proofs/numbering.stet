@@ -2,7 +2,7 @@
 // problem's valid baskets, one for one.
 
 import ../completions {
-  a_number_has_a_path, a_number_has_one_path, a_run_is_in_range, accepts, number_from, outset,
+  a_ticket_has_a_path, a_ticket_has_one_path, a_run_is_in_range, accepts, first_ticket_from, outset,
   path_count, path_from, share_from,
 }
 import ../diagram { Diagram }
@@ -11,21 +11,21 @@ import ../problem { Item, Problem }
 import ../weighting { Weighting }
 import ./paths { held, path_to }
 
-// The first of a basket's numbers. With an even weighting, it's the only one.
-pub spec fn number_of(
+// The first of a basket's tickets. With an even weighting, it's the only one.
+pub spec fn first_ticket_of(
   problem: Problem,
   plan: Plan,
   diagram: Diagram,
   weighting: Weighting,
   quantities: [Int],
 ) -> Int {
-  number_from(
+  first_ticket_from(
     outset(plan, diagram, weighting),
     path_to(problem.items, plan.steps, quantities, plan.steps.size),
   )
 }
 
-// How many numbers a basket has.
+// How many tickets a basket has.
 pub spec fn share_of(
   problem: Problem,
   plan: Plan,
@@ -39,14 +39,14 @@ pub spec fn share_of(
   )
 }
 
-pub spec fn quantities_at(
+pub spec fn quantities_on(
   items: [Item],
   plan: Plan,
   diagram: Diagram,
   weighting: Weighting,
-  number: Int,
+  ticket: Int,
 ) -> List<Int> {
-  held(items, plan.steps, path_from(outset(plan, diagram, weighting), number), plan.steps.size)
+  held(items, plan.steps, path_from(outset(plan, diagram, weighting), ticket), plan.steps.size)
 }
 
 proof fn both_count_the_same_cost(
@@ -126,7 +126,7 @@ pub proof fn a_basket_has_a_run(
   require plan.is_for(problem), diagram.is_for_budget(problem, plan.steps, plan.budget)
   require problem.allows(quantities)
 
-  spec first = number_of(problem, plan, diagram, weighting, quantities)
+  spec first = first_ticket_of(problem, plan, diagram, weighting, quantities)
   spec share = share_of(problem, plan, diagram, weighting, quantities)
   claim 0 <= first and first + share <= path_count(plan, diagram, weighting)
 
@@ -137,31 +137,31 @@ pub proof fn a_basket_has_a_run(
   )
 }
 
-// The numbers that give a basket are just those of its run.
+// The tickets that give a basket are just those of its run.
 pub proof fn a_run_gives_its_basket(
   problem: Problem,
   plan: Plan,
   diagram: Diagram,
   weighting: Weighting,
   quantities: [Int],
-  number: Int,
+  ticket: Int,
 ) {
   require plan.is_for(problem), diagram.is_for_budget(problem, plan.steps, plan.budget)
-  require problem.allows(quantities), 0 <= number < path_count(plan, diagram, weighting)
+  require problem.allows(quantities), 0 <= ticket < path_count(plan, diagram, weighting)
 
-  spec first = number_of(problem, plan, diagram, weighting, quantities)
+  spec first = first_ticket_of(problem, plan, diagram, weighting, quantities)
   spec share = share_of(problem, plan, diagram, weighting, quantities)
-  claim (quantities_at(problem.items, plan, diagram, weighting, number) == quantities)
-    == (first <= number < first + share)
+  claim (quantities_on(problem.items, plan, diagram, weighting, ticket) == quantities)
+    == (first <= ticket < first + share)
 
   walk = outset(plan, diagram, weighting)
   a_basket_gives_its_path(problem, plan, diagram, weighting, quantities)
-  a_number_has_a_path(walk, number, path_from(walk, number))
-  a_path_gives_its_basket(problem, plan, diagram, weighting, path_from(walk, number))
-  if first <= number < first + share {
-    a_number_has_one_path(
+  a_ticket_has_a_path(walk, ticket, path_from(walk, ticket))
+  a_path_gives_its_basket(problem, plan, diagram, weighting, path_from(walk, ticket))
+  if first <= ticket < first + share {
+    a_ticket_has_one_path(
       walk,
-      number,
+      ticket,
       path_to(problem.items, plan.steps, quantities, plan.steps.size),
     )
   }

@@ -1,11 +1,11 @@
-// Counts the paths that leave an item out, and shows that all the other numbers' baskets hold it.
+// Counts the paths that leave an item out, and shows that all the other tickets' baskets hold it.
 
 import ../completions { Walk, outset, path_count, path_from, ways_from }
 import ../diagram { Diagram }
 import ../plan { Plan, Step }
 import ../problem { Item }
 import ../weighting { Weighting }
-import ./numbering { quantities_at }
+import ./numbering { quantities_on }
 import ./paths { held, is_digit, to_come }
 
 pub spec fn has_digits(diagram: Diagram, steps: [Step]) -> Bool {
@@ -42,24 +42,24 @@ pub proof fn a_finished_item_rules_nothing_out(steps: [Step], walk: Walk, item: 
   a_finished_item_rules_nothing_out(steps, walk.after(true), item)
 }
 
-// Whether the way to finish that has this number adds a copy of the item.
-spec fn adds(walk: Walk, number: Int, item: Int) -> Bool {
+// Whether the way to finish that has this ticket adds a copy of the item.
+spec fn adds(walk: Walk, ticket: Int, item: Int) -> Bool {
   decreases walk.diagram.layers.size - walk.depth
 
   if walk.is_over() { return false }
-  is_added = walk.answer(number)
-  (is_added and decides(walk, item)) or adds(walk.after(is_added), walk.rest(number), item)
+  is_added = walk.answer(ticket)
+  (is_added and decides(walk, item)) or adds(walk.after(is_added), walk.rest(ticket), item)
 }
 
-// How many of the numbers below `end` add none.
-spec fn numbers_without(walk: Walk, item: Int, end: Int) -> Int {
+// How many of the tickets below `end` add none.
+spec fn tickets_without(walk: Walk, item: Int, end: Int) -> Int {
   decreases end
 
   if end <= 0 { return 0 }
-  numbers_without(walk, item, end - 1) + if adds(walk, end - 1, item) { 0 } else { 1 }
+  tickets_without(walk, item, end - 1) + if adds(walk, end - 1, item) { 0 } else { 1 }
 }
 
-// The same, where each number is repeated `multiplier` times.
+// The same, where each ticket is repeated `multiplier` times.
 spec fn repeats_without(walk: Walk, item: Int, multiplier: Int, end: Int) -> Int {
   decreases end
 
@@ -68,33 +68,33 @@ spec fn repeats_without(walk: Walk, item: Int, multiplier: Int, end: Int) -> Int
     + if adds(walk, (end - 1) / max(multiplier, 1), item) { 0 } else { 1 }
 }
 
-proof fn one_number_repeats(walk: Walk, item: Int, multiplier: Int, number: Int, times: Int) {
-  require number >= 0, 0 <= times <= multiplier
-  claim repeats_without(walk, item, multiplier, multiplier * number + times)
-    == repeats_without(walk, item, multiplier, multiplier * number)
-      + if adds(walk, number, item) { 0 } else { times }
+proof fn one_ticket_repeats(walk: Walk, item: Int, multiplier: Int, ticket: Int, times: Int) {
+  require ticket >= 0, 0 <= times <= multiplier
+  claim repeats_without(walk, item, multiplier, multiplier * ticket + times)
+    == repeats_without(walk, item, multiplier, multiplier * ticket)
+      + if adds(walk, ticket, item) { 0 } else { times }
   decreases times
 
   if times == 0 { return }
-  one_number_repeats(walk, item, multiplier, number, times - 1)
+  one_ticket_repeats(walk, item, multiplier, ticket, times - 1)
 }
 
-proof fn every_number_repeats(walk: Walk, item: Int, multiplier: Int, end: Int) {
+proof fn every_ticket_repeats(walk: Walk, item: Int, multiplier: Int, end: Int) {
   require multiplier >= 0, end >= 0
   claim repeats_without(walk, item, multiplier, multiplier * end)
-    == multiplier * numbers_without(walk, item, end)
+    == multiplier * tickets_without(walk, item, end)
   decreases end
 
   if end == 0 { return }
-  every_number_repeats(walk, item, multiplier, end - 1)
-  one_number_repeats(walk, item, multiplier, end - 1, multiplier)
+  every_ticket_repeats(walk, item, multiplier, end - 1)
+  one_ticket_repeats(walk, item, multiplier, end - 1, multiplier)
 }
 
-proof fn the_numbers_split_at_a_fork(walk: Walk, item: Int, end: Int) {
+proof fn the_tickets_split_at_a_fork(walk: Walk, item: Int, end: Int) {
   require not walk.is_over()
 
   spec skips = walk.start_of(true)
-  claim numbers_without(walk, item, end)
+  claim tickets_without(walk, item, end)
     == repeats_without(walk.after(false), item, walk.multiplier(false), min(end, skips))
       + if decides(walk, item) {
         0
@@ -104,41 +104,41 @@ proof fn the_numbers_split_at_a_fork(walk: Walk, item: Int, end: Int) {
 
   decreases end
 
-  if end > 0 { the_numbers_split_at_a_fork(walk, item, end - 1) }
+  if end > 0 { the_tickets_split_at_a_fork(walk, item, end - 1) }
 }
 
-proof fn each_way_without_has_a_number(walk: Walk, item: Int) {
-  claim numbers_without(walk, item, ways_from(walk)) == ways_without(walk, item)
+proof fn each_way_without_has_a_ticket(walk: Walk, item: Int) {
+  claim tickets_without(walk, item, ways_from(walk)) == ways_without(walk, item)
   decreases walk.diagram.layers.size - walk.depth
 
   if walk.is_over() or walk.position is none or walk.left < 0 { return }
-  the_numbers_split_at_a_fork(walk, item, ways_from(walk))
-  each_way_without_has_a_number(walk.after(false), item)
-  each_way_without_has_a_number(walk.after(true), item)
-  every_number_repeats(
+  the_tickets_split_at_a_fork(walk, item, ways_from(walk))
+  each_way_without_has_a_ticket(walk.after(false), item)
+  each_way_without_has_a_ticket(walk.after(true), item)
+  every_ticket_repeats(
     walk.after(false),
     item,
     walk.multiplier(false),
     ways_from(walk.after(false)),
   )
-  every_number_repeats(walk.after(true), item, walk.multiplier(true), ways_from(walk.after(true)))
+  every_ticket_repeats(walk.after(true), item, walk.multiplier(true), ways_from(walk.after(true)))
 }
 
 proof fn adding_raises_the_quantity(
   items: [Item],
   steps: [Step],
   walk: Walk,
-  number: Int,
+  ticket: Int,
   path: [Bool],
   item: Int,
 ) {
   require has_digits(walk.diagram, steps), 0 <= item < items.size
   require 0 <= walk.depth <= min(steps.size, path.size),
-    path[walk.depth..] == path_from(walk, number)
+    path[walk.depth..] == path_from(walk, ticket)
 
   spec added =
     held(items, steps, path, steps.size)[item] - held(items, steps, path, walk.depth)[item]
-  claim added >= 0 and (added > 0) == adds(walk, number, item)
+  claim added >= 0 and (added > 0) == adds(walk, ticket, item)
 
   decreases steps.size - walk.depth
 
@@ -146,8 +146,8 @@ proof fn adding_raises_the_quantity(
   adding_raises_the_quantity(
     items,
     steps,
-    walk.after(walk.answer(number)),
-    walk.rest(number),
+    walk.after(walk.answer(ticket)),
+    walk.rest(ticket),
     path,
     item,
   )
@@ -166,8 +166,8 @@ pub spec fn ways_with(
     - if is_required { 0 } else { ways_without(outset(plan, diagram, weighting), item) }
 }
 
-// How many of the numbers below `end` have a basket that holds the item.
-pub spec fn numbers_with(
+// How many of the tickets below `end` have a basket that holds the item.
+pub spec fn tickets_with(
   items: [Item],
   plan: Plan,
   diagram: Diagram,
@@ -176,10 +176,10 @@ pub spec fn numbers_with(
   end: Int,
 ) -> Int {
   range_list(0, end)
-    .count(number => (quantities_at(items, plan, diagram, weighting, number).get(item) else 0) > 0)
+    .count(ticket => (quantities_on(items, plan, diagram, weighting, ticket).get(item) else 0) > 0)
 }
 
-proof fn the_other_numbers_hold_it(
+proof fn the_other_tickets_hold_it(
   items: [Item],
   plan: Plan,
   diagram: Diagram,
@@ -190,17 +190,17 @@ proof fn the_other_numbers_hold_it(
   require has_digits(diagram, plan.steps), 0 <= item < items.size, end >= 0
 
   spec walk = outset(plan, diagram, weighting)
-  claim numbers_with(items, plan, diagram, weighting, item, end)
-    == end - if items[item].required > 0 { 0 } else { numbers_without(walk, item, end) }
+  claim tickets_with(items, plan, diagram, weighting, item, end)
+    == end - if items[item].required > 0 { 0 } else { tickets_without(walk, item, end) }
 
   decreases end
 
   if end == 0 { return }
-  the_other_numbers_hold_it(items, plan, diagram, weighting, item, end - 1)
+  the_other_tickets_hold_it(items, plan, diagram, weighting, item, end - 1)
   adding_raises_the_quantity(items, plan.steps, walk, end - 1, path_from(walk, end - 1), item)
 }
 
-pub proof fn each_way_with_has_a_number(
+pub proof fn each_way_with_has_a_ticket(
   items: [Item],
   plan: Plan,
   diagram: Diagram,
@@ -208,10 +208,10 @@ pub proof fn each_way_with_has_a_number(
   item: Int,
 ) {
   require has_digits(diagram, plan.steps), 0 <= item < items.size
-  claim numbers_with(items, plan, diagram, weighting, item, path_count(plan, diagram, weighting))
+  claim tickets_with(items, plan, diagram, weighting, item, path_count(plan, diagram, weighting))
     == ways_with(items, plan, diagram, weighting, item)
 
-  the_other_numbers_hold_it(
+  the_other_tickets_hold_it(
     items,
     plan,
     diagram,
@@ -219,5 +219,5 @@ pub proof fn each_way_with_has_a_number(
     item,
     path_count(plan, diagram, weighting),
   )
-  each_way_without_has_a_number(outset(plan, diagram, weighting), item)
+  each_way_without_has_a_ticket(outset(plan, diagram, weighting), item)
 }

@@ -3,7 +3,7 @@ part of baskets
 proof fn a_run_has_its_baskets_patterns(sampler: Sampler, quantities: [Int], end: Int) {
   require sampler.problem.allows(quantities), end >= 0
 
-  spec first = numbering.number_of(
+  spec first = numbering.first_ticket_of(
     sampler.counted,
     sampler.plan,
     sampler.diagram,

@@ -19,7 +19,7 @@ proof fn tickets_between_agree(sampler: Sampler, low: Int, ticket: Int, high: In
 }
 
 spec fn Sampler.first_ticket_of(self, quantities: [Int]) -> Int {
-  numbering.number_of(@counted, @plan, @diagram, @weighting(), quantities)
+  numbering.first_ticket_of(@counted, @plan, @diagram, @weighting(), quantities)
 }
 
 spec fn Sampler.share_of(self, quantities: [Int]) -> Int {
@@ -33,7 +33,7 @@ proof fn a_ticket_has_a_valid_basket(sampler: Sampler, ticket: Int) {
   (counted, plan, diagram) = (sampler.counted, sampler.plan, sampler.diagram)
   walk = completions.outset(plan, diagram, sampler.weighting())
   path = completions.path_from(walk, ticket)
-  completions.a_number_has_a_path(walk, ticket, path)
+  completions.a_ticket_has_a_path(walk, ticket, path)
   numbering.a_path_gives_its_basket(counted, plan, diagram, sampler.weighting(), path)
   paths.only_the_required_copies_matter(
     counted.items, sampler.problem.items, plan.steps, path, plan.steps.size,
@@ -95,9 +95,9 @@ proof fn there_is_a_ticket(sampler: Sampler) {
   (counted, plan, diagram) = (sampler.counted, sampler.plan, sampler.diagram)
   walk = completions.outset(plan, diagram, even)
   path = completions.path_from(walk, 0)
-  completions.a_number_has_a_path(walk, 0, path)
+  completions.a_ticket_has_a_path(walk, 0, path)
   numbering.a_path_gives_its_basket(counted, plan, diagram, even, path)
-  quantities = numbering.quantities_at(counted.items, plan, diagram, even, 0)
+  quantities = numbering.quantities_on(counted.items, plan, diagram, even, 0)
   numbering.a_basket_has_a_run(counted, plan, diagram, sampler.weighting(), quantities)
   proportion.a_share_is_its_baskets_weight(
     sampler.problem,
