@@ -100,12 +100,10 @@ pub proof fn every_basket_is_equally_likely(sampler: Sampler, a: [Int], b: [Int]
   spec share = uniform.patterns_giving(sampler.count, sampler.number_of(a))
   claim share > 0 and share == uniform.patterns_giving(sampler.count, sampler.number_of(b))
 
-  every_basket_has_its_own_number(sampler, a, b)
-  every_basket_has_its_own_number(sampler, b, a)
-  uniform.every_number_has_an_equal_share(sampler.count, sampler.number_of(a))
-
-  // That share depends only on the count, so the other basket's is the same.
-  uniform.every_number_has_an_equal_share(sampler.count, sampler.number_of(b))
+  every_basket_is_as_likely_as_its_weight(sampler, a)
+  every_basket_is_as_likely_as_its_weight(sampler, b)
+  without_weights_a_basket_weighs_one(sampler, a)
+  without_weights_a_basket_weighs_one(sampler, b)
 }
 
 // A die picks one of `count` equal slices of the tickets, and then a place in that slice. With even

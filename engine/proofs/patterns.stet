@@ -37,3 +37,18 @@ proof fn a_run_has_its_baskets_patterns(sampler: Sampler, quantities: [Int], end
     counted.items, sampler.problem.items, plan.steps, path, plan.steps.size,
   )
 }
+
+// Its patterns are then just the scale. They're also those of its number, which is its only ticket.
+proof fn without_weights_a_basket_weighs_one(sampler: Sampler, quantities: [Int]) {
+  require sampler.problem.allows(quantities), sampler.has_no_weights()
+
+  spec patterns = sampler.patterns_giving(quantities)
+  claim if sampler.problem.is_weight_of(quantities, patterns, sampler.scale()) {
+    patterns == sampler.scale()
+  }
+
+  claim patterns == uniform.patterns_giving(sampler.count, sampler.number_of(quantities))
+
+  proportion.even_weights_cancel(sampler.problem.items, quantities, sampler.problem.weight_divisor)
+  a_run_has_its_baskets_patterns(sampler, quantities, uniform.pattern_count(sampler.count))
+}

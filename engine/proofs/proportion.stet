@@ -187,6 +187,25 @@ proof fn a_basket_has_some_weight(items: [Item], quantities: [Int]) {
   }
 }
 
+pub proof fn even_weights_cancel(items: [Item], quantities: [Int], divisor: Int) {
+  require items.size <= quantities.size,
+    every index, item in items { item.allows(quantities[index]) and item.weight == divisor }
+
+  spec copies = further_copies(items, quantities)
+  claim copies >= 0 and 0 < product_of_weights(items, quantities) == power(divisor, copies)
+
+  decreases items.size
+
+  item = items.last() else return
+  earlier = items[..items.size - 1]
+  even_weights_cancel(earlier, quantities, divisor)
+  big.exponents_add(
+    divisor,
+    further_copies(earlier, quantities),
+    quantities[earlier.size] - item.required,
+  )
+}
+
 // `counted` is the problem that the table was built for.
 pub proof fn a_share_is_its_baskets_weight(
   problem: Problem,
