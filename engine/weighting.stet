@@ -19,11 +19,13 @@ import ./plan { Plan }
 import ./problem { Refusal, Weights, Whole }
 import ./row { Row }
 
-// The exponent of a cell that has no valid way to finish.
-const dead = -1
-
-// The exponent of a cell that no path from the start leads to.
+// Each cell starts with one of two marks, which say whether a path from the start leads to it.
 const unreached = -2
+const reached = -1
+
+// A reached cell then gets an exponent of 0 or more, if it has a valid way to finish. So one that's
+// left with its mark has none. Comparisons rely on the order: `unreached`, `dead`, any exponent.
+const dead = reached
 
 // There's a row of exponents for each row of the table.
 pub type Weighting { pub readonly factors: Factors, exponents: List<List<List<Int>>> }
@@ -64,56 +66,9 @@ pub fn Weighting.new(
   }
 
   meter.add_weighted_rows(diagram.layers.sum(layer => layer.forks.size) + 1)
-
-  columns = plan.columns()
-  var exponents = mark_reached(plan, diagram)
-  spec marks = exponents
-  exponents[diagram.layers.size] = [
-    List.filled_by(columns, left => if left <= plan.leeway { 0 } else { dead }),
-  ]
-  for depth, layer in reverse diagram.layers {
-    invariant every waiting in 0..depth { exponents[waiting] == marks[waiting] }
-    invariant keeps_marks(exponents[depth], marks[depth])
-    invariant every done in depth..diagram.layers.size {
-      exponents[done].size == diagram.layers[done].forks.size
-        and is_level_raised(
-          exponents[done],
-          exponents[done + 1],
-          diagram.layers[done],
-          factors.of_answer(done, true).divisions,
-          columns,
-        )
-    }
-
-    invariant exponents[depth..].sum(level => cells_in(level))
-      == columns * (diagram.layers[depth..].sum(each => each.forks.size) + 1)
-
-    var marked = replace(edit exponents[depth], []), level = List<List<Int>>()
-    below = exponents[depth + 1]
-    for at, fork in layer.forks {
-      invariant marked.size == layer.forks.size and marked[at..] == marks[depth][at..]
-      invariant level.size == at and cells_in(level) == columns * at
-      invariant is_level_raised(
-        level,
-        below,
-        layer,
-        factors.of_answer(depth, true).divisions,
-        columns,
-      )
-
-      var row = replace(edit marked[at], [])
-      if fork.skip is some(next) { raise(edit row, below[next], 0, 0, meter) }
-      if fork.add is some(next) {
-        raise(edit row, below[next], layer.step.cost, factors.by_step[depth].divisions, meter)
-      }
-
-      level.push(row)
-    }
-
-    exponents[depth] = level
-  }
-
-  Weighting { factors, exponents }
+  var weighting = Weighting { factors, exponents: mark_reached(plan, diagram) }
+  weighting.raise_all(plan, diagram, meter)
+  weighting
 }
 
 pub fn Weighting.is_even(self) -> Bool { @exponents.is_empty() }
@@ -196,13 +151,13 @@ fn Weighting.factor(self, branch: Branch) -> Factor {
   }
 }
 
-// The exponents before any way to finish is known, so each is `dead` or `unreached`.
+// The exponents before any way to finish is known, so each is `reached` or `unreached`.
 fn mark_reached(plan: Plan, diagram: Diagram) -> List<List<List<Int>>> {
   claim are_marks(result, plan, diagram, diagram.layers.size)
 
   blank = List.filled(plan.columns(), unreached)
   var first = List.filled(diagram.width_at(0), blank)
-  if diagram.start is some(start) and plan.budget >= 0 { first[start][plan.budget] = dead }
+  if diagram.start is some(start) and plan.budget >= 0 { first[start][plan.budget] = reached }
 
   var marks: List<List<List<Int>>> = [first]
   for depth, layer in diagram.layers {
@@ -230,7 +185,85 @@ fn mark(edit below: [Int], row: [Int], cost: i128) {
   claim every left in 0..below.size { below[left] >= (old below)[left] }
 
   offset = Size(min(cost, row.size))
+
+  // `reached` is the greater mark, so a cell keeps it if any answer leads there.
   for left in offset..row.size { below[left - offset] = max(below[left - offset], row[left]) }
+}
+
+// Turns the marks into exponents, from the last layer up. It works in place, since the meter has
+// counted just one plane for each row's exponents.
+fn Weighting.raise_all(edit self, plan: Plan, diagram: Diagram, meter: Meter) fails Refusal {
+  spec marks = old @exponents
+  proved require are_marks(@exponents, plan, diagram, diagram.layers.size)
+  claim succeeds or fails :too_large(_)
+  claim @factors == old @factors
+  claim if succeeds {
+    @has_exponents_for(plan, diagram)
+      and @bytes() == 8 * plan.columns() * (diagram.fork_count() + 1)
+  }
+
+  columns = plan.columns()
+  @exponents[diagram.layers.size] = [
+    List.filled_by(columns, left => if left <= plan.leeway { 0 } else { dead }),
+  ]
+  for depth, layer in reverse diagram.layers {
+    invariant @exponents.size == marks.size
+    invariant every waiting in 0..depth { @exponents[waiting] == marks[waiting] }
+    invariant keeps_marks(@exponents[depth], marks[depth])
+    invariant every done in depth..diagram.layers.size {
+      @exponents[done].size == diagram.layers[done].forks.size
+        and is_level_raised(
+          @exponents[done],
+          @exponents[done + 1],
+          diagram.layers[done],
+          @factors.of_answer(done, true).divisions,
+          columns,
+        )
+    }
+
+    invariant @exponents[depth..].sum(level => cells_in(level))
+      == columns * (diagram.layers[depth..].sum(each => each.forks.size) + 1)
+
+    divisions = @factors.by_step[depth].divisions
+    raise_level(
+      edit @exponents[depth],
+      @exponents[depth + 1],
+      layer,
+      divisions,
+      proof_only(columns),
+      meter,
+    )
+  }
+}
+
+// Raises each fork of a layer for both of its answers. `divisions` are those of a yes.
+fn raise_level(
+  edit level: [List<Int>],
+  below: [List<Int>],
+  layer: Layer,
+  divisions: Whole,
+  columns: ProofOnly<Size>,
+  meter: Meter,
+) fails Refusal {
+  proved require level.size == layer.forks.size, every row in level { row.size == columns }
+  proved require is_level_marked(level, below, layer, layer.forks.size)
+  claim succeeds or fails :too_large(_)
+  claim if succeeds {
+    keeps_marks(level, old level)
+      and is_level_raised(level, below, layer, divisions, columns)
+      and cells_in(level) == columns * level.size
+  }
+
+  for at, fork in layer.forks {
+    invariant level[at..] == (old level)[at..] and keeps_marks(level, old level)
+    invariant is_level_raised(level[..at], below, layer, divisions, columns)
+    invariant cells_in(level[..at]) == columns * at
+
+    if fork.skip is some(next) { raise(edit level[at], below[next], 0, 0, meter) }
+    if fork.add is some(next) {
+      raise(edit level[at], below[next], layer.step.cost, divisions, meter)
+    }
+  }
 }
 
 // Raises a fork's exponents to cover the ways to finish that start with one answer.

@@ -27,7 +27,7 @@ pub spec fn is_reached(exponent: Int) -> Bool { exponent > unreached }
 // An answer leads from a cell that's reached to another.
 spec fn is_marked(row: [Int], below: [Int], cost: Int) -> Bool {
   every left in cost..row.size {
-    if is_reached(row.get(left) else unreached) { is_reached(below.get(left - cost) else dead) }
+    if is_reached(row.get(left) else unreached) { is_reached(below.get(left - cost) else reached) }
   }
 }
 
@@ -48,7 +48,7 @@ spec fn is_level_marked(level: [List<Int>], below: [List<Int>], layer: Layer, co
 
 spec fn has_start_reached(exponents: [List<List<Int>>], plan: Plan, diagram: Diagram) -> Bool {
   start = diagram.start else return true
-  is_reached(exponents.get(0)?.get(start)?.get(plan.budget) else dead)
+  is_reached(exponents.get(0)?.get(start)?.get(plan.budget) else reached)
 }
 
 // Every cell that a path gets to in its first `depth` steps is marked as reached.
