@@ -6,11 +6,13 @@
 
 part proofs/diagram
 
+import ./category_totals { Totals }
 import ./meter { Meter }
 import ./plan { Step }
 import ./problem { Item, Problem, Quota, Refusal, Whole, copies_in, required_of }
 import ./proofs/paths
 import ./quota_index { QuotaIndex, are_quotas_of }
+import ./room { are_required_counts, required_copies, required_counts }
 
 // Where each answer leads in the next layer, or none if it breaks a limit.
 pub data Fork { skip: Size?, add: Size? }
@@ -215,29 +217,6 @@ fn use_up(edit supplies: [i128], positions: Set<Size>, copies: Whole) {
   }
 }
 
-// Copies are added up by category and not by quota, since one category may have very many quotas.
-type Totals { by_category: Map<Text, i128> = Map() }
-
-fn Totals.get(self, category: Text) -> i128 { @by_category.get(category) else 0 }
-
-fn Totals.add(edit self, item: Item, copies: Whole) {
-  claim every category: Text {
-    @get(category)
-      == (old self).get(category) + if item.categories.has(category) { copies } else { 0 }
-  }
-
-  names = Set.of(item.categories)
-  for name in names {
-    invariant every category: Text {
-      @get(category)
-        == (old self).get(category)
-          + if item.categories.has(category) and not _rest.has(category) { copies } else { 0 }
-    }
-
-    @by_category.get_or_insert(name, 0) += copies
-  }
-}
-
 fn all_supplies(problem: Problem, steps: [Step]) -> List<i128> {
   claim Stage { problem, steps, depth: 0 }.has_supplies(result)
 
@@ -248,22 +227,6 @@ fn all_supplies(problem: Problem, steps: [Step]) -> List<i128> {
     }
 
     totals.add(problem.items[step.item], step.copies)
-  }
-
-  problem.quotas.map(quota => totals.get(quota.category))
-}
-
-// For each quota, the required copies that count toward it.
-pub fn required_counts(problem: Problem) -> List<i128> {
-  claim are_required_counts(problem, result)
-
-  var totals = Totals {}
-  for at, item in problem.items {
-    invariant every category: Text {
-      totals.get(category) == copies_in(category, problem.items[..at], required_of(problem.items))
-    }
-
-    totals.add(item, item.required)
   }
 
   problem.quotas.map(quota => totals.get(quota.category))

@@ -6,11 +6,11 @@
 
 part proofs/plan
 
-import ./diagram { required_counts }
 import ./meter
 import ./order { Ordering }
 import ./problem { Item, Problem, Quota, Refusal, Whole, copies_in, cost_of, required_of }
 import ./proofs/paths { are_digits, held, is_digit, to_come }
+import ./room { are_rooms_of }
 
 // Adds some copies of the item at an index, or doesn't. The cost is of them all, in units.
 pub data Step { item: Size, copies: Whole, cost: i128 } where cost >= 0
@@ -63,7 +63,7 @@ pub fn Plan.new(problem: Problem, table_limit: Whole, ordering: Ordering = :smal
   var steps = List<Step>()
   indexes = order.indexes(problem, ordering)
   needs = needs_of(problem.quotas)
-  rooms = rooms_of(problem)
+  rooms = room.by_category(problem)
   for at, index in indexes {
     invariant are_steps_of(problem, unit, indexes[..at], steps)
 
@@ -149,9 +149,7 @@ fn common_unit(items: [Item]) -> Int {
     invariant unit >= 0 and every earlier in items[..at] { is_unit_of(earlier, unit) }
 
     if item.spare() <= 0 { continue }
-    smaller = unit.gcd(item.cost)
-
-    unit = smaller
+    unit = unit.gcd(item.cost)
   }
 
   max(unit, 1)
@@ -184,20 +182,6 @@ fn useful_copies(problem: Problem, needs: Map<Text, Int>, item: Item) -> Int {
   min(spare, enough)
 }
 
-// For each category that has an at_most, the most copies that can be added to the required ones.
-fn rooms_of(problem: Problem) -> Map<Text, i128> {
-  claim are_rooms_of(problem, result)
-
-  required = required_counts(problem)
-  var rooms = Map<Text, i128>()
-  for at, quota in problem.quotas {
-    room = (quota.at_most else continue) - required[at]
-    rooms[quota.category] = min(rooms.get(quota.category) else room, room)
-  }
-
-  rooms
-}
-
 // The most copies that the stock and the quotas let a basket add, whatever its total.
 fn allowed_copies(problem: ProofOnly<Problem>, rooms: Map<Text, i128>, item: Item) -> Int {
   proved require are_rooms_of(problem, rooms)
@@ -205,7 +189,7 @@ fn allowed_copies(problem: ProofOnly<Problem>, rooms: Map<Text, i128>, item: Ite
 
   var allowed = item.spare()
   for category in item.categories {
-    if rooms.get(category) is some(room) and room < allowed { allowed = Int(max(room, 0)) }
+    if rooms.get(category) is some(left) and left < allowed { allowed = Int(max(left, 0)) }
   }
 
   allowed

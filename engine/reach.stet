@@ -2,9 +2,9 @@
 
 part proofs/reach
 
-import ./diagram { are_required_counts, required_counts }
 import ./plan { required_cost }
 import ./problem { Item, Problem, Quota, Whole, copies_in, cost_of, required_of }
+import ./room
 import ./supply
 
 // Whether each item is out of reach, and whether each quota's at_most is.
@@ -15,8 +15,8 @@ pub fn find(problem: Problem) -> OutOfReach? {
   claim if result is some(out) { out.is_for(problem) }
 
   slack = try Whole.of(problem.max_total - try required_cost(problem.items))
-  required = required_counts(problem)
-  full = full_categories(problem, required)
+  required = room.required_counts(problem)
+  full = room.full_categories(problem, required)
   items =
     problem.items.map(item => item.cost > slack or item.categories.any(name => full.has(name)))
 
@@ -35,25 +35,12 @@ pub fn find(problem: Problem) -> OutOfReach? {
           ))
     }
 
-    limits.push(quota.at_most is some(most) and required[at] + further[quota.category] <= most)
+    limits.push(room.left_by(quota, required[at]) is some(left) and further[quota.category] <= left)
   }
 
   out = OutOfReach { items, limits }
   proof no_basket_adds_any(problem, out)
   if out.changes(problem) { out } else { none }
-}
-
-// The categories whose required copies leave no room for more.
-fn full_categories(problem: Problem, required: [i128]) -> Set<Text> {
-  proved require are_required_counts(problem, required)
-  claim every category in result { is_full(problem, category) }
-
-  var full = Set<Text>()
-  for at, quota in problem.quotas {
-    if quota.at_most is some(most) and required[at] >= most { full.add(quota.category) }
-  }
-
-  full
 }
 
 // An item that has no further copies in stock has nothing to leave out.

@@ -40,15 +40,6 @@ spec fn Stage.has_supplies(self, supplies: [i128]) -> Bool {
   }
 }
 
-spec fn required_copies(problem: Problem, quota: Quota) -> Int {
-  copies_in(quota.category, problem.items, required_of(problem.items))
-}
-
-pub spec fn are_required_counts(problem: Problem, counts: [i128]) -> Bool {
-  counts.size == problem.quotas.size
-    and every index, quota in problem.quotas { counts[index] == required_copies(problem, quota) }
-}
-
 spec fn has_counter(counters: [Counter], index: Int) -> Bool {
   any counter in counters { counter.quota == index }
 }
@@ -93,10 +84,11 @@ spec fn Stage.count_for(self, quota: Quota, path: [Bool]) -> Int? {
 spec fn Stage.added_for(self, path: [Bool]) -> Int? {
   step = @steps.get(@depth) else return 0
   item = try @problem.items.get(step.item)
-  settled(@held(path)[step.item] - item.required, 2 * step.copies - 1, 0, spare(item))
+  settled(@held(path)[step.item] - item.required, 2 * step.copies - 1, 0, most_added(item))
 }
 
-spec fn spare(item: Item) -> Whole { max(item.spare(), 0) }
+// The item's spare copies, as a Whole. They're negative only in a problem that's refused.
+spec fn most_added(item: Item) -> Whole { max(item.spare(), 0) }
 
 // The tally is this path's, or it's none and the path goes on to break a limit.
 spec fn Stage.describes(self, path: [Bool], counters: [Counter], tally: Tally?) -> Bool {
@@ -123,7 +115,12 @@ spec fn Stage.needs_no_counter(self, quota: Quota, path: [Bool]) -> Bool {
 spec fn Stage.next_added(self, tally: Tally, is_added: Bool) -> Int? {
   step = try @steps.get(@depth)
   item = try @problem.items.get(step.item)
-  settled(tally.added + if is_added { step.copies } else { 0 }, step.copies - 1, 0, spare(item))
+  settled(
+    tally.added + if is_added { step.copies } else { 0 },
+    step.copies - 1,
+    0,
+    most_added(item),
+  )
 }
 
 spec fn Stage.next_count(self, tally: Tally, is_added: Bool, counter: Counter) -> Int? {

@@ -15,7 +15,7 @@ spec fn is_priced(items: [Item], unit: Int, step: Step) -> Bool {
 // No valid basket adds more than this many copies of the item, and no nearest total needs more.
 spec fn is_enough(problem: Problem, item: Item, copies: Int) -> Bool {
   copies >= item.spare()
-    or (any category in item.categories { leaves_no_room(problem, category, copies) })
+    or (any category in item.categories { room.leaves_none(problem, category, copies) })
     or (item.cost > 0
       and copies > problem.max_total / item.cost
       and fills_quotas(problem, item, copies))
@@ -25,19 +25,6 @@ spec fn fills_quotas(problem: Problem, item: Item, copies: Int) -> Bool {
   every quota in problem.quotas {
     if item.categories.has(quota.category) { copies >= quota.at_least }
   }
-}
-
-// With this many further copies, one of the category's quotas allows no more.
-spec fn leaves_no_room(problem: Problem, category: Text, copies: Int) -> Bool {
-  any quota in problem.quotas {
-    quota.category == category
-      and quota.at_most is some(most)
-      and copies_in(category, problem.items, required_of(problem.items)) + copies >= most
-  }
-}
-
-spec fn are_rooms_of(problem: Problem, rooms: Map<Text, i128>) -> Bool {
-  every category, room in rooms { leaves_no_room(problem, category, room) }
 }
 
 spec fn are_needs_of(quotas: [Quota], needs: Map<Text, Int>) -> Bool {

@@ -33,18 +33,10 @@ pub spec fn OutOfReach.is_for(self, problem: Problem) -> Bool {
     }
 }
 
-spec fn is_full(problem: Problem, category: Text) -> Bool {
-  any quota in problem.quotas {
-    quota.category == category
-      and quota.at_most is some(most)
-      and copies_in(category, problem.items, required_of(problem.items)) >= most
-  }
-}
-
 // One more copy would pass max_total or a quota.
 spec fn is_out_of_reach(problem: Problem, item: Item) -> Bool {
   cost_of(problem.items, required_of(problem.items)) + item.cost > problem.max_total
-    or any category in item.categories { is_full(problem, category) }
+    or any category in item.categories { room.leaves_none(problem, category, 0) }
 }
 
 proof fn no_basket_adds_an_item_out_of_reach(problem: Problem, quantities: [Int], at: Int) {
