@@ -157,8 +157,6 @@ pub fn Diagram.new(
         })
       }
 
-      // The layer's own lists use up what its first fork's tallies leave.
-      if at > 0 { meter.free_tallies() }
       meter.add_fork(counters.size)
       tally = tallies.key_at(at)
       skip = place(edit next, tally.after(problem, step, counters, false, proof_only(stage)))
@@ -173,6 +171,7 @@ pub fn Diagram.new(
       forks.push(Fork { skip, add })
     }
 
+    if not forks.is_empty() { meter.end_layer() }
     layers.push(Layer { step, forks })
     spec levels = levels + [Level { counters, tallies: next.keys(), spent: next_spent }]
     (tallies, spent) = (next, next_spent)

@@ -68,10 +68,13 @@ pub fn Meter.new(limit: Whole, budget: Int) -> Meter fails Refusal {
 // until later, so most problems that are too large are refused before there are any rows.
 pub fn Meter.add_fork(edit self, counters: Size) fails Refusal {
   @add(@fork_size(counters), planes: 1)
+
+  // The tallies will be gone by the time that the rows are made.
+  @freed += 2 * tally_overhead
 }
 
-// Notes that a fork's two tallies will have been freed by the time that the rows are made.
-pub fn Meter.free_tallies(edit self) { @freed += 2 * tally_overhead }
+// Follows a layer's last fork. The layer's own lists use up what one fork's tallies leave.
+pub fn Meter.end_layer(edit self) { @freed -= 2 * tally_overhead }
 
 pub fn Meter.add_planes(edit self, count: Size) fails Refusal {
   @add(@plane.estimate * count, planes: count)

@@ -23,9 +23,12 @@ test planes_that_fit {
 
 test "freed tallies make up for a shortfall, but not for an estimate" {
   var meter = Meter(64 << 20, 170)
-  for _ in 0..1_000_000 { meter.free_tallies() }
+  for _ in 0..20_000 { meter.add_fork(0) }
+  meter.end_layer()
 
-  // Without them, only 32,028 planes fit.
-  meter.add_planes((64 << 20) / Int(meter.plane.estimate) - 1)
+  // These planes alone have a shortfall of more than 2 MiB.
+  planes = (meter.limit - meter.used) / Int(meter.plane.estimate)
+  expect planes * meter.plane.shortfall > 2 << 20
+  meter.add_planes(planes)
   expect meter.add_planes(1) fails :too_large(_)
 }
