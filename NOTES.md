@@ -18,7 +18,7 @@
 - The basket that a number, a seed or some rolls give depends on the table limit only for a problem that has quotas, and either something out of reach or categories that cross.
 - An item of weight 0 is still refused if it requires more than its stock.
 - In a problem that isn't even, the chances needn't share an `out_of`.
-- Tries and rounds are thrown away without limit, so a source that only repeats one word or one roll may never finish.
+- A draw starts again as often as it has to, so a source that only repeats one word or one roll may never finish.
 - The empty basket is valid if it meets the limits.
 - Items are told apart by position, so names may repeat.
 - An item that names a category twice counts in it once.
