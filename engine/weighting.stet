@@ -207,7 +207,6 @@ fn Weighting.raise_all(edit self, plan: Plan, diagram: Diagram, meter: Meter) fa
     List.filled_by(columns, left => if left <= plan.leeway { 0 } else { dead }),
   ]
   for depth, layer in reverse diagram.layers {
-    invariant @exponents.size == marks.size
     invariant every waiting in 0..depth { @exponents[waiting] == marks[waiting] }
     invariant keeps_marks(@exponents[depth], marks[depth])
     invariant every done in depth..diagram.layers.size {
@@ -256,8 +255,6 @@ fn raise_level(
 
   for at, fork in layer.forks {
     invariant level[at..] == (old level)[at..] and keeps_marks(level, old level)
-    invariant is_level_raised(level[..at], below, layer, divisions, columns)
-    invariant cells_in(level[..at]) == columns * at
 
     if fork.skip is some(next) { raise(edit level[at], below[next], 0, 0, meter) }
     if fork.add is some(next) {

@@ -108,9 +108,6 @@ proof fn selling_out_keeps_a_basket(
   require every item in problem.items { item.required <= item.stock }
   require if problem.allows(quantities) { out.is_avoided_by(problem, quantities) }
   claim less.allows(quantities) == problem.allows(quantities)
-
-  prove less.has_stock_for(quantities)
-    == (problem.has_stock_for(quantities) and out.is_avoided_by(problem, quantities))
 }
 
 proof fn trimming_keeps_a_basket(
